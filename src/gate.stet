@@ -1,0 +1,151 @@
+// Decides whether a request goes to the server, gets a page or stays parked.
+//
+// The supervisor reports what it sees and does, and the gate opens only if those reports add up to
+// a server that includes every change. So a slip in the order of its work can't serve old code.
+import tasks
+import ./patterns { Need }
+
+// Version n of the source includes the first n changes that were noticed.
+pub type Version = Size
+
+// Identifies one request.
+pub type Ticket = Size
+
+// Why there's no server for the latest version.
+pub type Problem =
+  | build_failed(ending: Text, output: Text)
+  | server_ended(ending: Text, output: Text)
+
+pub type Stance = holding | serving(Version) | failed(Problem) | closed
+pub type Verdict = forward | explain(Problem) | shutting_down
+
+pub type State {
+  pub readonly latest: Version = 0,
+  // The version from the last change that needed a build, or none if a build has included it.
+  pub readonly unbuilt: Version?,
+  pub readonly stance: Stance = :holding,
+  // The requests that the server is working on.
+  pub readonly active: Set<Ticket> = Set(),
+  tickets_issued: Size = 0,
+}
+  // Only a server that started after the latest change, on a build that has it, gets requests.
+  claim if @stance is :serving(version) { version == @latest and @unbuilt is none }
+  claim every method {
+    if old @stance is :closed { @stance is :closed }
+  }
+  claim every method { @latest >= old @latest }
+
+pub shared port Gate = State {
+  latest_version,
+  current_stance,
+  needs_build,
+  active_count,
+  notice,
+  record_build,
+  open,
+  report,
+  close,
+  arrive,
+  admit,
+  leave,
+}
+
+// These are woken when the stance changes, and when a request leaves the server.
+pub const stance_changed = tasks.Notify.new()
+pub const request_left = tasks.Notify.new()
+
+pub fn State.new(has_build: Bool) -> State {
+  claim result.stance is :holding and result.needs_build() == has_build
+
+  State { unbuilt: if has_build { 0 } else { none } }
+}
+
+fn State.latest_version(self) -> Version uses nothing { @latest }
+fn State.current_stance(self) -> Stance uses nothing { @stance }
+fn State.needs_build(self) -> Bool uses nothing { @unbuilt is not none }
+fn State.active_count(self) -> Size uses nothing { @active.size }
+
+fn State.notice(edit self, need: Need) {
+  claim if need is :nothing { identical(self, old self) }
+  claim if need is not :nothing { @latest == old @latest + 1 and @stance is :holding | :closed }
+  claim @unbuilt == if need is :build { @latest } else { old @unbuilt }
+
+  if need is :nothing { return }
+  @latest += 1
+  if need is :build { @unbuilt = @latest }
+  if @stance is not :closed { @stance = :holding }
+  stance_changed.wake_all()
+}
+
+// Records that a build which began at `version` has succeeded.
+fn State.record_build(edit self, version: Version) {
+  claim if old @unbuilt is some(change) { @needs_build() == (version < change) }
+
+  if @unbuilt is some(change) and change <= version { @unbuilt = none }
+}
+
+// Lets requests through to a server that started at `version`, unless it's out of date.
+fn State.open(edit self, version: Version) {
+  claim if old @stance is :holding {
+    (@stance is :serving(_)) == (version == @latest and not @needs_build())
+  }
+
+  if @stance is :closed or version != @latest or @needs_build() { return }
+  @stance = :serving(version)
+  stance_changed.wake_all()
+}
+
+// Has requests answered with the problem, unless a later change may have mended it.
+fn State.report(edit self, version: Version, take problem: Problem) {
+  claim @stance
+    == if version == @latest and old @stance is not :closed {
+      Stance.failed(old problem)
+    } else {
+      old @stance
+    }
+
+  if @stance is :closed or version != @latest { return }
+  @stance = :failed(problem)
+  stance_changed.wake_all()
+}
+
+fn State.close(edit self) {
+  claim @stance is :closed
+
+  @stance = :closed
+  stance_changed.wake_all()
+}
+
+// Only a save can mend a failed build. Any other problem may have passed, as when a database was
+// down, so a new request asks for another try, and waits for it.
+fn State.arrive(edit self) -> Ticket {
+  if @stance is :failed(problem) and problem is not :build_failed(_, _) {
+    @stance = :holding
+    stance_changed.wake_all()
+  }
+
+  @tickets_issued += 1
+  @tickets_issued
+}
+
+// Returns none if the request has to stay parked.
+fn State.admit(edit self, ticket: Ticket) -> Verdict? {
+  claim (result is some(:forward)) == (@stance is :serving(_))
+  claim (result is none) == (@stance is :holding)
+  claim if result is some(:forward) { @active.has(ticket) }
+
+  match @stance {
+    :holding => none
+    :failed(problem) => :explain(problem)
+    :closed => :shutting_down
+    :serving(_) => {
+      @active.add(ticket)
+      :forward
+    }
+  }
+}
+
+// It's harmless to call this twice, or for a request that was never admitted.
+fn State.leave(edit self, ticket: Ticket) {
+  if @active.swap_remove(ticket) { request_left.wake_all() }
+}

@@ -1,0 +1,77 @@
+fn serving() -> State {
+  var state = State.new(has_build: true)
+  state.record_build(0)
+  state.open(0)
+  state
+}
+
+test "a change parks new requests, and leaves the active ones to finish" {
+  var state = serving()
+  expect state.admit(1) == :forward
+  state.notice(:nothing)
+  expect state.admit(2) == :forward
+  state.notice(:restart)
+  expect state.admit(3) is none and state.active_count() == 2
+  for ticket in [1, 1, 3] { state.leave(ticket) }
+  expect state.active_count() == 1
+}
+
+test "a build that began before a save doesn't open the gate" {
+  var state = State.new(has_build: true)
+  state.notice(:build)
+  state.record_build(0)
+  state.open(1)
+  expect state.admit(1) is none and state.needs_build()
+}
+
+test "a failed build is shown until the next change, and an outdated failure never is" {
+  var state = State.new(has_build: true)
+  failure = Problem.build_failed("exit code 1", "oops")
+  state.report(0, failure)
+  expect state.admit(state.arrive()) == :explain(failure)
+  state.notice(:restart)
+  state.report(0, failure)
+  expect state.admit(state.arrive()) is none and state.needs_build()
+}
+
+test "a new request asks for another try at a server that ended" {
+  var state = serving()
+  state.report(0, :server_ended("exit code 1", "oops"))
+  expect state.admit(1) is some(:explain(_))
+  expect state.admit(state.arrive()) is none
+}
+
+type Step = edit_source | edit_template | begin_build | pass_build | start_server | server_answers
+
+// The model follows the files' contents, and knows nothing of the gate's rules.
+test "in any order of events, a request only reaches a server that has every edit" (
+  steps: List<Step>,
+) {
+  var state = State.new(has_build: true)
+  var source = 1, template = 1, program = 0
+  var build: (Version, Int)? = none, server: (Version, Int, Int)? = none, answering = (0, 0)
+  for step in steps {
+    match step {
+      :edit_source => {
+        source += 1
+        state.notice(:build)
+      }
+      :edit_template => {
+        template += 1
+        state.notice(:restart)
+      }
+      :begin_build => build = (state.latest, source)
+      :pass_build => if build.take() is some((version, compiled)) {
+        program = compiled
+        state.record_build(version)
+      }
+      :start_server => if not state.needs_build() { server = (state.latest, program, template) }
+      :server_answers => if server is some((version, code, page)) {
+        answering = (code, page)
+        state.open(version)
+      }
+    }
+
+    expect (state.admit(state.arrive()) == :forward) == (answering == (source, template))
+  }
+}
