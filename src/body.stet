@@ -1,0 +1,77 @@
+// Finds where the body of an HTTP/1.1 message ends, without changing any of its bytes.
+
+pub data BadChunk {}
+
+// How much of a body is still to come.
+pub type Body = sized(left: Size) | chunked(Chunked) | until_close
+
+// What the next byte of a chunked body belongs to.
+pub type Chunked =
+  | first_digit
+  | digits(size: Size)
+  | rest_of_size_line(size: Size)
+  | data(left: Size)
+  | end_of_data
+  | start_of_trailer
+  | rest_of_trailer
+
+pub fn Body.is_complete(self) -> Bool { self is :sized(0) }
+
+// Returns how many of the bytes belong to the body, and moves past them.
+pub fn Body.advance(edit self, bytes: [u8]) -> Size {
+  claim if succeeds { result <= bytes.size }
+  claim if succeeds and result < bytes.size { @is_complete() }
+
+  var at: Size = 0
+  while at < bytes.size and not @is_complete() {
+    available = bytes.size - at
+    match self {
+      :until_close => at = bytes.size
+      :sized(left) => {
+        count = min(left, available)
+        self = :sized(left - count)
+        at += count
+      }
+      :chunked(:data(left)) => {
+        count = min(left, available)
+        self = :chunked(if count == left { :end_of_data } else { :data(left - count) })
+        at += count
+      }
+      :chunked(place) => {
+        self = if after_framing(place, bytes[at]) is some(next) {
+          :chunked(next)
+        } else {
+          :sized(0)
+        }
+
+        at += 1
+      }
+    }
+  }
+
+  at
+}
+
+// Returns the place after a byte that isn't data, or none if that byte ends the body.
+fn after_framing(place: Chunked, byte: u8) -> Chunked? {
+  require place is not :data(_)
+
+  match (place, byte) {
+    (:first_digit, _) => :digits(add_digit(0, byte))
+    (:digits(0) | :rest_of_size_line(0), '\n') => :start_of_trailer
+    (:digits(size) | :rest_of_size_line(size), '\n') => :data(size)
+    (:digits(size), '\r' | ';' | ' ' | '\t') => :rest_of_size_line(size)
+    (:digits(size), _) => :digits(add_digit(size, byte))
+    (:end_of_data | :start_of_trailer, '\r') | (:rest_of_size_line(_), _) => place
+    (:end_of_data, '\n') => :first_digit
+    (:start_of_trailer, '\n') => none
+    (:rest_of_trailer, '\n') => :start_of_trailer
+    (:start_of_trailer | :rest_of_trailer, _) => :rest_of_trailer
+    (:end_of_data | :data(_), _) => fail BadChunk {}
+  }
+}
+
+fn add_digit(size: Size, byte: u8) -> Size {
+  digit = byte.to_digit(16) else fail BadChunk {}
+  Size.of(size * 16 + Int(digit)) else fail BadChunk {}
+}

@@ -1,0 +1,103 @@
+// Reads the heads of HTTP/1.1 messages, and writes them out again for the next hop.
+//
+// Every head that's written asks for its connection to be closed. So each request comes on a
+// connection of its own, and none can follow an earlier one to the old server.
+import ./body { Body }
+
+pub data Malformed {}
+
+data Header { name: Text, value: List<u8> }
+type Head { first_line: List<u8>, headers: List<Header> }
+
+pub type Request { pub readonly is_head: Bool, pub readonly body: Body, head: Head }
+pub type Response { pub readonly status: Int, pub readonly body: Body, head: Head }
+
+// These describe one connection, so they aren't passed on.
+const connection_headers: [Str] = ["connection", "keep-alive", "proxy-connection", "upgrade"]
+
+// Returns the size of the head at the start of `bytes`, or none if it isn't all there.
+pub fn size_of_head(bytes: [u8]) -> Size? {
+  claim if result is some(size) { size <= bytes.size }
+
+  for at, byte in bytes {
+    if byte == '\n' and (bytes[..at].ends_with("\n") or bytes[..at].ends_with("\n\r")) {
+      return at + 1
+    }
+  }
+
+  none
+}
+
+pub fn Request.parse(bytes: [u8]) -> Request {
+  head = Head.parse(bytes)
+  [method, _, version] = head.first_line.split(' ').list() else fail Malformed {}
+  if not is_http_1(version) { fail Malformed {} }
+  body = head.declared_body() else :sized(0)
+  if body is :until_close { fail Malformed {} }
+  Request { is_head: method == "HEAD", body, head }
+}
+
+pub fn Request.encode(self) -> List<u8> { @head.encode("Connection: close\r\n") }
+
+pub fn Response.parse(bytes: [u8], request: Request) -> Response {
+  head = Head.parse(bytes)
+  [version, code, ..] = head.first_line.split(' ').list() else fail Malformed {}
+  status = code.to_int() else fail Malformed {}
+  if not is_http_1(version) or not (100 <= status <= 999) { fail Malformed {} }
+  has_no_body = request.is_head or status is 100..=199 | 204 | 304
+  body: Body = if has_no_body { :sized(0) } else { head.declared_body() else :until_close }
+  Response { status, body, head }
+}
+
+// Whether the real response is still to come, as after "100 Continue".
+pub fn Response.is_interim(self) -> Bool { @status < 200 }
+
+pub fn Response.encode(self) -> List<u8> {
+  @head.encode(if @is_interim() { "" } else { "Connection: close\r\n" })
+}
+
+fn is_http_1(version: [u8]) -> Bool { version == "HTTP/1.1" or version == "HTTP/1.0" }
+
+fn Head.parse(bytes: [u8]) -> Head {
+  lines = bytes.trim().split('\n').map(line => copy (line.strip_suffix("\r") else line))
+  first_line = lines.first() else fail Malformed {}
+  if lines.any(line => line.has('\r')) { fail Malformed {} }
+  Head { first_line, headers: lines[1..].map(parse_header) }
+}
+
+fn parse_header(line: [u8]) -> Header {
+  (name, some(value)) = line.cut(':') else fail Malformed {}
+  if name.is_empty() or not name.all(byte => byte is '!'..='~') { fail Malformed {} }
+  Header { name: name.utf8_lossy(), value: value.trim() }
+}
+
+// Returns the comma-separated items of all the headers with this name, in lower case.
+fn Head.items(self, name: Str) -> List<List<u8>> {
+  @headers
+    .filter(header => header.name.equals_no_case_ascii(name))
+    .flat_map(header => header.value.split(',').map(item => item.trim().lower_ascii()))
+}
+
+// Fails if the two ends of the connection could disagree about where the body ends.
+fn Head.declared_body(self) -> Body? {
+  lengths = @items("content-length")
+  if @items("transfer-encoding").last() is some(coding) {
+    if not lengths.is_empty() { fail Malformed {} }
+    return if coding == "chunked" { :chunked(:first_digit) } else { :until_close }
+  }
+
+  length = try lengths.first()
+  if lengths.any(other => other != length) { fail Malformed {} }
+  number = length.parse_digits(10) else fail Malformed {}
+  :sized(Size.of(number) else fail Malformed {})
+}
+
+fn Head.encode(self, connection_lines: Str) -> List<u8> {
+  var bytes = concat([@first_line, "\r\n"])
+  for header in @headers {
+    if connection_headers.any(name => header.name.equals_no_case_ascii(name)) { continue }
+    bytes += concat([header.name, ": ", header.value, "\r\n"])
+  }
+
+  bytes + concat([connection_lines, "\r\n"])
+}
