@@ -1,0 +1,121 @@
+// The HTTP proxy. Each connection carries one request, which waits at the gate, and then gets
+// either the server's response or a page.
+import net
+import tasks
+import ./gate { Gate, Ticket, Verdict }
+import ./heads { Request, Response }
+import ./pages { Page }
+import ./wire { Wire }
+
+pub data Options { server_port: net.Port, hold: Duration }
+
+// Browsers open connections ahead of need, so one may be silent for a long time.
+const head_timeout = 5m
+
+// How long to keep reading after a response. Closing with unread input would reset the connection,
+// and the client could lose the response.
+const linger = 2s
+
+// However a request's task ends, the supervisor doesn't go on waiting for it.
+unique type Visit { ticket: Ticket } cleanup Gate.leave(ticket)
+
+// Serves until the task is canceled, and then until each request has had its response.
+pub fn serve(listener: net.Conn, options: Options) {
+  tasks.workers(() => listener.next_client(), client => serve_client(client, options))
+}
+
+fn serve_client(client: net.Conn, options: Options) {
+  var input = Wire.new(client.id())
+  request = Request.parse(tasks.limit_waits(head_timeout, () => input.read_head())) catch e {
+    if e is heads.Malformed(_) {
+      send_response(client, pages.bad_request().encode(has_body: true))
+      hang_up(client)
+    }
+
+    return
+  }
+
+  // At shutdown the gate is closed, which releases a parked request without cutting off its page.
+  tasks.uncanceled(forever, () => {
+    answer(client, edit input, request, options)
+    hang_up(client)
+  })
+}
+
+fn answer(client: net.Conn, edit input: Wire, request: Request, options: Options) {
+  visit = Visit { ticket: Gate.arrive() }
+  match park(visit.ticket, options.hold) {
+    some(:forward) => forward(client, edit input, request, options.server_port)
+    some(:explain(problem)) => send_page(client, request, pages.explain(problem))
+    some(:shutting_down) => send_page(client, request, pages.shutting_down())
+    none => send_page(client, request, pages.timed_out(options.hold))
+  }
+}
+
+// Returns none if the gate has no verdict within `hold`.
+fn park(ticket: Ticket, hold: Duration) -> Verdict? {
+  next = tasks.limit_waits(hold, () => gate.stance_changed.wait_for_item(() => Gate.admit(ticket)))
+  if next is :ok(verdict) { verdict } else { none }
+}
+
+fn forward(client: net.Conn, edit input: Wire, request: Request, server_port: net.Port) {
+  server = net.connect("localhost", server_port) catch _ {
+    return send_page(client, request, pages.no_response())
+  }
+
+  // The two directions run at once, since a server may respond before it has read the body.
+  tasks.cancel_when_with(
+    edit input,
+    () => relay_response(server, client, request),
+    (edit from_client) => {
+      relay_request(edit from_client, server, request)
+      _ = tasks.sleep(forever)
+    },
+  )
+}
+
+// If the client leaves or its body is broken, the server's input ends, as it would with no proxy.
+fn relay_request(edit input: Wire, server: net.Conn, request: Request) {
+  {
+    server.add(request.encode())
+    input.copy_body(request.body, server)
+    wire.discard_input(input.conn)
+  } catch _ {}
+
+  Net.shutdown(server)
+}
+
+fn relay_response(server: net.Conn, client: net.Conn, request: Request) {
+  var output = Wire.new(server.id())
+  response = final_response(edit output, client, request) catch _ {
+    return send_page(client, request, pages.no_response())
+  }
+
+  send_response(client, response.encode())
+
+  // A reset keeps the client from taking part of a body for all of it.
+  output.copy_body(response.body, client) catch _ { net.reset(client) }
+}
+
+// Passes on any interim responses, and returns the one that follows them.
+fn final_response(edit output: Wire, client: net.Conn, request: Request) -> Response {
+  loop {
+    response = Response.parse(output.read_head(), request)
+    if not response.is_interim() { return response }
+    client.add(response.encode())
+  }
+}
+
+fn send_page(client: net.Conn, request: Request, page: Page) {
+  send_response(client, page.encode(has_body: not request.is_head))
+}
+
+// Begins the one response that a request gets. If the client has gone, there's nobody to tell.
+fn send_response(client: net.Conn, bytes: [u8]) {
+  client.add(bytes) catch _ {}
+}
+
+fn hang_up(client: net.Conn) {
+  Net.shutdown(client)
+  tasks.limit_waits(linger, () => wire.discard_input(client.id()))
+}

@@ -1,0 +1,48 @@
+// Reads HTTP messages from a connection.
+import net
+import ./body { Body }
+import ./heads
+
+const max_head_bytes = 256 << 10
+
+// The connection ended in the middle of a message, or before one.
+pub data CutOff {}
+
+// The receiving side of a connection, with the bytes that have arrived but aren't used yet.
+pub type Wire { pub readonly conn: net.ConnId, unread: List<u8> = [] }
+
+pub fn Wire.new(conn: net.ConnId) -> Wire { Wire { conn } }
+
+pub fn Wire.read_head(edit self) -> List<u8> {
+  loop {
+    if heads.size_of_head(@unread) is some(size) {
+      rest = @unread.split_off(size)
+      return replace(edit @unread, rest)
+    }
+
+    if @unread.size > max_head_bytes { fail heads.Malformed {} }
+    @unread += @conn.next() else fail CutOff {}
+  }
+}
+
+// Passes on exactly one body as it arrives, and nothing that follows it.
+pub fn Wire.copy_body(edit self, body: Body, to: net.Conn) {
+  var left = copy body
+  while not left.is_complete() {
+    if @unread.is_empty() {
+      @unread = @conn.next() else {
+        if left is :until_close { return }
+        fail CutOff {}
+      }
+    }
+
+    size = left.advance(@unread)
+    to.add(@unread[..size])
+    @unread.remove_range(0, size)
+  }
+}
+
+// Drops whatever arrives, until the connection ends or the wait is canceled.
+pub fn discard_input(conn: net.ConnId) {
+  while (conn.next() catch _ { none }) is not none {}
+}
