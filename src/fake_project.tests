@@ -1,12 +1,48 @@
-// A small project for the scenes to work on.
+// A small project for the scenes to work on. Its build compiles main.c to app, and its server
+// responds with what app and page.html held when it started.
+import io
 import net
 import tasks
 
-// A development server. It responds with `content`, and keeps its connections open, as real ones
-// do.
-pub fn serve(content: Str) -> u8 {
-  listener = net.listen("127.0.0.1", 3000) catch _ { return 1 }
-  tasks.workers(() => listener.next_client(), client => respond(client, content) catch _ {})
+pub const build_time = 2s
+pub const start_time = 1s
+pub const slow_request_time = 5s
+
+// Stands in for `sh -c COMMAND`.
+pub fn shell() -> u8 {
+  {
+    if Env.args().last() is some(command) and command == "compile" { compile() } else { serve() }
+  } catch e {
+    io.report(100, "the fake project failed: {e}")
+  }
+}
+
+fn compile() -> u8 {
+  io.append_lines("builds.log", "build\n")
+  source = io.read_text("main.c")
+  _ = tasks.sleep(if source == "endless" { 24h } else { build_time })
+  if source.contains("mistake") { return io.report(1, "main.c:1: expected <expression>") }
+  io.save("app", source)
+  0
+}
+
+// It keeps its connections open after a response, as real servers do.
+fn serve() -> u8 {
+  io.append_lines("starts.log", "start\n")
+  content = "{io.read_text("app")} {io.read_text("page.html")}"
+  if content.contains("crash") { return io.report(3, "no such table") }
+  listener = net.listen("127.0.0.1", 3000)
+  ready_at = Clock.monotonic() + start_time
+  tasks.workers(
+    () => listener.next_client(),
+    client => {
+      if Clock.monotonic() < ready_at {
+        client.add("HTTP/1.1 503 Starting\r\nContent-Length: 0\r\n\r\n") catch _ {}
+      } else {
+        respond(client, content) catch _ {}
+      }
+    },
+  )
   0
 }
 
@@ -22,6 +58,10 @@ fn respond(client: net.Conn, content: Str) {
         }
 
         client.add(ok(received))
+      }
+      "/slow" => {
+        _ = tasks.sleep(slow_request_time)
+        client.add(ok(content))
       }
       "/hang-up" => return
       else => client.add(ok(content))

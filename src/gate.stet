@@ -15,6 +15,7 @@ pub type Ticket = Size
 pub type Problem =
   | build_failed(ending: Text, output: Text)
   | server_ended(ending: Text, output: Text)
+  | port_taken(port: Int)
 
 pub type Stance = holding | serving(Version) | failed(Problem) | closed
 pub type Verdict = forward | explain(Problem) | shutting_down

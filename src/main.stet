@@ -5,29 +5,49 @@ import sockets
 import tasks
 import ./gate { Gate }
 import ./proxy
+import ./shell
+import ./supervisor
 
 // Rebuilds and restarts a development server on every save, and holds requests until it's ready.
 data Rebuild {
+  run: Text,                     // the shell command that runs your server
+  build: Text?,                  // the shell command that builds it
   port: net.Port = 8080,         // the port to point your browser at
-  server_port: net.Port = 3000,  // the port that your server listens on
+  server_port: net.Port = 3000,  // the port that your server listens on, which it gets as $PORT
+  probe: UrlPath = "/",          // what to request to see whether the server is ready
   hold: Limit = 2m,              // how long a request may stay parked
+  drain: Limit = 10s,            // how long active requests get to finish
 } where port != server_port, "--port and --server-port have to differ"
 
-Rebuild is cli.Cli
+Rebuild is cli.Cli {
+  run as "--run COMMAND"
+  build as "--build COMMAND"
+  probe as "--probe PATH"
+}
 
 type Limit = Duration where it > 0s, "has to be above 0"
+type UrlPath = Text where is_url_path(it), "has to be a path such as /health"
 
-fn run(options: Rebuild) {
-  listener = net.listen("127.0.0.1", options.port)
-  Log.line("rebuild: listening on http://127.0.0.1:{options.port}")
-  with Gate = gate.State.new(has_build: false) {
-    Gate.open(0)
+fn is_url_path(text: Str) -> Bool {
+  text.starts_with("/") and text.bytes.all(byte => byte is '!'..='~')
+}
+
+fn serve(options: Rebuild) {
+  Rebuild { run, build, port, server_port, probe, hold, drain } = options
+  listener = net.listen("127.0.0.1", port)
+  Log.line("rebuild: listening on http://127.0.0.1:{port}")
+  with Gate = gate.State.new(has_build: build is not none) {
     _ = tasks.all(
-      () => proxy.serve(listener, proxy.Options {
-        server_port: options.server_port,
-        hold: options.hold,
+      () => supervisor.run(supervisor.Options {
+        build,
+        run,
+        server_port,
+        probe_path: probe,
+        drain,
       }),
+      () => proxy.serve(listener, proxy.Options { server_port, hold }),
       () => {
+        // A signal ends this wait, and so does a failure of the supervisor.
         _ = tasks.sleep(forever)
         Gate.close()
       },
@@ -37,8 +57,9 @@ fn run(options: Rebuild) {
 
 fn main() -> u8 {
   options = cli.read<Rebuild>("rebuild") catch e { return cli.report(e) }
-  (exit_code, received) = sockets.until_signal([:int, :term, :hup], 10s, () => {
-    run(options) catch e { return io.report(1, "rebuild: {e}") }
+  time_to_exit = options.drain + shell.grace * 2
+  (exit_code, received) = sockets.until_signal([:int, :term, :hup], time_to_exit, () => {
+    serve(options) catch e { return io.report(1, "rebuild: {e}") }
     0
   })
 

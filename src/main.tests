@@ -1,34 +1,69 @@
-// These run the real main on a simulated machine.
+// These run the real main on a simulated machine, with the project in fake_project.tests.
+import tasks
 import server/scenarios {
-  anonymous, run_command, start_command, wait, write_bytes, write_bytes_until,
+  HostProcess, anonymous, read_file, run_command, start_command, wait, write_bytes_until,
+  write_file,
 }
 import ./fake_project
 
 with scenarios
 
-fn with_proxy(scene: fn()) {
-  scenarios.run(main, autostart: false, other_programs: _ => fake_project.serve("v1"), () => {
-    _ = start_command("", program: "sh")
-    _ = start_command("--port 8090")
-    wait(1s)
-    scene()
-  })
+const usual_options = "--port 8090 --build compile --run serve"
+
+fn in_project(scene: fn()) {
+  scenarios.run(
+    main,
+    autostart: false,
+    files: [("main.c", "v1"), ("page.html", "p1")],
+    other_programs: _ => fake_project.shell(),
+    scene,
+  )
 }
+
+// Returns once the proxy is listening, which is long before the first build ends.
+fn launch(more_options: Str = "") -> HostProcess {
+  process = start_command("{usual_options} {more_options}")
+  wait(200ms)
+  process
+}
+
+fn launch_until_ready(more_options: Str = "") -> HostProcess {
+  process = launch(more_options)
+  expect page() == "v1 p1"
+  process
+}
+
+fn get(path: Str) -> scenarios.Reply { anonymous().with_timeout(1m).get(path) }
+fn page() -> Text { get("/").body }
+fn count_lines(path: Str) -> Int { (read_file(path) else "").lines().size }
 
 // Sends bytes on a named connection, and returns all that comes back until it's closed.
 fn exchange(connection: Str, bytes: Str) -> Text {
-  write_bytes_until(connection, bytes, 30s, reply => reply.is_closed()).bytes().utf8_lossy()
+  write_bytes_until(connection, bytes, 1m, reply => reply.is_closed()).bytes().utf8_lossy()
 }
 
-test "a request reaches the server, and its connection is then closed" {
-  with_proxy(() => {
+// Makes a request, and returns the status of each response that it gets.
+fn statuses(connection: Str, path: Str = "/") -> List<Text> {
+  received = exchange(connection, "GET {path} HTTP/1.1\r\n\r\n")
+  received.split_text("HTTP/1.1 ").list()[1..].map(response => copy response.first_bytes(3))
+}
+
+fn after<T: Owned>(time: Duration, action: fn() -> T) -> T {
+  wait(time)
+  action()
+}
+
+test "a request waits for the first server, and its connection is then closed" {
+  in_project(() => {
+    _ = launch()
     expect exchange("browser", "GET / HTTP/1.1\r\n\r\n")
-      == "HTTP/1.1 200 OK\r\nContent-Length: 2\r\nConnection: close\r\n\r\nv1"
+      == "HTTP/1.1 200 OK\r\nContent-Length: 5\r\nConnection: close\r\n\r\nv1 p1"
   })
 }
 
 test "a body is passed on, but a request that follows it isn't" {
-  with_proxy(() => {
+  in_project(() => {
+    _ = launch()
     (header, body) =
       each(("Content-Length: 2", "hi"), ("Transfer-Encoding: chunked", "2\r\nhi\r\n0\r\n\r\n"))
     reply =
@@ -39,15 +74,69 @@ test "a body is passed on, but a request that follows it isn't" {
 }
 
 test "a request that isn't HTTP gets 400, and one that the server drops gets 502" {
-  with_proxy(() => {
+  in_project(() => {
+    _ = launch()
     expect exchange("browser", "hello\r\n\r\n").starts_with("HTTP/1.1 400 ")
-    expect anonymous().get("/hang-up").status() == 502
+    expect statuses("dropped", "/hang-up") == ["502"]
   })
 }
 
 test "a port that's taken is reported" {
-  with_proxy(() => {
-    second = run_command("--port 8090")
+  in_project(() => {
+    _ = launch()
+    second = run_command(usual_options)
     expect second.exit_code == 1 and second.stderr.contains("8090")
+  })
+}
+
+test "a server that was left on the port isn't taken for the new one" {
+  in_project(() => {
+    write_file("app", "v0")
+    leftover = start_command("serve", program: "sh")
+    _ = launch()
+    expect page().contains("Another program is listening on port 3000")
+    leftover.signal(:kill)
+    expect page() == "v1 p1"
+  })
+}
+
+test "a server that crashes has its output shown, and is started again for each reload" {
+  in_project(() => {
+    write_file("page.html", "crash")
+    _ = launch()
+    reply = get("/")
+    expect reply.status() == 502
+      and reply.contains("exit code 3")
+      and reply.contains("no such table")
+    expect after(1m, () => count_lines("starts.log")) == 1
+    expect statuses("reload") == ["502"] and count_lines("starts.log") == 2
+  })
+}
+
+test "each parked request gets one response when its time runs out" {
+  in_project(() => {
+    write_file("main.c", "endless")
+    _ = launch("--hold 5s")
+    expect tasks.map_index(3, n => statuses("tab {n}")).all(each => each == ["504"])
+  })
+}
+
+test "each parked request gets one response at shutdown" {
+  in_project(() => {
+    write_file("main.c", "endless")
+    process = launch()
+    (parked, _) = tasks.all(
+      () => tasks.map_index(3, n => statuses("tab {n}")),
+      () => after(1s, () => process.signal(:int)),
+    )
+    expect parked.all(each => each == ["503"]) and process.wait_for_exit(5s) == 130
+  })
+}
+
+test "an active request finishes at shutdown" {
+  in_project(() => {
+    process = launch_until_ready()
+    (active, _) = tasks.all(() => get("/slow").body, () => after(1s, () => process.signal(:term)))
+    expect active == "v1 p1" and process.wait_for_exit(5s) == 143
   })
 }

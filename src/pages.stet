@@ -18,6 +18,11 @@ pub fn explain(problem: Problem) -> Page {
       advice: "It ended with {ending}. Reload to start it again.",
       output,
     }
+    :port_taken(port) => Page {
+      status: "502 Bad Gateway",
+      title: "The server's port is taken",
+      advice: "Another program is listening on port {port}. Stop it, and reload.",
+    }
   }
 }
 
@@ -52,6 +57,9 @@ pub fn bad_request() -> Page {
     advice: "This isn't a valid HTTP/1.1 request, or its headers are too large.",
   }
 }
+
+// Returns the page's gist, for the terminal.
+pub fn Page.summary(self) -> Text { "{@title}. {@advice}" }
 
 const style: Html = embed "style.html"
 

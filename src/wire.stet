@@ -1,4 +1,5 @@
 // Reads HTTP messages from a connection.
+import error
 import net
 import ./body { Body }
 import ./heads
@@ -27,6 +28,14 @@ pub fn Wire.read_head(edit self) -> List<u8> {
 
 // Passes on exactly one body as it arrives, and nothing that follows it.
 pub fn Wire.copy_body(edit self, body: Body, to: net.Conn) {
+  @read_body(body, piece => to.add(piece))
+}
+
+pub fn Wire.skip_body(edit self, body: Body) {
+  @read_body(body, _ => {})
+}
+
+fn Wire.read_body(edit self, body: Body, on_piece: fn([u8]) fails error.Error) {
   var left = copy body
   while not left.is_complete() {
     if @unread.is_empty() {
@@ -37,7 +46,7 @@ pub fn Wire.copy_body(edit self, body: Body, to: net.Conn) {
     }
 
     size = left.advance(@unread)
-    to.add(@unread[..size])
+    on_piece(@unread[..size])
     @unread.remove_range(0, size)
   }
 }

@@ -1,0 +1,106 @@
+// Builds the project and runs its server, and reports both to the gate.
+import net
+import system
+import tasks
+import ./gate { Gate, Problem, Version }
+import ./pages
+import ./probe
+import ./shell { Job }
+
+pub data Options {
+  build: Text?,
+  run: Text,
+  server_port: net.Port,
+  probe_path: Text,
+  drain: Duration,
+}
+
+// A port may be released a little after the command that held it has ended, as a container's is.
+const port_patience = 2s
+
+type Supervisor { options: Options }
+
+// Works until the task is canceled, and leaves nothing running.
+pub fn run(options: Options) {
+  var supervisor = Supervisor { options }
+  while not tasks.is_canceled() { supervisor.step() }
+}
+
+fn Supervisor.step(edit self) {
+  if Gate.current_stance() is not :holding {
+    _ = gate.stance_changed.wait_until(() => Gate.current_stance() is :holding)
+  } else if Gate.needs_build() {
+    @build()
+  } else {
+    @serve()
+  }
+}
+
+fn Supervisor.build(edit self) {
+  command = @options.build else panic("nothing needs a build unless there's a command for it")
+  version = Gate.latest_version()
+  Log.line("rebuild: building")
+  var job = shell.start(command, @options.server_port)
+  job.follow()
+  match job.ending {
+    none => job.stop()
+    some(:exited(0)) => Gate.record_build(version)
+    some(ending) => report(version, :build_failed(ending.describe(), job.output()))
+  }
+}
+
+// Runs one server from its start to its end.
+fn Supervisor.serve(edit self) {
+  version = Gate.latest_version()
+  port = @options.server_port
+
+  // Otherwise a copy that was left running would be taken for the new server.
+  if not probe.wait_until_free(port, port_patience) {
+    if not tasks.is_canceled() { report(version, :port_taken(port.number())) }
+    return
+  }
+
+  Log.line("rebuild: starting the server")
+  var server = shell.start(@options.run, port)
+  tasks.cancel_when(
+    () => server.follow(),
+    () => {
+      if probe.wait_for_answer(port, @options.probe_path) {
+        Gate.open(version)
+        Log.line("rebuild: ready")
+      }
+
+      _ = tasks.sleep(forever)
+    },
+  )
+
+  if server.ending is some(ending) {
+    return report(version, :server_ended(ending.describe(), server.output()))
+  }
+
+  drain(edit server, @options.drain)
+  server.stop()
+}
+
+// Gives the active requests up to `limit` to finish, even at shutdown.
+fn drain(edit server: Job, limit: Duration) {
+  tasks.uncanceled(
+    limit,
+    () => tasks.cancel_when(
+      () => server.follow(),
+      () => {
+        _ = gate.request_left.wait_until(() => Gate.active_count() == 0)
+      },
+    ),
+  )
+
+  count = Gate.active_count()
+  if count > 0 {
+    Log.line("rebuild: cutting off {count.with_noun("request", "requests")}")
+  }
+}
+
+fn report(version: Version, problem: Problem) {
+  Gate.report(version, problem)
+  Log.line("rebuild: {system.unquoted_line(pages.explain(problem).summary())}")
+}
