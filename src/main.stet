@@ -4,6 +4,7 @@ import net
 import sockets
 import tasks
 import ./gate { Gate }
+import ./patterns { Patterns }
 import ./proxy
 import ./shell
 import ./supervisor
@@ -12,16 +13,27 @@ import ./supervisor
 data Rebuild {
   run: Text,                     // the shell command that runs your server
   build: Text?,                  // the shell command that builds it
+  build_on: List<Text>,          // files that need a build and a restart, such as '*.go'
+  restart_on: List<Text>,        // files that only need a restart
+  ignore: List<Text>,            // files that need nothing, such as those that the build writes
   port: net.Port = 8080,         // the port to point your browser at
   server_port: net.Port = 3000,  // the port that your server listens on, which it gets as $PORT
   probe: UrlPath = "/",          // what to request to see whether the server is ready
   hold: Limit = 2m,              // how long a request may stay parked
   drain: Limit = 10s,            // how long active requests get to finish
-} where port != server_port, "--port and --server-port have to differ"
+}
+  where not (build_on.is_empty() and restart_on.is_empty()),
+    "say what to watch, with --build-on or --restart-on",
+    build is not none or build_on.is_empty(), "--build-on needs --build",
+    port != server_port, "--port and --server-port have to differ",
+    port.number() != 0 and server_port.number() != 0, "a port can't be 0"
 
 Rebuild is cli.Cli {
   run as "--run COMMAND"
   build as "--build COMMAND"
+  build_on as "--build-on PATTERN"
+  restart_on as "--restart-on PATTERN"
+  ignore as "--ignore PATTERN"
   probe as "--probe PATH"
 }
 
@@ -32,19 +44,14 @@ fn is_url_path(text: Str) -> Bool {
   text.starts_with("/") and text.bytes.all(byte => byte is '!'..='~')
 }
 
-fn serve(options: Rebuild) {
-  Rebuild { run, build, port, server_port, probe, hold, drain } = options
+fn serve(options: Rebuild, watched: Patterns) {
+  Rebuild { run, build, port, server_port, probe, hold, drain, .. } = options
+  commands = supervisor.Options { build, run, server_port, probe_path: probe, drain }
   listener = net.listen("127.0.0.1", port)
   Log.line("rebuild: listening on http://127.0.0.1:{port}")
   with Gate = gate.State.new(has_build: build is not none) {
     _ = tasks.all(
-      () => supervisor.run(supervisor.Options {
-        build,
-        run,
-        server_port,
-        probe_path: probe,
-        drain,
-      }),
+      () => supervisor.run(commands, watched),
       () => proxy.serve(listener, proxy.Options { server_port, hold }),
       () => {
         // A signal ends this wait, and so does a failure of the supervisor.
@@ -57,9 +64,13 @@ fn serve(options: Rebuild) {
 
 fn main() -> u8 {
   options = cli.read<Rebuild>("rebuild") catch e { return cli.report(e) }
+  watched = Patterns.read(options.build_on, options.restart_on, options.ignore) catch e {
+    return cli.report(cli.invalid("rebuild", "{e.pattern}: {e.reason}"))
+  }
+
   time_to_exit = options.drain + shell.grace * 2
   (exit_code, received) = sockets.until_signal([:int, :term, :hup], time_to_exit, () => {
-    serve(options) catch e { return io.report(1, "rebuild: {e}") }
+    serve(options, watched) catch e { return io.report(1, "rebuild: {e}") }
     0
   })
 

@@ -1,4 +1,5 @@
 // These run the real main on a simulated machine, with the project in fake_project.tests.
+import io
 import tasks
 import server/scenarios {
   HostProcess, anonymous, read_file, run_command, start_command, wait, write_bytes_until,
@@ -8,7 +9,7 @@ import ./fake_project
 
 with scenarios
 
-const usual_options = "--port 8090 --build compile --run serve"
+const usual_options = "--port 8090 --build compile --run serve --build-on *.c --restart-on *.html"
 
 fn in_project(scene: fn()) {
   scenarios.run(
@@ -138,5 +139,110 @@ test "an active request finishes at shutdown" {
     process = launch_until_ready()
     (active, _) = tasks.all(() => get("/slow").body, () => after(1s, () => process.signal(:term)))
     expect active == "v1 p1" and process.wait_for_exit(5s) == 143
+  })
+}
+
+// Saves a file, and leaves just enough time for that to be noticed.
+fn save(path: Str, contents: Str) {
+  write_file(path, contents)
+  wait(20ms)
+}
+
+test "a change gets a build, a restart or nothing, as its path says" {
+  in_project(() => {
+    _ = launch_until_ready("--ignore vendor.c")
+    (path, expected, builds, starts) = each(
+      ("main.c", "new p1", 2, 2),
+      ("page.html", "v1 new", 1, 2),
+      ("notes.txt", "v1 p1", 1, 1),
+      ("vendor.c", "v1 p1", 1, 1),
+    )
+    save(path, "new")
+    expect page() == expected
+    wait(1m)
+    expect count_lines("builds.log") == builds and count_lines("starts.log") == starts
+  })
+}
+
+test "an active request finishes on the old server, while new ones wait for the new one" {
+  in_project(() => {
+    _ = launch_until_ready()
+    (active, parked) = tasks.all(
+      () => get("/slow").body,
+      () => {
+        wait(1s)
+        save("main.c", "v2")
+        tasks.map_index(5, _ => page())
+      },
+    )
+    expect active == "v1 p1" and parked.all(body => body == "v2 p1")
+  })
+}
+
+test "an active request that outlasts --drain is cut off, with one response" {
+  in_project(() => {
+    _ = launch_until_ready("--drain 1s")
+    (active, _) =
+      tasks.all(() => statuses("tab", "/slow"), () => after(1s, () => save("main.c", "v2")))
+    expect active == ["502"] and page() == "v2 p1"
+  })
+}
+
+test "a save during the build, or while the server starts, is included" {
+  in_project(() => {
+    _ = launch_until_ready()
+    save("main.c", "v2")
+    (path, expected) = each(("main.c", "new p1"), ("page.html", "v2 new"))
+    (body, _) = tasks.all(page, () => after(each(1s, 2500ms), () => save(path, "new")))
+    expect body == expected
+  })
+}
+
+test "a failed build is shown until it's mended, and a restart doesn't bring back the old code" {
+  in_project(() => {
+    _ = launch_until_ready()
+    save("main.c", "a mistake")
+    for reply in tasks.map_index(3, _ => get("/")) + [get("/")] {
+      expect reply.status() == 500 and reply.body.contains("main.c:1: expected &lt;expression&gt;")
+    }
+
+    expect count_lines("builds.log") == 2
+    save("page.html", "p2")
+    expect get("/").status() == 500
+    save("main.c", "v2")
+    expect page() == "v2 p2"
+  })
+}
+
+test "a burst of saves gets one build" {
+  in_project(() => {
+    _ = launch_until_ready()
+    for n in 2..=9 { save("main.c", "v{n}") }
+    expect page() == "v9 p1" and count_lines("builds.log") == 2
+  })
+}
+
+test "moving a folder away is a change only if it held a file that matters" {
+  in_project(() => {
+    (file, builds) = each(("lib/deep/list.c", 2), ("lib/deep/notes.txt", 1))
+    write_file(file, "")
+    _ = launch_until_ready("--ignore attic")
+    scenarios.main_host().run_function(() => io.rename("lib", "attic") catch e { panic("{e}") })
+    expect after(10s, () => count_lines("builds.log")) == builds
+  })
+}
+
+test "a command line that makes no sense is refused" {
+  in_project(() => {
+    (arguments, message) = each(
+      ("--run serve", "say what to watch"),
+      ("--run serve --build-on *.c", "--build-on needs --build"),
+      ("--run serve --restart-on !x", "!x"),
+      ("--run serve --restart-on *.py --port 3000", "have to differ"),
+      ("--run serve --restart-on *.py --port 0", "can't be 0"),
+      ("--run serve --restart-on *.py --probe health", "has to be a path"),
+    )
+    result = run_command(arguments)
+    expect result.exit_code == 2 and result.stderr.contains(message)
   })
 }

@@ -1,11 +1,13 @@
-// Builds the project and runs its server, and reports both to the gate.
+// Builds the project and runs its server, again after each save, and reports both to the gate.
 import net
 import system
 import tasks
 import ./gate { Gate, Problem, Version }
 import ./pages
+import ./patterns { Patterns }
 import ./probe
 import ./shell { Job }
+import ./tree { Tree }
 
 pub data Options {
   build: Text?,
@@ -18,17 +20,19 @@ pub data Options {
 // A port may be released a little after the command that held it has ended, as a container's is.
 const port_patience = 2s
 
-type Supervisor { options: Options }
+type Supervisor { options: Options, tree: Tree }
 
 // Works until the task is canceled, and leaves nothing running.
-pub fn run(options: Options) {
-  var supervisor = Supervisor { options }
+pub fn run(options: Options, patterns: Patterns) {
+  var supervisor = Supervisor { options, tree: Tree.open(patterns) }
   while not tasks.is_canceled() { supervisor.step() }
 }
 
 fn Supervisor.step(edit self) {
+  @tree.settle()
+  if tasks.is_canceled() { return }
   if Gate.current_stance() is not :holding {
-    _ = gate.stance_changed.wait_until(() => Gate.current_stance() is :holding)
+    @wait_after_problem()
   } else if Gate.needs_build() {
     @build()
   } else {
@@ -36,12 +40,32 @@ fn Supervisor.step(edit self) {
   }
 }
 
+// Waits for a save, or for a request that asks for another try.
+fn Supervisor.wait_after_problem(edit self) {
+  tasks.cancel_when(
+    () => @wait_for_save(),
+    () => {
+      _ = gate.stance_changed.wait_until(() => Gate.current_stance() is :holding)
+    },
+  )
+}
+
+fn Supervisor.wait_for_save(edit self) {
+  if @tree.wait_for_change() is some(path) { Log.line("rebuild: {path} changed") }
+}
+
 fn Supervisor.build(edit self) {
   command = @options.build else panic("nothing needs a build unless there's a command for it")
   version = Gate.latest_version()
   Log.line("rebuild: building")
   var job = shell.start(command, @options.server_port)
-  job.follow()
+  tasks.cancel_when_with(
+    edit job,
+    () => {
+      while @tree.wait_for_change() is not none {}
+    },
+    (edit build) => build.follow(),
+  )
   match job.ending {
     none => job.stop()
     some(:exited(0)) => Gate.record_build(version)
@@ -49,10 +73,11 @@ fn Supervisor.build(edit self) {
   }
 }
 
-// Runs one server from its start to its end.
+// Runs one server, until a save makes it old or it ends by itself.
 fn Supervisor.serve(edit self) {
   version = Gate.latest_version()
   port = @options.server_port
+  probe_path = copy @options.probe_path
 
   // Otherwise a copy that was left running would be taken for the new server.
   if not probe.wait_until_free(port, port_patience) {
@@ -62,15 +87,17 @@ fn Supervisor.serve(edit self) {
 
   Log.line("rebuild: starting the server")
   var server = shell.start(@options.run, port)
-  tasks.cancel_when(
-    () => server.follow(),
-    () => {
-      if probe.wait_for_answer(port, @options.probe_path) {
-        Gate.open(version)
-        Log.line("rebuild: ready")
-      }
-
-      _ = tasks.sleep(forever)
+  tasks.cancel_when_with(
+    edit server,
+    () => @wait_for_save(),
+    (edit running) => {
+      tasks.cancel_when(
+        () => running.follow(),
+        () => {
+          open_when_ready(version, port, probe_path)
+          _ = tasks.sleep(forever)
+        },
+      )
     },
   )
 
@@ -80,6 +107,12 @@ fn Supervisor.serve(edit self) {
 
   drain(edit server, @options.drain)
   server.stop()
+}
+
+fn open_when_ready(version: Version, port: net.Port, probe_path: Str) {
+  if not probe.wait_for_answer(port, probe_path) { return }
+  Gate.open(version)
+  if Gate.current_stance() is :serving(_) { Log.line("rebuild: ready") }
 }
 
 // Gives the active requests up to `limit` to finish, even at shutdown.
