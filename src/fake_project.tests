@@ -20,7 +20,10 @@ pub fn shell() -> u8 {
 fn compile() -> u8 {
   io.append_lines("builds.log", "build\n")
   source = io.read_text("main.c")
+  if source.contains("generate") { io.save("generated.c", "from {source}") }
+  if source.contains("stamp") { io.save("stamp.c", "{Clock.now()}") }
   _ = tasks.sleep(if source == "endless" { 24h } else { build_time })
+  if source.contains("stamp") { io.save("stamp.html", "{Clock.now()}") }
   if source.contains("mistake") { return io.report(1, "main.c:1: expected <expression>") }
   io.save("app", source)
   0

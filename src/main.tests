@@ -246,3 +246,42 @@ test "a command line that makes no sense is refused" {
     expect result.exit_code == 2 and result.stderr.contains(message)
   })
 }
+
+test "ignored files that the build writes, and ones that need a restart, start no more work" {
+  in_project(() => {
+    _ = launch_until_ready("--ignore generated.c --ignore stamp.c")
+    (source, status, starts) = each(("generate, stamp", 200, 2), ("stamp, mistake", 500, 1))
+    save("main.c", source)
+    expect get("/").status() == status
+    wait(1m)
+    expect count_lines("builds.log") == 2 and count_lines("starts.log") == starts
+  })
+}
+
+test "a generated file that isn't ignored only costs a build when its contents change" {
+  in_project(() => {
+    write_file("main.c", "generate v1")
+    write_file("generated.c", "from generate v1")
+    _ = launch()
+    expect page() == "generate v1 p1" and after(1m, () => count_lines("builds.log")) == 1
+    save("main.c", "generate v2")
+    expect page() == "generate v2 p1" and after(1m, () => count_lines("builds.log")) == 3
+  })
+}
+
+test "a save that's undone during a build gets another, since the build may have read it" {
+  in_project(() => {
+    _ = launch()
+    for source in ["v2", "v1"] { after(500ms, () => save("main.c", source)) }
+    expect page() == "v1 p1" and count_lines("builds.log") == 2
+  })
+}
+
+test "the failure of a build isn't shown if its mistake has been mended meanwhile" {
+  in_project(() => {
+    write_file("main.c", "a mistake")
+    _ = launch()
+    (body, _) = tasks.all(page, () => after(1s, () => save("main.c", "v2")))
+    expect body == "v2 p1"
+  })
+}

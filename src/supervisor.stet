@@ -59,17 +59,16 @@ fn Supervisor.build(edit self) {
   version = Gate.latest_version()
   Log.line("rebuild: building")
   var job = shell.start(command, @options.server_port)
-  tasks.cancel_when_with(
-    edit job,
-    () => {
-      while @tree.wait_for_change() is not none {}
-    },
-    (edit build) => build.follow(),
-  )
-  match job.ending {
-    none => job.stop()
-    some(:exited(0)) => Gate.record_build(version)
-    some(ending) => report(version, :build_failed(ending.describe(), job.output()))
+  tasks.cancel_when_with(edit job, () => @tree.watch_build(), (edit build) => build.follow())
+  ending = job.ending else return job.stop()
+
+  // If files changed meanwhile, the gate disregards this build, however it ended.
+  changed = @tree.finish_build()
+  if changed.first() is some(path) { Log.line("rebuild: {path} changed during the build") }
+  if ending is :exited(0) {
+    Gate.record_build(version)
+  } else {
+    report(version, :build_failed(ending.describe(), job.output()))
   }
 }
 
@@ -135,5 +134,7 @@ fn drain(edit server: Job, limit: Duration) {
 
 fn report(version: Version, problem: Problem) {
   Gate.report(version, problem)
-  Log.line("rebuild: {system.unquoted_line(pages.explain(problem).summary())}")
+  if Gate.current_stance() is :failed(_) {
+    Log.line("rebuild: {system.unquoted_line(pages.explain(problem).summary())}")
+  }
 }

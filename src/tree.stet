@@ -4,6 +4,7 @@ import file_watch
 import io
 import system
 import tasks
+import ./contents { Contents }
 import ./gate { Gate }
 import ./patterns { Patterns }
 
@@ -13,20 +14,29 @@ const quiet_time = 50ms
 // Files that are never still don't hold up the work for longer than this.
 const max_settling_time = 2s
 
+// How long a file has to stay as it is during a build for those contents to count. Steps that
+// follow each other more quickly, such as generating a file and then formatting it, count as one.
+const still_time = 100ms
+
+// The latest event on a file.
+data Touch { at: MonotonicTime, is_mid_write: Bool }
+
 pub type Tree {
   patterns: Patterns,
   watch: file_watch.TreeWatch,
   // The files that matter, as they were last seen.
-  known: Set<Text> = Set(),
+  known: Map<Text, Contents> = Map(),
   // The files that matter and have had an event since they were last seen.
-  touched: Set<Text> = Set(),
+  touched: Map<Text, Touch> = Map(),
+  // The files that need a build, and whose contents have changed since this build began.
+  changed_in_build: Set<Text> = Set(),
 }
 
 pub fn Tree.open(patterns: Patterns) -> Tree {
   // The watch begins before the listing, so that no change can fall between the two.
   watch = file_watch.watch_tree_filtered(".", [], (name, _) => is_ignored(patterns, name))
   var tree = Tree { patterns, watch }
-  for path in tree.list_files() { tree.look_at(path) }
+  for path in tree.list_files() { _ = tree.look_at(path) }
   tree
 }
 
@@ -51,15 +61,54 @@ pub fn Tree.settle(edit self) {
     while tasks.limit_waits(quiet_time, () => @wait_for_change()) is not none {}
   })
 
-  for path in @touched.keys() { @look_at(path) }
+  for path in @touched.keys() { _ = @look_at(path) }
+}
+
+// Watches during a build, until the task is canceled. An event doesn't say who caused it, so here a
+// file only counts as changed if its contents have. Files are compared as the build goes on, since
+// it may have read a save that's undone before it ends.
+pub fn Tree.watch_build(edit self) {
+  while not tasks.is_canceled() {
+    _ = tasks.limit_waits(still_time, () => @read_events())
+    now = Clock.monotonic()
+    @compare(@touched.filter_map((path, touch) => {
+      if not touch.is_mid_write and now - touch.at >= still_time { copy path } else { none }
+    }))
+  }
+}
+
+// Tells the gate about the files that changed during a build which has now ended, and returns them.
+pub fn Tree.finish_build(edit self) -> List<Text> {
+  // The build's last events are already queued, and mustn't be taken for saves that came after it.
+  tasks.limit_waits(max_settling_time, () => {
+    while tasks.limit_waits(5ms, () => @read_events()) is not none {}
+  })
+
+  @compare(@touched.keys())
+  changed = replace(edit @changed_in_build, Set()).keys()
+  if not changed.is_empty() { Gate.notice(:build) }
+  changed
+}
+
+// A change that only needs a restart is left out, since the server starts after the build anyway.
+fn Tree.compare(edit self, paths: [Text]) {
+  for path in paths {
+    if @look_at(path) and @patterns.need(path) is :build { @changed_in_build.add(path) }
+  }
 }
 
 // Waits for events, and returns the files that matter among those that they touch.
 fn Tree.read_events(edit self) -> List<Text>? {
   events = try @watch.next_skipping((name, _) => is_ignored(@patterns, name))
-  var paths = List<Text>(), gone_folders = Set<Text>()
+  var paths = List<Text>(), gone_folders = Set<Text>(), mid_write = Set<Text>()
   for event in events {
     path = system.decode_file_name(event.name)
+    if event.kind is :created | :written {
+      mid_write.add(path)
+    } else {
+      mid_write.swap_remove(path)
+    }
+
     match event.kind {
       :watch_ended => fail error.other("the working folder was moved or removed")
       :events_lost => paths += @known.keys() + @list_files()
@@ -78,7 +127,11 @@ fn Tree.read_events(edit self) -> List<Text>? {
       .filter(path => patterns.is_or_is_below(path, place => gone_folders.has(place)))
   }
 
-  @touched.extend(paths)
+  at = Clock.monotonic()
+  for path in paths {
+    @touched[path] = Touch { at, is_mid_write: mid_write.has(path) }
+  }
+
   paths
 }
 
@@ -99,10 +152,11 @@ fn Tree.list_files(self) -> List<Text> {
     .map(entry => copy entry.name)
 }
 
-fn Tree.look_at(edit self, path: Str) {
+// Records what the file holds now, and returns whether that's different from before.
+fn Tree.look_at(edit self, path: Str) -> Bool {
+  now = tasks.uncanceled(forever, () => contents.read(path))
+  before = @known.swap_remove(path) else :missing
+  if now is not :missing { @known[path] = now }
   @touched.swap_remove(path)
-  top: Path = "."
-  file = top.inside(path) else panic("a watch and a listing only name what's below the top")
-  stat = io.stat_no_follow(file) catch io.Error { reason: :not_folder | :denied, .. } { none }
-  if stat is none { @known.swap_remove(path) } else { @known.add(path) }
+  now != before
 }

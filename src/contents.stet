@@ -1,0 +1,39 @@
+// Sums up what a file holds, to tell a real change from a rewrite of the same bytes.
+import file_details
+import io
+import system
+import xxh
+
+pub type Contents =
+  | missing
+  | bytes(hash: u64)
+  | link(target: List<u8>)
+  // A pipe or a device, or a file that couldn't be read. It's compared by its size and time.
+  | unread(io.Stat)
+
+pub fn read(path: Str) -> Contents {
+  top: Path = "."
+  file = top.inside(path) else panic("a watch and a listing only name what's below the top")
+
+  // A build can't find a file that's behind a locked folder either.
+  found = io.stat_no_follow(file) catch io.Error { reason: :not_folder | :denied | :link, .. } {
+    none
+  }
+
+  stat = found else return :missing
+  {
+    match stat.kind {
+      :file => :bytes(hash_of(file))
+      :link => :link(file_details.link_target(file))
+      else => :unread(stat)
+    }
+  } catch _ {
+    :unread(stat)
+  }
+}
+
+fn hash_of(file: Path) -> u64 {
+  var hash = xxh.Xxh64.new()
+  io.open(file).read_with(chunk => hash.add(chunk))
+  hash.digest()
+}
