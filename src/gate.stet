@@ -16,6 +16,7 @@ pub type Problem =
   | build_failed(ending: Text, output: Text)
   | server_ended(ending: Text, output: Text)
   | port_taken(port: Int)
+  | builds_never_end(paths: List<Text>)
 
 pub type Stance = holding | serving(Version) | failed(Problem) | closed
 pub type Verdict = forward | explain(Problem) | shutting_down

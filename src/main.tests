@@ -285,3 +285,27 @@ test "the failure of a build isn't shown if its mistake has been mended meanwhil
     expect body == "v2 p1"
   })
 }
+
+test "a build that keeps triggering itself stops, and the page names the file" {
+  in_project(() => {
+    write_file("main.c", "stamp")
+    _ = launch()
+    reply = get("/")
+    expect reply.status() == 500 and reply.body.contains("<pre>stamp.c</pre>")
+    expect after(1m, () => count_lines("builds.log")) == 4
+    expect get("/").status() == 500 and after(1m, () => count_lines("builds.log")) == 5
+    save("main.c", "v2")
+    expect page() == "v2 p1"
+  })
+}
+
+test "a person who saves during many builds in a row gets the last save" {
+  in_project(() => {
+    _ = launch()
+    (body, _) = tasks.all(page, () => {
+      for n in 2..=20 { after(900ms, () => save("main.c", "v{n}")) }
+    })
+
+    expect body == "v20 p1"
+  })
+}

@@ -23,6 +23,12 @@ pub fn explain(problem: Problem) -> Page {
       title: "The server's port is taken",
       advice: "Another program is listening on port {port}. Stop it, and reload.",
     }
+    :builds_never_end(paths) => Page {
+      status: "500 Internal Server Error",
+      title: "Files keep changing during the build",
+      advice: "If the build writes them, list them with --ignore. Otherwise, reload to build again.",
+      output: paths.join("\n"),
+    }
   }
 }
 

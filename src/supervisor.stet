@@ -20,7 +20,18 @@ pub data Options {
 // A port may be released a little after the command that held it has ended, as a container's is.
 const port_patience = 2s
 
-type Supervisor { options: Options, tree: Tree }
+// After this many builds in a row that were outdated before they ended, the build is probably
+// triggering itself. There's a pause before the last one, in which a person who is saving often
+// can show that it isn't.
+const max_outdated_builds = 4
+const pause_before_last_build = 2s
+
+type Supervisor {
+  options: Options,
+  tree: Tree,
+  // How many builds in a row were outdated, with no save between them.
+  outdated_builds: Size = 0,
+}
 
 // Works until the task is canceled, and leaves nothing running.
 pub fn run(options: Options, patterns: Patterns) {
@@ -51,7 +62,9 @@ fn Supervisor.wait_after_problem(edit self) {
 }
 
 fn Supervisor.wait_for_save(edit self) {
-  if @tree.wait_for_change() is some(path) { Log.line("rebuild: {path} changed") }
+  path = @tree.wait_for_change() else return
+  Log.line("rebuild: {path} changed")
+  @outdated_builds = 0
 }
 
 fn Supervisor.build(edit self) {
@@ -61,15 +74,30 @@ fn Supervisor.build(edit self) {
   var job = shell.start(command, @options.server_port)
   tasks.cancel_when_with(edit job, () => @tree.watch_build(), (edit build) => build.follow())
   ending = job.ending else return job.stop()
-
-  // If files changed meanwhile, the gate disregards this build, however it ended.
   changed = @tree.finish_build()
-  if changed.first() is some(path) { Log.line("rebuild: {path} changed during the build") }
+  if not changed.is_empty() { return @handle_outdated_build(changed) }
+  @outdated_builds = 0
   if ending is :exited(0) {
     Gate.record_build(version)
   } else {
     report(version, :build_failed(ending.describe(), job.output()))
   }
+}
+
+fn Supervisor.handle_outdated_build(edit self, changed: List<Text>) {
+  require not changed.is_empty()
+
+  Log.line("rebuild: {changed[0]} changed during the build")
+  @outdated_builds += 1
+  if @outdated_builds >= max_outdated_builds {
+    return report(Gate.latest_version(), :builds_never_end(changed))
+  }
+
+  is_last = @outdated_builds == max_outdated_builds - 1
+  tasks.limit_waits(
+    if is_last { pause_before_last_build } else { tree.quiet_time },
+    () => @wait_for_save(),
+  )
 }
 
 // Runs one server, until a save makes it old or it ends by itself.

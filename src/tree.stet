@@ -9,7 +9,7 @@ import ./gate { Gate }
 import ./patterns { Patterns }
 
 // A save is often several writes, so work begins when the files have been still for this long.
-const quiet_time = 50ms
+pub const quiet_time = 50ms
 
 // Files that are never still don't hold up the work for longer than this.
 const max_settling_time = 2s
