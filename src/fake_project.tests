@@ -66,6 +66,12 @@ fn respond(client: net.Conn, content: Str) {
         _ = tasks.sleep(slow_request_time)
         client.add(ok(content))
       }
+      "/events" =>
+        client.add("HTTP/1.1 200 OK\r\nContent-Type: text/event-stream\r\n\r\ndata: 1\n\n")
+      "/socket" => {
+        client.add("HTTP/1.1 101 OK\r\nConnection: Upgrade\r\nUpgrade: websocket\r\n\r\nhello")
+        while client.next() is some(frame) { client.add(frame) }
+      }
       "/hang-up" => return
       else => client.add(ok(content))
     }

@@ -1,7 +1,8 @@
 // Reads the heads of HTTP/1.1 messages, and writes them out again for the next hop.
 //
 // Every head that's written asks for its connection to be closed. So each request comes on a
-// connection of its own, and none can follow an earlier one to the old server.
+// connection of its own, and none can follow an earlier one to the old server. For the same reason,
+// a connection may become a WebSocket, but not HTTP/2 or anything else.
 import ./body { Body }
 
 pub data Malformed {}
@@ -14,6 +15,9 @@ pub type Response { pub readonly status: Int, pub readonly body: Body, head: Hea
 
 // These describe one connection, so they aren't passed on.
 const connection_headers: [Str] = ["connection", "keep-alive", "proxy-connection", "upgrade"]
+
+const close_line = "Connection: close\r\n"
+const upgrade_lines = "Connection: Upgrade\r\nUpgrade: websocket\r\n"
 
 // Returns the size of the head at the start of `bytes`, or none if it isn't all there.
 pub fn size_of_head(bytes: [u8]) -> Size? {
@@ -37,23 +41,37 @@ pub fn Request.parse(bytes: [u8]) -> Request {
   Request { is_head: method == "HEAD", body, head }
 }
 
-pub fn Request.encode(self) -> List<u8> { @head.encode("Connection: close\r\n") }
+pub fn Request.wants_websocket(self) -> Bool { @body.is_complete() and @head.names_websocket() }
+
+pub fn Request.encode(self) -> List<u8> {
+  @head.encode(if @wants_websocket() { upgrade_lines } else { close_line })
+}
 
 pub fn Response.parse(bytes: [u8], request: Request) -> Response {
   head = Head.parse(bytes)
   [version, code, ..] = head.first_line.split(' ').list() else fail Malformed {}
   status = code.to_int() else fail Malformed {}
   if not is_http_1(version) or not (100 <= status <= 999) { fail Malformed {} }
+  if status == 101 and not request.wants_websocket() { fail Malformed {} }
   has_no_body = request.is_head or status is 100..=199 | 204 | 304
   body: Body = if has_no_body { :sized(0) } else { head.declared_body() else :until_close }
   Response { status, body, head }
 }
 
 // Whether the real response is still to come, as after "100 Continue".
-pub fn Response.is_interim(self) -> Bool { @status < 200 }
+pub fn Response.is_interim(self) -> Bool { @status < 200 and not @opens_websocket() }
+
+pub fn Response.opens_websocket(self) -> Bool { @status == 101 }
+
+// Whether it's meant to stay open, so that there's no use in waiting for it to finish.
+pub fn Response.is_stream(self) -> Bool {
+  @opens_websocket()
+    or @head.items("content-type").any(item => item.starts_with("text/event-stream"))
+}
 
 pub fn Response.encode(self) -> List<u8> {
-  @head.encode(if @is_interim() { "" } else { "Connection: close\r\n" })
+  if @opens_websocket() { return @head.encode(upgrade_lines) }
+  @head.encode(if @is_interim() { "" } else { close_line })
 }
 
 fn is_http_1(version: [u8]) -> Bool { version == "HTTP/1.1" or version == "HTTP/1.0" }
@@ -77,6 +95,8 @@ fn Head.items(self, name: Str) -> List<List<u8>> {
     .filter(header => header.name.equals_no_case_ascii(name))
     .flat_map(header => header.value.split(',').map(item => item.trim().lower_ascii()))
 }
+
+fn Head.names_websocket(self) -> Bool { @items("upgrade").any(item => item == "websocket") }
 
 // Fails if the two ends of the connection could disagree about where the body ends.
 fn Head.declared_body(self) -> Body? {

@@ -2,8 +2,8 @@
 import io
 import tasks
 import server/scenarios {
-  HostProcess, anonymous, read_file, run_command, start_command, wait, write_bytes_until,
-  write_file,
+  HostProcess, anonymous, read_file, run_command, start_command, wait, write_bytes,
+  write_bytes_until, write_file,
 }
 import ./fake_project
 
@@ -307,5 +307,34 @@ test "a person who saves during many builds in a row gets the last save" {
     })
 
     expect body == "v20 p1"
+  })
+}
+
+fn handshake(path: Str) -> Text {
+  "GET {path} HTTP/1.1\r\nConnection: Upgrade\r\nUpgrade: websocket\r\n\r\n"
+}
+
+// Sends bytes on a named connection, and returns what comes back soon after.
+fn say(connection: Str, bytes: Str) -> Text {
+  write_bytes(connection, bytes, 1s).bytes().utf8_lossy()
+}
+
+test "WebSockets and event streams are passed on, and end with the old server without delaying it" {
+  in_project(() => {
+    _ = launch_until_ready("--drain 1h")
+    expect say("socket", handshake("/socket")).ends_with("Upgrade: websocket\r\n\r\nhello")
+    expect say("socket", "ping") == "ping"
+    expect say("events", "GET /events HTTP/1.1\r\n\r\n").ends_with("data: 1\n\n")
+    save("page.html", "p2")
+    expect page() == "v1 p2"
+    for connection in ["socket", "events"] { expect write_bytes(connection, "", 1s).is_closed() }
+  })
+}
+
+test "a request can't follow a handshake that the server declines" {
+  in_project(() => {
+    _ = launch()
+    reply = exchange("browser", "{handshake("/echo")}GET /next HTTP/1.1\r\n\r\n")
+    expect reply.ends_with(handshake("/echo"))
   })
 }

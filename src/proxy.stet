@@ -45,7 +45,7 @@ fn serve_client(client: net.Conn, options: Options) {
 fn answer(client: net.Conn, edit input: Wire, request: Request, options: Options) {
   visit = Visit { ticket: Gate.arrive() }
   match park(visit.ticket, options.hold) {
-    some(:forward) => forward(client, edit input, request, options.server_port)
+    some(:forward) => forward(client, edit input, request, visit.ticket, options.server_port)
     some(:explain(problem)) => send_page(client, request, pages.explain(problem))
     some(:shutting_down) => send_page(client, request, pages.shutting_down())
     none => send_page(client, request, pages.timed_out(options.hold))
@@ -58,26 +58,38 @@ fn park(ticket: Ticket, hold: Duration) -> Verdict? {
   if next is :ok(verdict) { verdict } else { none }
 }
 
-fn forward(client: net.Conn, edit input: Wire, request: Request, server_port: net.Port) {
-  server = net.connect("localhost", server_port) catch _ {
+fn forward(client: net.Conn, edit input: Wire, request: Request, ticket: Ticket, port: net.Port) {
+  server = net.connect("localhost", port) catch _ {
     return send_page(client, request, pages.no_response())
   }
 
   // The two directions run at once, since a server may respond before it has read the body.
-  tasks.cancel_when_with(
+  var output = Wire.new(server.id())
+  is_websocket = tasks.cancel_when_with(
     edit input,
-    () => relay_response(server, client, request),
+    () => relay_response(edit output, client, request, ticket),
     (edit from_client) => {
       relay_request(edit from_client, server, request)
       _ = tasks.sleep(forever)
     },
   )
+
+  if is_websocket {
+    tasks.cancel_when_with(
+      edit input,
+      () => output.copy_body(:until_close, client) catch _ {},
+      (edit from_client) => from_client.copy_body(:until_close, server) catch _ {},
+    )
+  }
 }
 
 // If the client leaves or its body is broken, the server's input ends, as it would with no proxy.
 fn relay_request(edit input: Wire, server: net.Conn, request: Request) {
   {
     server.add(request.encode())
+
+    // What follows a handshake stays unread until the server has agreed to it.
+    if request.wants_websocket() { return }
     input.copy_body(request.body, server)
     wire.discard_input(input.conn)
   } catch _ {}
@@ -85,16 +97,19 @@ fn relay_request(edit input: Wire, server: net.Conn, request: Request) {
   Net.shutdown(server)
 }
 
-fn relay_response(server: net.Conn, client: net.Conn, request: Request) {
-  var output = Wire.new(server.id())
+// Returns whether the connection has become a WebSocket.
+fn relay_response(edit output: Wire, client: net.Conn, request: Request, ticket: Ticket) -> Bool {
   response = final_response(edit output, client, request) catch _ {
-    return send_page(client, request, pages.no_response())
+    send_page(client, request, pages.no_response())
+    return false
   }
 
   send_response(client, response.encode())
+  if response.is_stream() { Gate.leave(ticket) }
 
   // A reset keeps the client from taking part of a body for all of it.
   output.copy_body(response.body, client) catch _ { net.reset(client) }
+  response.opens_websocket()
 }
 
 // Passes on any interim responses, and returns the one that follows them.
