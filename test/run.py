@@ -1,0 +1,207 @@
+#!/usr/bin/env python3
+"""Tests the built program, $PROGRAM, with real files, processes, sockets and signals."""
+import contextlib
+import hashlib
+import http.client
+import os
+import shutil
+import signal
+import socket
+import subprocess
+import sys
+import tempfile
+import time
+from concurrent.futures import ThreadPoolExecutor
+from pathlib import Path
+
+PORT = int(os.environ["PORT"])
+
+SERVER = """
+import hashlib, http.server, os, time
+version = open("app").read().encode()
+
+class Handler(http.server.BaseHTTPRequestHandler):
+    protocol_version = "HTTP/1.1"
+
+    def do_GET(self):
+        if self.path == "/slow":
+            open("slow.began", "w").close()
+            time.sleep(1)
+        self.reply(b"x" * (64 << 20) if self.path == "/large" else version)
+
+    def do_POST(self):
+        body = self.rfile.read(int(self.headers["Content-Length"]))
+        self.reply(hashlib.sha256(body).hexdigest().encode())
+
+    def reply(self, body):
+        self.send_response(200)
+        self.send_header("Content-Length", str(len(body)))
+        self.end_headers()
+        self.wfile.write(body)
+
+http.server.ThreadingHTTPServer.request_queue_size = 1024
+http.server.ThreadingHTTPServer(("127.0.0.1", int(os.environ["PORT"])), Handler).serve_forever()
+"""
+
+# Each command records the process that it leaves in the background.
+BUILD = """
+echo >> builds.log
+sleep 600 & echo $! >> pids
+cp src/main.c app
+while test -e paused; do sleep 0.02; done
+if grep -q mistake app; then seq 1000000; echo 'expected <name>' >&2; exit 2; fi
+echo constant > src/generated.c
+date +%s%N > src/stamp.c
+"""
+RUN = f"sleep 600 & echo $! >> pids; '{sys.executable}' server.py"
+
+
+@contextlib.contextmanager
+def project(*options, extra_files=0):
+    folder = tempfile.mkdtemp(dir=".")
+    with contextlib.chdir(folder), open("output.log", "w") as log:
+        os.mkdir("src")
+        files = {"server.py": SERVER, "src/main.c": "0", "src/generated.c": "constant\n"}
+        files |= {f"lib/{n % 500}/{n}.c": "int x;\n" * 100 for n in range(extra_files)}
+        for name, text in files.items():
+            Path(name).parent.mkdir(parents=True, exist_ok=True)
+            Path(name).write_text(text)
+        command = [os.environ["PROGRAM"], "--port", str(PORT), "--server-port", str(PORT + 1)]
+        command += ["--build", BUILD, "--run", RUN, "--build-on", "*.c", "--ignore", "stamp.c"]
+        process = subprocess.Popen([*command, *options], stdout=log, stderr=log)
+        try:
+            wait_until(lambda: "listening" in Path("output.log").read_text())
+            yield process
+            process.terminate()
+            process.wait(30)
+            wait_until(lambda: not any(map(is_running, Path("pids").read_text().split())))
+            wait_until(lambda: socket.socket().connect_ex(("127.0.0.1", PORT + 1)) != 0)
+        except BaseException:
+            print(Path("output.log").read_text()[-3000:])
+            raise
+        finally:
+            process.kill()
+    shutil.rmtree(folder)
+
+
+def is_running(pid):
+    state = subprocess.run(["ps", "-o", "stat=", "-p", pid], capture_output=True, text=True)
+    return state.stdout.strip()[:1] not in ("", "Z")
+
+
+def wait_until(test):
+    deadline = time.monotonic() + 30
+    while not test():
+        assert time.monotonic() < deadline, "it never came true"
+        time.sleep(0.01)
+
+
+def fetch(path="/", body=None):
+    with contextlib.closing(http.client.HTTPConnection("127.0.0.1", PORT, timeout=60)) as client:
+        client.request("GET" if body is None else "POST", path, body)
+        response = client.getresponse()
+        return response.status, response.read().decode()
+
+
+def builds():
+    return len(Path("builds.log").read_text())
+
+
+def save(text):
+    """Saves as many editors do, by renaming a new file over the old one."""
+    Path("src/main.tmp").write_text(text)
+    os.replace("src/main.tmp", "src/main.c")
+
+
+def park(count):
+    clients = [socket.create_connection(("127.0.0.1", PORT), 60) for _ in range(count)]
+    for client in clients:
+        client.sendall(b"GET / HTTP/1.1\r\nHost: localhost\r\n\r\n")
+    return clients
+
+
+def expect_one_response_each(clients, status):
+    for client in clients:
+        with client, client.makefile("rb") as stream:
+            received = stream.read()
+        assert received.startswith(b"HTTP/1.1 %d " % status), received
+        assert received.count(b"HTTP/1.1 ") == 1, received
+
+
+def test_a_reload_straight_after_a_save():
+    with project(), ThreadPoolExecutor(6) as pool:
+        assert fetch() == (200, "0")
+        for version in range(1, 16):
+            save(str(version))
+            assert set(pool.map(fetch, ["/"] * 6)) == {(200, str(version))}
+        assert builds() == 16, builds()
+
+
+def test_an_active_request_and_a_failed_build():
+    with project(), ThreadPoolExecutor(1) as pool:
+        active = pool.submit(fetch, "/slow")
+        wait_until(Path("slow.began").exists)
+        save("a mistake")
+        status, page = fetch()
+        assert active.result() == (200, "0")
+        assert status == 500 and "<pre>1\n2\n" in page and "expected &lt;name&gt;" in page
+        assert len(page) < 1 << 20
+
+
+def test_large_bodies():
+    with project():
+        body = os.urandom(64 << 20)
+        assert fetch(body=body) == (200, hashlib.sha256(body).hexdigest())
+        assert fetch("/large") == (200, "x" * (64 << 20))
+
+
+def test_many_parked_requests():
+    with project() as process:
+        assert fetch() == (200, "0")
+        Path("paused").touch()
+        save("1")
+        wait_until(lambda: Path("app").read_text() == "1")
+        clients = park(500)
+        save("2")
+        os.remove("paused")
+        assert fetch() == (200, "2")
+        expect_one_response_each(clients, 200)
+
+        Path("paused").touch()
+        save("3")
+        clients = park(500)
+        wait_until(lambda: Path("app").read_text() == "3")
+        time.sleep(0.5)
+        process.send_signal(signal.SIGTERM)
+        expect_one_response_each(clients, 503)
+        assert process.wait(30) == -signal.SIGTERM
+
+
+def test_a_page_gets_through_an_unread_upload():
+    with project("--hold", "300ms"):
+        Path("paused").touch()
+        save("1")
+        assert fetch(body=b"x" * (8 << 20))[0] == 504
+
+
+def test_a_large_tree_that_overflows_the_watch():
+    with project(extra_files=20_000) as process:
+        assert fetch() == (200, "0")
+        process.send_signal(signal.SIGSTOP)
+        shutil.rmtree("lib")
+        save("1")
+        process.send_signal(signal.SIGCONT)
+        assert fetch() == (200, "1")
+
+
+def test_being_killed():
+    with project() as process:
+        assert fetch() == (200, "0")
+        process.kill()
+
+
+for name, test in list(globals().items()):
+    if name.startswith("test_"):
+        began = time.monotonic()
+        test()
+        print(f"{name}: {time.monotonic() - began:.1f}s", flush=True)
