@@ -11,16 +11,17 @@ import ./supervisor
 
 // Rebuilds and restarts a development server on every save, and holds requests until it's ready.
 data Rebuild {
-  run: Text,                     // the shell command that runs your server
-  build: Text?,                  // the shell command that builds it
-  build_on: List<Text>,          // files that need a build and a restart, such as '*.go'
-  restart_on: List<Text>,        // files that only need a restart
-  ignore: List<Text>,            // files that need nothing, such as those that the build writes
-  port: net.Port = 8080,         // the port to point your browser at
-  server_port: net.Port = 3000,  // the port that your server listens on, which it gets as $PORT
-  probe: UrlPath = "/",          // what to request to see whether the server is ready
-  hold: Limit = 2m,              // how long a request may stay parked
-  drain: Limit = 10s,            // how long active requests get to finish
+  run: Text,               // the shell command that runs your server
+  build: Text?,            // the shell command that builds it
+  build_on: List<Text>,    // files that need a build and a restart, such as '*.go'
+  restart_on: List<Text>,  // files that only need a restart
+  ignore: List<Text>,      // files that need nothing, such as those that the build writes
+  port: net.Port = 8080,   // the port to point your browser at (8080 by default)
+  // the port for your server, which gets it as $PORT (3000 by default)
+  server_port: net.Port = 3000,
+  probe: UrlPath = "/",  // what to request to see whether the server is ready
+  hold: Limit = 2m,      // how long a request may stay parked
+  drain: Limit = 10s,    // how long active requests get to finish
 }
   where not (build_on.is_empty() and restart_on.is_empty()),
     "say what to watch, with --build-on or --restart-on",

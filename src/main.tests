@@ -338,3 +338,59 @@ test "a request can't follow a handshake that the server declines" {
     expect reply.ends_with(handshake("/echo"))
   })
 }
+
+type Action = save_source | save_page | request | slow_request
+type Gap = Int where 20 <= it <= 4000
+type Plan = List<(Gap, Action)> where it.size <= 8
+
+// Each step begins that many milliseconds after the one before, and saves its own number.
+fn start_of(plan: Plan, step: Int) -> Duration {
+  Duration.from_ms(plan[..step + 1].sum(((gap, _)) => gap))
+}
+
+fn last_before(plan: Plan, step: Int, action: Action) -> Int {
+  plan[..step].find_last_where(((_, each)) => each == action) else 0
+}
+
+test "however saves and requests overlap, a request gets one response, with every earlier save" (
+  plan: Plan,
+) {
+  set_time_limit(120s)
+  in_project(() => {
+    for path in ["main.c", "page.html"] { write_file(path, "0") }
+    _ = launch()
+    tasks.each_index(plan.size, step => {
+      wait(start_of(plan, step))
+      match plan[step].1 {
+        :save_source => write_file("main.c", "{step}")
+        :save_page => write_file("page.html", "{step}")
+        :request | :slow_request => {
+          path = if plan[step].1 is :request { "/" } else { "/slow" }
+          reply = exchange("tab {step}", "GET {path} HTTP/1.1\r\n\r\n")
+          expect reply.starts_with("HTTP/1.1 200 ") and reply.count("HTTP/1.1") == 1
+          versions = reply.words().list().last_items(2).filter_map(word => word.to_int())
+          expect versions[0] >= last_before(plan, step, :save_source)
+          expect versions[1] >= last_before(plan, step, :save_page)
+        }
+      }
+    })
+  })
+}
+
+test "whenever a signal comes during a rebuild, each parked request gets one response" {
+  set_time_limit(120s)
+  in_project(() => {
+    process = launch_until_ready()
+    save("main.c", "v2")
+    delay = each(100ms, 2s, 2100ms, 3s, 3100ms, 3200ms)
+    (parked, _) = simulate(
+      only: [],
+      () => tasks.all(
+        () => tasks.map_index(2, n => statuses("tab {n}")),
+        () => after(delay, () => process.signal(:term)),
+      ),
+    )
+    expect parked.all(each => each == ["200"] or each == ["503"])
+    expect process.wait_for_exit(10s) == 143
+  })
+}
