@@ -104,7 +104,6 @@ fn Supervisor.handle_outdated_build(edit self, changed: List<Text>) {
 fn Supervisor.serve(edit self) {
   version = Gate.latest_version()
   port = @options.server_port
-  probe_path = copy @options.probe_path
 
   // Otherwise a copy that was left running would be taken for the new server.
   if not probe.wait_until_free(port, port_patience) {
@@ -114,6 +113,22 @@ fn Supervisor.serve(edit self) {
 
   Log.line("rebuild: starting the server")
   var server = shell.start(@options.run, port)
+  @watch_server(edit server, version) catch e {
+    Gate.close()
+    retire(server, @options.drain)
+    fail e
+  }
+
+  if server.ending is some(ending) {
+    return report(version, :server_ended(ending.describe(), server.output()))
+  }
+
+  retire(server, @options.drain)
+}
+
+// Opens the gate when the server is ready. Returns at a save, or when the server ends.
+fn Supervisor.watch_server(edit self, edit server: Job, version: Version) {
+  options = copy @options
   tasks.cancel_when_with(
     edit server,
     () => @wait_for_save(),
@@ -121,19 +136,12 @@ fn Supervisor.serve(edit self) {
       tasks.cancel_when(
         () => running.follow(),
         () => {
-          open_when_ready(version, port, probe_path)
+          open_when_ready(version, options.server_port, options.probe_path)
           _ = tasks.sleep(forever)
         },
       )
     },
   )
-
-  if server.ending is some(ending) {
-    return report(version, :server_ended(ending.describe(), server.output()))
-  }
-
-  drain(edit server, @options.drain)
-  server.stop()
 }
 
 fn open_when_ready(version: Version, port: net.Port, probe_path: Str) {
@@ -142,8 +150,8 @@ fn open_when_ready(version: Version, port: net.Port, probe_path: Str) {
   if Gate.current_stance() is :serving(_) { Log.line("rebuild: ready") }
 }
 
-// Gives the active requests up to `limit` to finish, even at shutdown.
-fn drain(edit server: Job, limit: Duration) {
+// Gives the active requests up to `limit` to finish, even at shutdown, and then stops the server.
+fn retire(take server: Job, limit: Duration) {
   tasks.uncanceled(
     limit,
     () => tasks.cancel_when(

@@ -194,6 +194,17 @@ def test_a_large_tree_that_overflows_the_watch():
         assert fetch() == (200, "1")
 
 
+def test_the_working_folder_being_moved():
+    with project() as process, ThreadPoolExecutor(1) as pool:
+        active = pool.submit(fetch, "/slow")
+        wait_until(Path("slow.began").exists)
+        folder = os.getcwd()
+        os.rename(folder, folder + ".moved")
+        assert active.result() == (200, "0")
+        assert process.wait(30) == 1
+        os.rename(folder + ".moved", folder)
+
+
 def test_being_killed():
     with project() as process:
         assert fetch() == (200, "0")
