@@ -31,6 +31,11 @@ fn read_all(patterns: [Text]) -> List<glob.Pattern> {
 }
 
 pub fn Patterns.need(self, path: Str) -> Need {
+  claim if covers(@ignore, path) or not covers(@build, path) { result is not :build }
+  claim if not covers(@ignore, path) and covers(@build, path) { result is :build }
+  claim (result is :restart)
+    == (covers(@restart, path) and not covers(@build, path) and not covers(@ignore, path))
+
   if @ignores(path) { return :nothing }
   if covers(@build, path) { return :build }
   if covers(@restart, path) { :restart } else { :nothing }

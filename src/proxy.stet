@@ -43,6 +43,12 @@ fn serve_client(client: net.Conn, options: Options) {
 }
 
 fn answer(client: net.Conn, edit input: Wire, request: Request, options: Options) {
+  // However the wait ends, and whatever the server does, exactly one response is begun.
+  claim send_response.calls.size == 1
+
+  // The server is only contacted for a request that the gate has just admitted.
+  claim before net.connect(_, _) { last Gate.admit returned some(:forward) }
+
   visit = Visit { ticket: Gate.arrive() }
   match park(visit.ticket, options.hold) {
     some(:forward) => forward(client, edit input, request, visit.ticket, options.server_port)

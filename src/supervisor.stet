@@ -68,6 +68,11 @@ fn Supervisor.wait_for_save(edit self) {
 }
 
 fn Supervisor.build(edit self) {
+  // A build doesn't count as done if its sources were found to have changed meanwhile.
+  claim before Gate.record_build(_) {
+    last Tree.finish_build returned changed and changed.is_empty()
+  }
+
   command = @options.build else panic("nothing needs a build unless there's a command for it")
   version = Gate.latest_version()
   Log.line("rebuild: building")
@@ -145,6 +150,8 @@ fn Supervisor.watch_server(edit self, edit server: Job, version: Version) {
 }
 
 fn open_when_ready(version: Version, port: net.Port, probe_path: Str) {
+  claim before Gate.open(_) { probe.wait_for_answer returned true }
+
   if not probe.wait_for_answer(port, probe_path) { return }
   Gate.open(version)
   if Gate.current_stance() is :serving(_) { Log.line("rebuild: ready") }
