@@ -159,6 +159,8 @@ fn open_when_ready(version: Version, port: net.Port, probe_path: Str) {
 
 // Gives the active requests up to `limit` to finish, even at shutdown, and then stops the server.
 fn retire(take server: Job, limit: Duration) {
+  claim Job.stop called
+
   tasks.uncanceled(
     limit,
     () => tasks.cancel_when(
@@ -173,6 +175,8 @@ fn retire(take server: Job, limit: Duration) {
   if count > 0 {
     Log.line("rebuild: cutting off {count.with_noun("request", "requests")}")
   }
+
+  server.stop()
 }
 
 fn report(version: Version, problem: Problem) {

@@ -17,8 +17,15 @@ from pathlib import Path
 PORT = int(os.environ["PORT"])
 
 SERVER = """
-import hashlib, http.server, os, time
+import hashlib, http.server, os, signal, time
 version = open("app").read().encode()
+
+def clean_up(*_):
+    time.sleep(0.05)
+    print("cleaned up", version.decode(), flush=True)
+    os._exit(0)
+
+signal.signal(signal.SIGTERM, clean_up)
 
 class Handler(http.server.BaseHTTPRequestHandler):
     protocol_version = "HTTP/1.1"
@@ -146,6 +153,7 @@ def test_an_active_request_and_a_failed_build():
         assert active.result() == (200, "0")
         assert status == 500 and "<pre>1\n2\n" in page and "expected &lt;name&gt;" in page
         assert len(page) < 1 << 20
+        assert "cleaned up 0" in Path("output.log").read_text()
 
 
 def test_large_bodies():
