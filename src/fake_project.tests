@@ -8,10 +8,12 @@ pub const build_time = 2s
 pub const start_time = 1s
 pub const slow_request_time = 5s
 
-// Stands in for `sh -c COMMAND`.
+// Stands in for `sh -c COMMAND`. The command `container` only waits, while the scene runs a server.
 pub fn shell() -> u8 {
   {
-    if Env.args().last() is some(command) and command == "compile" { compile() } else { serve() }
+    [_, command] = Env.args() else return serve()
+    if command == "container" { _ = tasks.sleep(forever) }
+    if command == "compile" { compile() } else { serve() }
   } catch e {
     io.report(100, "the fake project failed: {e}")
   }

@@ -52,9 +52,9 @@ pub shared port Gate = State {
   leave,
 }
 
-// These are woken when the stance changes, and when a request leaves the server.
 pub const stance_changed = tasks.Notify.new()
 pub const request_left = tasks.Notify.new()
+pub const server_gone = tasks.Notify.new()
 
 pub fn State.new(has_build: Bool) -> State {
   claim result.stance is :holding and result.needs_build() == has_build

@@ -394,3 +394,15 @@ test "whenever a signal comes during a rebuild, each parked request gets one res
     expect process.wait_for_exit(10s) == 143
   })
 }
+
+test "a request gets its response at shutdown, even if its connection outlives the server" {
+  in_project(() => {
+    write_file("app", "v1")
+    process = start_command("--port 8090 --run container --restart-on *.html --drain 100ms")
+    _ = after(1s, () => start_command("serve", program: "sh"))
+    expect page() == "v1 p1"
+    (active, _) =
+      tasks.all(() => statuses("tab", "/slow"), () => after(1s, () => process.signal(:term)))
+    expect active == ["502"] and process.wait_for_exit(1s) == 143
+  })
+}

@@ -65,7 +65,7 @@ fn park(ticket: Ticket, hold: Duration) -> Verdict? {
 }
 
 fn forward(client: net.Conn, edit input: Wire, request: Request, ticket: Ticket, port: net.Port) {
-  server = net.connect("localhost", port) catch _ {
+  server = until_server_is_gone(() => net.connect("localhost", port)) catch _ {
     return send_page(client, request, pages.no_response())
   }
 
@@ -89,6 +89,12 @@ fn forward(client: net.Conn, edit input: Wire, request: Request, ticket: Ticket,
   }
 }
 
+// A connection that the server never accepted isn't closed when the server ends, so a wait on it
+// could outlast a shutdown, and leave its request with no response.
+fn until_server_is_gone<T: Owned, E>(wait: fn() -> T fails E) -> T fails E {
+  tasks.cancel_on_wake(gate.server_gone, wait)
+}
+
 // If the client leaves or its body is broken, the server's input ends, as it would with no proxy.
 fn relay_request(edit input: Wire, server: net.Conn, request: Request) {
   {
@@ -105,7 +111,7 @@ fn relay_request(edit input: Wire, server: net.Conn, request: Request) {
 
 // Returns whether the connection has become a WebSocket.
 fn relay_response(edit output: Wire, client: net.Conn, request: Request, ticket: Ticket) -> Bool {
-  response = final_response(edit output, client, request) catch _ {
+  response = until_server_is_gone(() => final_response(edit output, client, request)) catch _ {
     send_page(client, request, pages.no_response())
     return false
   }

@@ -125,7 +125,7 @@ fn Supervisor.serve(edit self) {
   }
 
   if server.ending is some(ending) {
-    return report(version, :server_ended(ending.describe(), server.output()))
+    report(version, :server_ended(ending.describe(), server.output()))
   }
 
   retire(server, @options.drain)
@@ -177,6 +177,7 @@ fn retire(take server: Job, limit: Duration) {
   }
 
   server.stop()
+  gate.server_gone.wake_all()
 }
 
 fn report(version: Version, problem: Problem) {
