@@ -74,6 +74,7 @@ fn respond(client: net.Conn, content: Str) {
         client.add("HTTP/1.1 101 OK\r\nConnection: Upgrade\r\nUpgrade: websocket\r\n\r\nhello")
         while client.next() is some(frame) { client.add(frame) }
       }
+      "/time" => client.add(ok("{Clock.now().ms()}"))
       "/hang-up" => return
       else => client.add(ok(content))
     }

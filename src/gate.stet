@@ -29,6 +29,7 @@ pub type State {
   // The requests that the server is working on.
   pub readonly active: Set<Ticket> = Set(),
   tickets_issued: Size = 0,
+  turns_taken: Size = 0,
 }
   // Only a server that started after the latest change, on a build that has it, gets requests.
   claim if @stance is :serving(version) { version == @latest and @unbuilt is none }
@@ -48,6 +49,7 @@ pub shared port Gate = State {
   report,
   close,
   arrive,
+  take_turn,
   admit,
   leave,
 }
@@ -94,6 +96,7 @@ fn State.open(edit self, version: Version) {
 
   if @stance is :closed or version != @latest or @needs_build() { return }
   @stance = :serving(version)
+  @turns_taken = 0
   stance_changed.wake_all()
 }
 
@@ -128,6 +131,12 @@ fn State.arrive(edit self) -> Ticket {
 
   @tickets_issued += 1
   @tickets_issued
+}
+
+// Returns how many parked requests have taken a turn before this one since the gate opened.
+fn State.take_turn(edit self) -> Size {
+  @turns_taken += 1
+  @turns_taken - 1
 }
 
 // Returns none if the request has to stay parked.

@@ -75,3 +75,11 @@ test "in any order of events, a request only reaches a server that has every edi
     expect (state.admit(state.arrive()) == :forward) == (answering == (source, template))
   }
 }
+
+test "turns start again each time that the gate opens" {
+  var state = serving()
+  expect state.take_turn() == 0 and state.take_turn() == 1
+  state.notice(:restart)
+  state.open(1)
+  expect state.take_turn() == 0
+}

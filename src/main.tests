@@ -406,3 +406,12 @@ test "a request gets its response at shutdown, even if its connection outlives t
     expect active == ["502"] and process.wait_for_exit(1s) == 143
   })
 }
+
+test "a crowd of parked requests doesn't reach the new server all at once" {
+  in_project(() => {
+    _ = launch()
+    arrivals =
+      tasks.map_index(100, _ => get("/time").body.to_int() else panic("it's a time")).sorted()
+    expect arrivals[99] - arrivals[0] >= 180
+  })
+}

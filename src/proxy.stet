@@ -16,6 +16,10 @@ const head_timeout = 5m
 // and the client could lose the response.
 const linger = 2s
 
+// Parked requests are released this far apart. A development server has a short queue for new
+// connections, and any that overflow it are stuck for seconds.
+const release_interval = 2ms
+
 // However a request's task ends, the supervisor doesn't go on waiting for it.
 unique type Visit { ticket: Ticket } cleanup Gate.leave(ticket)
 
@@ -60,8 +64,19 @@ fn answer(client: net.Conn, edit input: Wire, request: Request, options: Options
 
 // Returns none if the gate has no verdict within `hold`.
 fn park(ticket: Ticket, hold: Duration) -> Verdict? {
-  next = tasks.limit_waits(hold, () => gate.stance_changed.wait_for_item(() => Gate.admit(ticket)))
-  if next is :ok(verdict) { verdict } else { none }
+  tasks.limit_waits(hold, () => {
+    loop {
+      if Gate.admit(ticket) is some(verdict) { return verdict }
+      if not gate.stance_changed.wait_until(() => Gate.current_stance() is not :holding) {
+        return none
+      }
+
+      _ = gate.stance_changed.wait_until(
+        release_interval * Gate.take_turn(),
+        () => Gate.current_stance() is not :serving(_),
+      )
+    }
+  })
 }
 
 fn forward(client: net.Conn, edit input: Wire, request: Request, ticket: Ticket, port: net.Port) {
