@@ -8,15 +8,42 @@ of the build's own writes. What's decided:
 
 - A file that's under `--ignore`, or that no `--build-on` pattern matches, never triggers a build.
   That's the way to name what the build writes, and there the rule holds without exception.
-- Nor does a file that the build rewrites with the contents that it already had.
+- Nor does a file that the build rewrites with the contents that it already had, unless it's left
+  missing or with other contents for over 100 ms on the way.
 - Any other change during a build is taken for a save, and costs one more build. Guessing the other
   way would serve old code.
-- If that keeps happening, the builds stop, and a page names the file to ignore.
+- After four such builds in a row, with no save between them, the builds stop, and a page names the
+  files to ignore. A save or a reload builds again.
 
 ## Rules that always hold
 1. Once my save is noticed, no new request reaches the old server.
 2. No save is lost, even one that I make during a build, and a failed build never gives me old code.
 3. Each parked request gets exactly one response, even on timeout or shutdown.
 4. Files that the build itself writes never trigger another build (see the open question).
-5. A request that the server is already working on gets to finish before the server is stopped.
+5. A request that the server is already working on gets to finish, within `--drain`, before the
+   server is stopped.
 6. When the command ends, it leaves no build or server running.
+
+## Other rules
+- `--ignore` wins over `--build-on`, which wins over `--restart-on`. A file that none matches needs
+  nothing.
+- .git, .hg and editors' backup, lock and swap files are always ignored. .gitignore isn't read.
+- Links aren't followed, so a change behind one isn't noticed.
+- Between builds, any event on a file counts, even `touch`. During a build only new contents count,
+  and not if they're undone within 100 ms.
+- Work begins once the files have been still for 50 ms, or after 2 s if they never are.
+- A save doesn't interrupt a build. The build ends, its result is disregarded, and another begins.
+- A failed build gives 500 until the next change, and even a change that only needs a restart then
+  builds again.
+- A server that ends by itself gives 502 with its output, and so does another program on its port,
+  with a message. The next request or change tries again.
+- At shutdown parked requests get 503, and the command ends by the signal that it got. It exits with
+  2 for a bad command line, and with 1 if it can't listen, watch or run `sh`.
+- A request that's cut off before its response begins gets 502. After that, its connection is ended.
+- A parked request is still forwarded if its client has left. Parked requests are released 2 ms apart.
+- WebSockets and event streams don't delay a restart, and end with the old server.
+- Each connection carries one HTTP/1.x request. A head of over about 256 KiB gets 400.
+- A command gets no input. It's stopped by SIGTERM, and by SIGKILL 3 s later. Whatever it leaves in
+  the background, such as a build daemon, is killed when it ends.
+- Both commands' output and errors go to standard output. A page shows at least the first and the
+  last 256 KiB.

@@ -75,6 +75,7 @@ fn respond(client: net.Conn, content: Str) {
         while client.next() is some(frame) { client.add(frame) }
       }
       "/time" => client.add(ok("{Clock.now().ms()}"))
+      "/half" => return client.add(ok("whole").trim_suffix("le"))
       "/hang-up" => return
       else => client.add(ok(content))
     }

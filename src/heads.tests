@@ -48,3 +48,10 @@ test response_body {
   "GET", "304\r\nContent-Length: 5"     => :sized(0)
   "GET", "200 OK"                       => :until_close
 }
+
+test "a response that isn't HTTP, or that upgrades unasked, is refused" {
+  expect response_body(
+    "GET",
+    each("OK", "99", "200 OK\r\nno colon", "101 Switching"),
+  ) fails Malformed {}
+}

@@ -415,3 +415,17 @@ test "a crowd of parked requests doesn't reach the new server all at once" {
     expect arrivals[99] - arrivals[0] >= 180
   })
 }
+
+test "a head that never ends is refused" {
+  in_project(() => {
+    _ = launch()
+    expect exchange("browser", "GET /{"a".repeat(300_000)}").starts_with("HTTP/1.1 400 ")
+  })
+}
+
+test "a response that the server breaks off isn't followed by a page" {
+  in_project(() => {
+    _ = launch()
+    expect statuses("browser", "/half") == ["200"]
+  })
+}

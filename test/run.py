@@ -202,6 +202,16 @@ def test_a_large_tree_that_overflows_the_watch():
         assert fetch() == (200, "1")
 
 
+def test_odd_files():
+    with project():
+        assert fetch() == (200, "0")
+        os.mkfifo("src/pipe.c")
+        os.symlink("/nowhere", "src/link.c")
+        Path(os.fsdecode(b"src/\xff.c")).touch()
+        save("1")
+        assert fetch() == (200, "1")
+
+
 def test_the_working_folder_being_moved():
     with project() as process, ThreadPoolExecutor(1) as pool:
         active = pool.submit(fetch, "/slow")
