@@ -133,9 +133,11 @@ fn relay_response(edit output: Wire, client: net.Conn, request: Request, ticket:
 
   send_response(client, response.encode())
   if response.is_stream() { Gate.leave(ticket) }
+  output.copy_body(response.body, client) catch _ {
+    // A reset may lose what has been sent, so it's only for a body whose part would look whole.
+    if response.body is :until_close { net.reset(client) }
+  }
 
-  // A reset keeps the client from taking part of a body for all of it.
-  output.copy_body(response.body, client) catch _ { net.reset(client) }
   response.opens_websocket()
 }
 
