@@ -12,8 +12,9 @@ of the build's own writes. What's decided:
   missing or with other contents for over 100 ms on the way.
 - Any other change during a build is taken for a save, and costs one more build. Guessing the other
   way would serve old code.
-- After four such builds in a row, with no save between them, the builds stop, and a page names the
-  files to ignore. A save or a reload builds again.
+- If that keeps happening, there are pauses of 1, 5 and 10 s between the builds. After five builds
+  with no save in any pause, they stop, and a page names the files to ignore. A save or a reload
+  builds again.
 
 ## Rules that always hold
 1. Once my save is noticed, no new request reaches the old server.

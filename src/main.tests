@@ -292,8 +292,8 @@ test "a build that keeps triggering itself stops, and the page names the file" {
     _ = launch()
     reply = get("/")
     expect reply.status() == 500 and reply.body.contains("<pre>stamp.c</pre>")
-    expect after(1m, () => count_lines("builds.log")) == 4
-    expect get("/").status() == 500 and after(1m, () => count_lines("builds.log")) == 5
+    expect after(1m, () => count_lines("builds.log")) == 5
+    expect get("/").status() == 500 and after(1m, () => count_lines("builds.log")) == 6
     save("main.c", "v2")
     expect page() == "v2 p1"
   })
@@ -356,6 +356,21 @@ test "however saves and requests overlap, a request gets one response, with ever
   plan: Plan,
 ) {
   set_time_limit(120s)
+  check_plan(plan)
+}
+
+test "a person who saves once in each of four builds isn't taken for a build that triggers itself" {
+  check_plan([
+    (20, :save_source),
+    (20, :save_source),
+    (2052, :request),
+    (20, :save_source),
+    (1891, :save_source),
+    (3999, :save_source),
+  ])
+}
+
+fn check_plan(plan: Plan) {
   in_project(() => {
     for path in ["main.c", "page.html"] { write_file(path, "0") }
     _ = launch()

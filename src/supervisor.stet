@@ -20,11 +20,9 @@ pub data Options {
 // A port may be released a little after the command that held it has ended, as a container's is.
 const port_patience = 2s
 
-// After this many builds in a row that were outdated before they ended, the build is probably
-// triggering itself. There's a pause before the last one, in which a person who is saving often
-// can show that it isn't.
-const max_outdated_builds = 4
-const pause_before_last_build = 2s
+// The pause after each build in a row that was outdated before it ended. If a person is saving, a
+// save soon falls in one of these. If none does, the build is probably triggering itself.
+const pauses: List<Duration> = [tree.quiet_time, 1s, 5s, 10s]
 
 type Supervisor {
   options: Options,
@@ -93,16 +91,15 @@ fn Supervisor.handle_outdated_build(edit self, changed: List<Text>) {
   require not changed.is_empty()
 
   Log.line("rebuild: {changed[0]} changed during the build")
-  @outdated_builds += 1
-  if @outdated_builds >= max_outdated_builds {
-    return report(Gate.latest_version(), :builds_never_end(changed))
+  pause = pauses.get(@outdated_builds)
+    else return report(Gate.latest_version(), :builds_never_end(changed))
+
+  if @outdated_builds > 0 {
+    Log.line("rebuild: waiting {pause}. If the build writes that file, list it with --ignore")
   }
 
-  is_last = @outdated_builds == max_outdated_builds - 1
-  tasks.limit_waits(
-    if is_last { pause_before_last_build } else { tree.quiet_time },
-    () => @wait_for_save(),
-  )
+  @outdated_builds += 1
+  tasks.limit_waits(pause, () => @wait_for_save())
 }
 
 // Runs one server, until a save makes it old or it ends by itself.
