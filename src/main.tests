@@ -247,6 +247,62 @@ test "a command line that makes no sense is refused" {
   })
 }
 
+test "a pattern that isn't a plain path in the working folder is refused before anything starts" {
+  in_project(() => {
+    (options, message) = each(
+      ("--build make --build-on /project/src", `"/project/src": it begins with /`),
+      ("--build make --build-on *.c --build-on ../shared", `"../shared": it has .. as a part`),
+      ("--restart-on ''", "it's empty"),
+      ("--restart-on templates//*.html", `"templates//*.html": it has a doubled slash`),
+      ("--build make --build-on . --ignore src/./gen", `"src/./gen": it has . as a part`),
+    )
+    process = start_command("--run ./app {options}")
+    expect process.wait_for_exit(1s) == 2 and process.stdout() == ""
+    expect process.stderr().contains(message) and process.stderr().lines().size == 1
+    expect count_lines("builds.log") == 0 and count_lines("starts.log") == 0
+  })
+}
+
+// The fake project counts its builds and starts in .log files, which mustn't count as saves.
+fn launch_watching(patterns: Str) {
+  _ = start_command("--port 8090 --build compile --run serve --ignore *.log {patterns}")
+  wait(200ms)
+  expect page() == "v1 p1"
+}
+
+// Returns how many builds and restarts follow a save of the file.
+fn work_after_saving(path: Str) -> (Int, Int) {
+  (builds, starts) = (count_lines("builds.log"), count_lines("starts.log"))
+  save(path, "new")
+  wait(1m)
+  (count_lines("builds.log") - builds, count_lines("starts.log") - starts)
+}
+
+test "--build-on . builds for every file that isn't ignored" {
+  in_project(() => {
+    launch_watching("--build-on . --ignore app")
+    for path in ["main.c", "src/deep/.env"] { expect work_after_saving(path) == (1, 1) }
+    expect page() == "new p1"
+    for path in ["app", ".git/index", "main.c~"] { expect work_after_saving(path) == (0, 0) }
+  })
+}
+
+test "--restart-on ./ restarts for every file that needs no build" {
+  in_project(() => {
+    launch_watching("--build-on *.c --restart-on ./")
+    expect work_after_saving("docs/a.txt") == (0, 1)
+    expect work_after_saving("src/a.c") == (1, 1)
+  })
+}
+
+test "./src is only the folder at the top, and two dots can be part of a name" {
+  in_project(() => {
+    launch_watching("--restart-on ./src --restart-on a..b")
+    for path in ["src/x", "lib/a..b"] { expect work_after_saving(path) == (0, 1) }
+    expect work_after_saving("lib/src/x") == (0, 0)
+  })
+}
+
 test "ignored files that the build writes, and ones that need a restart, start no more work" {
   in_project(() => {
     _ = launch_until_ready("--ignore generated.c --ignore stamp.c")
