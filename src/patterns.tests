@@ -29,3 +29,78 @@ test need_of {
 }
 
 expect Patterns.read(["*.c"], ["!x"], []) fails BadPattern { pattern: "!x", .. }
+
+type Option = build_on | restart_on | ignore
+type Spelling = plain | escaped_dots | escaped_slashes | among_choices | last_part_among_choices
+
+table Part    | text: Str {
+  blank       | ""
+  here        | "."
+  up          | ".."
+  name        | "src"
+  dotted_name | "..a"
+}
+
+type Parts = List<Part> where 1 <= it.size <= 5
+
+fn spell(parts: Parts, spelling: Spelling) -> Text {
+  var texts = parts.map(part => copy part.text)
+  if spelling is :last_part_among_choices { texts.push("\{{texts.pop() else ""},other}") }
+  path = texts.join("/")
+  match spelling {
+    :plain | :last_part_among_choices => path
+    :escaped_dots => path.replace(".", `\.`)
+    :escaped_slashes => path.replace("/", `\/`)
+    :among_choices => "\{other,{path}}"
+  }
+}
+
+// Follows a path from the working folder as the system would, and returns the names that lead to
+// where it ends. That's none if it names nothing, or leaves the folder.
+fn follow(parts: Parts) -> List<Str>? {
+  if parts[0] is :blank { return none }
+  var names = List<Str>()
+  for part in parts {
+    match part {
+      :blank | :here => {}
+      :up => _ = try names.pop()
+      :name | :dotted_name => names.push(part.text)
+    }
+  }
+
+  names
+}
+
+// Returns whether the option has its effect on the file, or none if the pattern is refused.
+fn is_obeyed(option: Option, pattern: Text, file: Str) -> Bool? {
+  {
+    match option {
+      :build_on => Patterns.read([pattern], [], []).need(file) is :build
+      :restart_on => Patterns.read([], [pattern], []).need(file) is :restart
+      :ignore => Patterns.read(["*"], [], [pattern]).need(file) is :nothing
+    }
+  } catch _ {
+    none
+  }
+}
+
+test "however a path is spelled, it's refused or it covers just the place that it names" (
+  parts: Parts,
+) {
+  option = each(Option.all)
+  pattern = spell(parts, each(Spelling.all))
+  covers_elsewhere = is_obeyed(option, pattern, "elsewhere/file") else return
+  place = follow(parts)
+  expect place is some(names) and covers_elsewhere == names.is_empty()
+  for below in ["file", "deep/er/.env"] {
+    expect place is some(names) and is_obeyed(option, pattern, (names + [below]).join("/")) == true
+  }
+}
+
+test "a path is accepted if it's only names, with ./ before them or / after them" (parts: Parts) {
+  var names = parts[..]
+  if names.size > 1 and names.last() == :blank { names = names[..names.size - 1] }
+  if names.first() == :here { names = names[1..] }
+  is_accepted = is_obeyed(each(Option.all), spell(parts, :plain), "file") is not none
+  expect is_accepted == names.all(part => part is :name | :dotted_name)
+}
