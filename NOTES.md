@@ -24,10 +24,16 @@ of the build's own writes. What's decided:
 5. A request that the server is already working on gets to finish, within `--drain`, before the
    server is stopped.
 6. When the command ends, it leaves no build or server running.
+7. A path that I give as a pattern is either obeyed or refused, never accepted and then disregarded
+   because of how I spelled it.
+8. With `--build-on .`, every save of a file that isn't ignored is in the next version that I'm served.
 
 ## Other rules
 - `--ignore` wins over `--build-on`, which wins over `--restart-on`. A file that none matches needs
   nothing.
+- The rules for a pattern's path also apply to each choice in its braces. So `{.,src}` covers every
+  file, and `{src,../lib}`, `{src,}` and `src/{,gen}/*.c` are refused.
+- A backslash doesn't hide a dot or a slash from those rules, and is refused in a leading `.` or `./`.
 - .git, .hg and editors' backup, lock and swap files are always ignored. .gitignore isn't read.
 - Links aren't followed, so a change behind one isn't noticed.
 - Between builds, any event on a file counts, even `touch`. During a build only new contents count,

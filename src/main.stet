@@ -2,6 +2,7 @@ import cli
 import io
 import net
 import sockets
+import system
 import tasks
 import ./gate { Gate }
 import ./patterns { Patterns }
@@ -66,7 +67,7 @@ fn serve(options: Rebuild, watched: Patterns) {
 fn main() -> u8 {
   options = cli.read<Rebuild>("rebuild") catch e { return cli.report(e) }
   watched = Patterns.read(options.build_on, options.restart_on, options.ignore) catch e {
-    return cli.report(cli.invalid("rebuild", "{e.pattern}: {e.reason}"))
+    return cli.report(cli.invalid("rebuild", system.unquoted_line(e.explain())))
   }
 
   time_to_exit = options.drain + shell.grace * 2

@@ -3,7 +3,26 @@ import glob
 
 pub type Need = nothing | restart | build
 
-pub data BadPattern { pattern: Text, reason: glob.Error }
+// What's wrong with the way a path is spelled.
+pub table Fault | message: Str {
+  empty         | "it's empty"
+  absolute      | "it begins with /. Write it from the working folder, as in ./src"
+  parent_part   | "it has .. as a part, and only the working folder is watched"
+  doubled_slash | "it has a doubled slash"
+  late_dot      | "it has . as a part after its start"
+  escaped_start | "it has a backslash in the . or ./ at its start"
+}
+
+pub type Reason = syntax(glob.Error) | path(Fault) | expansion(path: Text, Fault)
+pub data BadPattern { pattern: Text, reason: Reason }
+
+pub fn BadPattern.explain(self) -> Text {
+  match @reason {
+    :syntax(error) => "\"{@pattern}\": {error}"
+    :path(fault) => "\"{@pattern}\": {fault.message}"
+    :expansion(path, fault) => "\"{@pattern}\" expands to \"{path}\": {fault.message}"
+  }
+}
 
 pub type Patterns {
   pub readonly build: List<glob.Pattern>,
@@ -22,12 +41,40 @@ pub fn Patterns.read(build: [Text], restart: [Text], ignore: [Text]) -> Patterns
   }
 }
 
-fn read_all(patterns: [Text]) -> List<glob.Pattern> {
-  patterns.map(
-    pattern => glob.Pattern.read(pattern.trim_suffix("/"), glob.Options {}) catch reason {
-      fail BadPattern { pattern, reason }
+fn read_all(patterns: [Text]) -> List<glob.Pattern> { patterns.map(pattern => read_one(pattern)) }
+
+fn read_one(pattern: Str) -> glob.Pattern {
+  if find_fault(pattern) is some(fault) { fail BadPattern { pattern, reason: :path(fault) } }
+  options = glob.Options {}
+  as_written = glob.Pattern.read(pattern.trim_suffix("/"), options) catch error {
+    fail BadPattern { pattern, reason: :syntax(error) }
+  }
+
+  // Braces can hide a path, as in {src,../lib}.
+  paths = glob.expand_braces(pattern, options.max_expanded_bytes)
+    else panic("a pattern that has been read expands within that limit")
+  for path in paths {
+    if find_fault(path) is some(fault) {
+      fail BadPattern { pattern, reason: :expansion(path, fault) }
     }
-  )
+  }
+
+  // To glob, . is only a name, which no file has.
+  if not paths.any(path => path == "." or path == "./") { return as_written }
+  glob.Pattern.read("**", options) catch _ { panic("** is a valid pattern") }
+}
+
+fn find_fault(path: Str) -> Fault? {
+  // A dot or a slash is still one after a backslash.
+  plain = path.replace(`\.`, ".").replace(`\/`, "/")
+  parts = plain.split('/').list()
+  if plain.is_empty() { return :empty }
+  if plain.starts_with("/") { return :absolute }
+  if parts.has("..") { return :parent_part }
+  if plain.contains("//") { return :doubled_slash }
+  if parts[1..].has(".") { return :late_dot }
+  if parts[0] == "." and path.cut('/').0 != "." { return :escaped_start }
+  none
 }
 
 pub fn Patterns.need(self, path: Str) -> Need {

@@ -1,6 +1,6 @@
 fn need_of(path: Str) -> Need {
   patterns = Patterns.read(
-    ["*.\{c,h}", "/Makefile"],
+    ["*.\{c,h}", "./Makefile"],
     ["templates", "config/*.toml"],
     ["out/", "*_gen.c", "./app.c"],
   )
@@ -29,6 +29,36 @@ test need_of {
 }
 
 expect Patterns.read(["*.c"], ["!x"], []) fails BadPattern { pattern: "!x", .. }
+
+fn refusal(pattern: Text) -> Text {
+  _ = Patterns.read([pattern], [], []) catch e { return e.explain() }
+  "accepted"
+}
+
+test refusal {
+  ""                => `"": it's empty`
+  "/"               => `"/": it begins with /. Write it from the working folder, as in ./src`
+  "/src"            => `"/src": it begins with /. Write it from the working folder, as in ./src`
+  "a/../b"          => `"a/../b": it has .. as a part, and only the working folder is watched`
+  "src//"           => `"src//": it has a doubled slash`
+  "src/."           => `"src/.": it has . as a part after its start`
+  "././src"         => `"././src": it has . as a part after its start`
+  `src/\./a`        => `"src/\./a": it has . as a part after its start`
+  `\./src`          => `"\./src": it has a backslash in the . or ./ at its start`
+  `.\/src`          => `".\/src": it has a backslash in the . or ./ at its start`
+  `{src,}`          => `"{src,}" expands to "": it's empty`
+  `src/{,gen}/*.c`  => `"src/{,gen}/*.c" expands to "src//*.c": it has a doubled slash`
+  `src/{,gen/}*.c`  => "accepted"
+  `{.,src}/*.c`     => "accepted"
+  `\.env`           => "accepted"
+  `\\./a`           => "accepted"
+  "..."             => "accepted"
+  "not/there/yet.c" => "accepted"
+}
+
+expect Patterns.read([`{.,src}`], [], []).need("docs/a.txt") is :build
+expect Patterns.read(["*.c"], ["."], ["."]).need("main.c") is :nothing
+expect Patterns.read([`{a,b}`.repeat(100)], [], []) fails BadPattern { reason: :syntax(_), .. }
 
 type Option = build_on | restart_on | ignore
 type Spelling = plain | escaped_dots | escaped_slashes | among_choices | last_part_among_choices

@@ -212,6 +212,18 @@ def test_odd_files():
         assert fetch() == (200, "1")
 
 
+def test_watching_the_whole_working_folder():
+    with project("--build-on", ".", "--ignore", "{app,pids,*.log}", extra_files=20_000):
+        assert fetch() == (200, "0")
+        names = ["notes.txt", "src/.env", "lib/7/7.c", os.fsdecode(b"\xff"), "a\\b\nc"]
+        for count, name in enumerate(names, 2):
+            Path("next.log").write_text("new")
+            os.replace("next.log", name)
+            assert fetch() == (200, "0") and builds() == count, (name, builds())
+        save("1")
+        assert fetch() == (200, "1")
+
+
 def test_the_working_folder_being_moved():
     with project() as process, ThreadPoolExecutor(1) as pool:
         active = pool.submit(fetch, "/slow")
