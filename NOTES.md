@@ -1,26 +1,16 @@
 # Notes
 
 ## Open question
-**How should the command know which files the build writes?** SPEC.md says that they never trigger
-another build, and also that requests wait for the version that includes every save. The system
-reports that a file changed, but not who changed it, so a save during a build looks just like one
-of the build's own writes. What's decided:
-
-- A file that's under `--ignore`, or that no `--build-on` pattern matches, never triggers a build.
-  That's the way to name what the build writes, and there the rule holds without exception.
-- Nor does a file that the build rewrites with the contents that it already had, unless it's left
-  missing or with other contents for over 100 ms on the way.
-- Any other change during a build is taken for a save, and costs one more build. Guessing the other
-  way would serve old code.
-- If that keeps happening, there are pauses of 1, 5 and 10 s between the builds. After five builds
-  with no save in any pause, they stop, and a page names the files to ignore. A save or a reload
-  builds again.
+**Should a pattern that begins with `~/` be refused?** When the shell leaves it alone, as in
+`'~/project/src'`, it names a folder called `~`, and covers nothing. The owner's list of refusals
+doesn't have it, and other patterns keep their meaning, so it's accepted.
 
 ## Rules that always hold
 1. Once my save is noticed, no new request reaches the old server.
 2. No save is lost, even one that I make during a build, and a failed build never gives me old code.
 3. Each parked request gets exactly one response, even on timeout or shutdown.
-4. Files that the build itself writes never trigger another build (see the open question).
+4. Files that the build itself writes never trigger another build, if I name them with `--ignore` or
+   no `--build-on` pattern matches them. Any other change of contents during a build counts as a save.
 5. A request that the server is already working on gets to finish, within `--drain`, before the
    server is stopped.
 6. When the command ends, it leaves no build or server running.
@@ -38,6 +28,8 @@ of the build's own writes. What's decided:
 - Links aren't followed, so a change behind one isn't noticed.
 - Between builds, any event on a file counts, even `touch`. During a build only new contents count,
   and not if they're undone within 100 ms.
+- After builds in a row that were outdated, there are pauses of 1, 5 and 10 s. A save in a pause
+  starts the count of five again.
 - Work begins once the files have been still for 50 ms, or after 2 s if they never are.
 - A save doesn't interrupt a build. The build ends, its result is disregarded, and another begins.
 - A failed build gives 500 until the next change, and even a change that only needs a restart then

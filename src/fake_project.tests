@@ -24,7 +24,9 @@ fn compile() -> u8 {
   source = io.read_text("main.c")
   if source.contains("generate") { io.save("generated.c", "from {source}") }
   if source.contains("stamp") { io.save("stamp.c", "{Clock.now()}") }
+  if source.contains("clean") { io.remove("table.c") }
   _ = tasks.sleep(if source == "endless" { 24h } else { build_time })
+  if source.contains("clean") { io.save("table.c", "always the same") }
   if source.contains("stamp") { io.save("stamp.html", "{Clock.now()}") }
   if source.contains("mistake") { return io.report(1, "main.c:1: expected <expression>") }
   io.save("app", source)

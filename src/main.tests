@@ -355,6 +355,17 @@ test "a build that keeps triggering itself stops, and the page names the file" {
   })
 }
 
+test "a build that deletes a file and writes it again later stops too, with no server" {
+  in_project(() => {
+    write_file("main.c", "clean")
+    write_file("table.c", "always the same")
+    _ = launch()
+    reply = get("/")
+    expect reply.status() == 500 and reply.body.contains("<pre>table.c</pre>")
+    expect after(1m, () => count_lines("builds.log")) == 5 and count_lines("starts.log") == 0
+  })
+}
+
 test "a person who saves during many builds in a row gets the last save" {
   in_project(() => {
     _ = launch()
