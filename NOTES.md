@@ -6,7 +6,8 @@
 doesn't have it, and other patterns keep their meaning, so it's accepted.
 
 ## Rules that always hold
-1. Once my save is noticed, no new request reaches the old server.
+1. Once my save is noticed, no new request reaches the old server. On Linux, a save that has
+   finished is noticed before any later request gets the server or a page about it.
 2. No save is lost, even one that I make during a build, and a failed build never gives me old code.
 3. Each parked request gets exactly one response, even on timeout or shutdown.
 4. Files that the build itself writes never trigger another build, if I name them with `--ignore` or
@@ -39,6 +40,8 @@ doesn't have it, and other patterns keep their meaning, so it's accepted.
 - At shutdown parked requests get 503, and the command ends by the signal that it got. It exits with
   2 for a bad command line, and with 1 if it can't listen, watch or run `sh`.
 - A request that's cut off before its response begins gets 502. After that, its connection is ended.
+- Each request is parked for a moment, while any saves before it are noticed. That counts toward
+  `--hold`.
 - A parked request is still forwarded if its client has left. Parked requests are released 2 ms apart.
 - WebSockets and event streams don't delay a restart, and end with the old server.
 - Each connection carries one HTTP/1.x request. A head of over about 256 KiB gets 400.

@@ -8,7 +8,7 @@ import ./patterns { Need }
 // Version n of the source includes the first n changes that were noticed.
 pub type Version = Size
 
-// Identifies one request.
+// Identifies one request. A later request has a higher one.
 pub type Ticket = Size
 
 // Why there's no server for the latest version.
@@ -29,10 +29,14 @@ pub type State {
   // The requests that the server is working on.
   pub readonly active: Set<Ticket> = Set(),
   tickets_issued: Size = 0,
+  // A request can overtake the news of a save. So it gets no verdict until it has been checked,
+  // which means that the watch has been read to its end since it arrived. These ones have been.
+  checked_up_to: Ticket = 0,
   turns_taken: Size = 0,
 }
   // Only a server that started after the latest change, on a build that has it, gets requests.
   claim if @stance is :serving(version) { version == @latest and @unbuilt is none }
+  claim @checked_up_to <= @tickets_issued
   claim every method {
     if old @stance is :closed { @stance is :closed }
   }
@@ -43,7 +47,10 @@ pub shared port Gate = State {
   current_stance,
   needs_build,
   active_count,
+  newest_unchecked,
+  is_waiting_for_check,
   notice,
+  record_check,
   record_build,
   open,
   report,
@@ -55,6 +62,7 @@ pub shared port Gate = State {
 }
 
 pub const stance_changed = tasks.Notify.new()
+pub const request_arrived = tasks.Notify.new()
 pub const request_left = tasks.Notify.new()
 pub const server_gone = tasks.Notify.new()
 
@@ -69,6 +77,15 @@ fn State.current_stance(self) -> Stance uses nothing { @stance }
 fn State.needs_build(self) -> Bool uses nothing { @unbuilt is not none }
 fn State.active_count(self) -> Size uses nothing { @active.size }
 
+fn State.newest_unchecked(self) -> Ticket? uses nothing {
+  if @checked_up_to < @tickets_issued { @tickets_issued } else { none }
+}
+
+// Returns whether a check is all that keeps the request from a verdict.
+fn State.is_waiting_for_check(self, ticket: Ticket) -> Bool uses nothing {
+  ticket > @checked_up_to and @stance is :serving(_) | :failed(_)
+}
+
 fn State.notice(edit self, need: Need) {
   claim if need is :nothing { identical(self, old self) }
   claim if need is not :nothing { @latest == old @latest + 1 and @stance is :holding | :closed }
@@ -78,6 +95,15 @@ fn State.notice(edit self, need: Need) {
   @latest += 1
   if need is :build { @unbuilt = @latest }
   if @stance is not :closed { @stance = :holding }
+  stance_changed.wake_all()
+}
+
+// Records that every save from before this request arrived has been noticed.
+fn State.record_check(edit self, ticket: Ticket) {
+  claim @checked_up_to == ticket
+
+  if ticket > @tickets_issued { panic("only a request that has arrived is checked") }
+  @checked_up_to = ticket
   stance_changed.wake_all()
 }
 
@@ -124,12 +150,16 @@ fn State.close(edit self) {
 // Only a save can mend a failed build. Any other problem may have passed, as when a database was
 // down, so a new request asks for another try, and waits for it.
 fn State.arrive(edit self) -> Ticket {
+  // No earlier check counts for it.
+  claim result == old @tickets_issued + 1 and result > @checked_up_to
+
   if @stance is :failed(problem) and problem is not :build_failed(_, _) {
     @stance = :holding
     stance_changed.wake_all()
   }
 
   @tickets_issued += 1
+  request_arrived.wake_all()
   @tickets_issued
 }
 
@@ -141,10 +171,12 @@ fn State.take_turn(edit self) -> Size {
 
 // Returns none if the request has to stay parked.
 fn State.admit(edit self, ticket: Ticket) -> Verdict? {
-  claim (result is some(:forward)) == (@stance is :serving(_))
-  claim (result is none) == (@stance is :holding)
+  claim (result is some(:forward)) == (@stance is :serving(_) and ticket <= @checked_up_to)
+  claim (result is some(:explain(_))) == (@stance is :failed(_) and ticket <= @checked_up_to)
+  claim (result is some(:shutting_down)) == (@stance is :closed)
   claim if result is some(:forward) { @active.has(ticket) }
 
+  if @is_waiting_for_check(ticket) { return none }
   match @stance {
     :holding => none
     :failed(problem) => :explain(problem)

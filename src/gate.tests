@@ -5,13 +5,32 @@ fn serving() -> State {
   state
 }
 
+// Takes a request as far as its verdict, when no save is waiting to be noticed.
+fn State.visit(edit self) -> Verdict? {
+  ticket = @arrive()
+  @record_check(ticket)
+  @admit(ticket)
+}
+
+test "a request gets neither the server nor a page until it has been checked" {
+  var state = serving()
+  if each(false, true) { state.report(0, :build_failed("exit code 1", "oops")) }
+  first = state.arrive()
+  expect state.newest_unchecked() == first and state.admit(first) is none
+  second = state.arrive()
+  state.record_check(first)
+  expect state.admit(first) is not none and state.admit(second) is none
+  state.close()
+  expect state.admit(second) == :shutting_down
+}
+
 test "a change parks new requests, and leaves the active ones to finish" {
   var state = serving()
-  expect state.admit(1) == :forward
+  expect state.visit() == :forward
   state.notice(:nothing)
-  expect state.admit(2) == :forward
+  expect state.visit() == :forward
   state.notice(:restart)
-  expect state.admit(3) is none and state.active_count() == 2
+  expect state.visit() is none and state.active_count() == 2
   for ticket in [1, 1, 3] { state.leave(ticket) }
   expect state.active_count() == 1
 }
@@ -21,24 +40,26 @@ test "a build that began before a save doesn't open the gate" {
   state.notice(:build)
   state.record_build(0)
   state.open(1)
-  expect state.admit(1) is none and state.needs_build()
+  expect state.visit() is none and state.needs_build()
 }
 
 test "a failed build is shown until the next change, and an outdated failure never is" {
   var state = State.new(has_build: true)
   failure = Problem.build_failed("exit code 1", "oops")
   state.report(0, failure)
-  expect state.admit(state.arrive()) == :explain(failure)
+  expect state.visit() == :explain(failure)
   state.notice(:restart)
   state.report(0, failure)
-  expect state.admit(state.arrive()) is none and state.needs_build()
+  expect state.visit() is none and state.needs_build()
 }
 
 test "a new request asks for another try at a server that ended" {
   var state = serving()
+  parked = state.arrive()
+  state.record_check(parked)
   state.report(0, :server_ended("exit code 1", "oops"))
-  expect state.admit(1) is some(:explain(_))
-  expect state.admit(state.arrive()) is none
+  expect state.admit(parked) is some(:explain(_))
+  expect state.visit() is none
 }
 
 type Step = edit_source | edit_template | begin_build | pass_build | start_server | server_answers
@@ -72,7 +93,7 @@ test "in any order of events, a request only reaches a server that has every edi
       }
     }
 
-    expect (state.admit(state.arrive()) == :forward) == (answering == (source, template))
+    expect (state.visit() == :forward) == (answering == (source, template))
   }
 }
 

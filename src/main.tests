@@ -148,6 +148,25 @@ fn save(path: Str, contents: Str) {
   wait(20ms)
 }
 
+test "a request that overtakes the news of a save still includes it" {
+  set_time_limit(120s)
+  in_project(() => {
+    write_file("main.c", each("v1", "a mistake"))
+    _ = launch()
+    _ = page()
+    _ = say("open tab", "GET / HTTP/1.1\r\n")
+    reply = simulate(only: [], () => {
+      // When the machine runs again, the save and the request are both waiting for it.
+      scenarios.main_host().pause(1s)
+      _ = write_bytes("open tab", "\r\n", 100ms)
+      write_file("main.c", "v2")
+      exchange("open tab", "")
+    })
+
+    expect reply.ends_with("v2 p1")
+  })
+}
+
 test "a change gets a build, a restart or nothing, as its path says" {
   in_project(() => {
     _ = launch_until_ready("--ignore vendor.c")
@@ -407,7 +426,7 @@ test "a request can't follow a handshake that the server declines" {
 }
 
 type Action = save_source | save_page | request | slow_request
-type Gap = Int where 20 <= it <= 4000
+type Gap = Int where 0 <= it <= 4000
 type Plan = List<(Gap, Action)> where it.size <= 8
 
 // Each step begins that many milliseconds after the one before, and saves its own number.

@@ -66,6 +66,11 @@ fn answer(client: net.Conn, edit input: Wire, request: Request, options: Options
 fn park(ticket: Ticket, hold: Duration) -> Verdict? {
   tasks.limit_waits(hold, () => {
     loop {
+      // This wait is brief, and doesn't cost the request a turn.
+      if not gate.stance_changed.wait_until(() => not Gate.is_waiting_for_check(ticket)) {
+        return none
+      }
+
       if Gate.admit(ticket) is some(verdict) { return verdict }
       if not gate.stance_changed.wait_until(() => Gate.current_stance() is not :holding) {
         return none

@@ -5,7 +5,7 @@ import io
 import system
 import tasks
 import ./contents { Contents }
-import ./gate { Gate }
+import ./gate { Gate, Ticket }
 import ./patterns { Patterns }
 
 // A save is often several writes, so work begins when the files have been still for this long.
@@ -17,6 +17,10 @@ const max_settling_time = 2s
 // How long a file has to stay as it is during a build for those contents to count. Steps that
 // follow each other more quickly, such as generating a file and then formatting it, count as one.
 const still_time = 100ms
+
+// This many reads get through the longest queue of events that Linux keeps by default. So a check
+// can end there, if some program writes so busily that the queue is never found empty.
+const max_reads_per_check = 100
 
 // The latest event on a file.
 data Touch { at: MonotonicTime, is_mid_write: Bool }
@@ -30,6 +34,8 @@ pub type Tree {
   touched: Map<Text, Touch> = Map(),
   // The files that need a build, and whose contents have changed since this build began.
   changed_in_build: Set<Text> = Set(),
+  // Whether the watch has come across any name, even an ignored one, since this was cleared.
+  has_heard: Bool = false,
 }
 
 pub fn Tree.open(patterns: Patterns) -> Tree {
@@ -45,13 +51,52 @@ fn is_ignored(patterns: Patterns, name: [u8]) -> Bool {
 }
 
 // Waits for a change that matters, and returns its path, or none if the task is canceled. The gate
-// has been told by then, with no wait in between.
+// has been told by then. Meanwhile, this checks each request that arrives.
 pub fn Tree.wait_for_change(edit self) -> Text? {
-  loop {
-    paths = try @read_events()
-    for path in paths { Gate.notice(@patterns.need(path)) }
-    if paths.first() is some(path) { return path }
+  // A check only counts for the requests that had arrived before it began to read.
+  claim before Gate.record_check(ticket) {
+    last Gate.newest_unchecked returned some(ticket)
+      and after Gate.newest_unchecked returned some(ticket) { Tree.read_events called }
   }
+
+  while not tasks.is_canceled() {
+    change = match Gate.newest_unchecked() {
+      some(ticket) => @check(ticket)
+      none => tasks.cancel_on_wake(gate.request_arrived, () => @notice_next())
+    }
+
+    if change is not none { return change }
+  }
+
+  none
+}
+
+// Reads the events that are already queued, and returns a change that matters. If there's none, it
+// tells the gate that no save came before this request.
+fn Tree.check(edit self, ticket: Ticket) -> Text? {
+  for _ in 0..max_reads_per_check {
+    @has_heard = false
+    change = tasks.cancel_when(() => @notice_next(), let_others_run_twice)
+    if change is not none or tasks.is_canceled() { return change }
+    if not @has_heard { break }
+  }
+
+  Gate.record_check(ticket)
+  none
+}
+
+// The watch has no read that doesn't wait, so a read is cut off once it has had its chance. That
+// takes two turns, since it may give up its first for fairness. A time limit wouldn't do, because
+// on a busy machine any limit can pass before the read begins.
+fn let_others_run_twice() {
+  for _ in 0..2 { _ = tasks.sleep(0s) }
+}
+
+// Waits for events, tells the gate about the files that matter, and returns the first of them.
+fn Tree.notice_next(edit self) -> Text? {
+  paths = try @read_events()
+  for path in paths { Gate.notice(@patterns.need(path)) }
+  copy paths.first()
 }
 
 // Waits for a burst of changes to end.
@@ -99,7 +144,12 @@ fn Tree.compare(edit self, paths: [Text]) {
 
 // Waits for events, and returns the files that matter among those that they touch.
 fn Tree.read_events(edit self) -> List<Text>? {
-  events = try @watch.next_skipping((name, _) => is_ignored(@patterns, name))
+  events = try @watch.next_skipping((name, _) => {
+    @has_heard = true
+    is_ignored(@patterns, name)
+  })
+
+  @has_heard = true
   var paths = List<Text>(), gone_folders = Set<Text>(), mid_write = Set<Text>()
   for event in events {
     path = system.decode_file_name(event.name)

@@ -10,6 +10,7 @@ import socket
 import subprocess
 import sys
 import tempfile
+import threading
 import time
 from concurrent.futures import ThreadPoolExecutor
 from pathlib import Path
@@ -142,6 +143,51 @@ def test_a_reload_straight_after_a_save():
             save(str(version))
             assert set(pool.map(fetch, ["/"] * 6)) == {(200, str(version))}
         assert builds() == 16, builds()
+
+
+def test_a_request_that_overtakes_its_save():
+    """The command is frozen, as on a busy machine, so both are waiting when it runs again."""
+    with project() as process:
+        assert fetch() == (200, "0")
+        saves = ["1", "a mistake", "2", "3", "a mistake", "4"]
+        for text, earlier_events in zip(saves, [0, 0, 0, 5000, 5000, 5000]):
+            with socket.create_connection(("127.0.0.1", PORT), 60) as client:
+                time.sleep(0.1)
+                process.send_signal(signal.SIGSTOP)
+                client.sendall(b"GET / HTTP/1.1\r\n")
+                for n in range(earlier_events):
+                    Path(f"{n % 2}{'x' * 200}~").touch()
+                save(text)
+                client.sendall(b"\r\n")
+                process.send_signal(signal.SIGCONT)
+                reply = client.makefile("rb").read().decode()
+            if "mistake" in text:
+                assert reply.startswith("HTTP/1.1 500 "), reply
+            else:
+                assert reply.endswith(f"\r\n\r\n{text}"), (text, reply[:200])
+
+
+def test_a_reload_straight_after_a_save_among_other_requests_and_writes():
+    def scribble():
+        for name in ["notes.txt", "notes.txt~"]:
+            Path(name).touch()
+
+    def repeat(action):
+        while not is_over.is_set():
+            action()
+
+    is_over = threading.Event()
+    with project("--restart-on", "app"), ThreadPoolExecutor(5) as pool:
+        assert fetch() == (200, "0")
+        others = [pool.submit(repeat, action) for action in [scribble] + [fetch] * 4]
+        try:
+            for version in range(1, 21):
+                Path("app").write_text(str(version))
+                assert fetch() == (200, str(version))
+        finally:
+            is_over.set()
+        for other in others:
+            other.result()
 
 
 def test_an_active_request_and_a_failed_build():
