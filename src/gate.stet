@@ -37,6 +37,13 @@ pub type State {
   // Only a server that started after the latest change, on a build that has it, gets requests.
   claim if @stance is :serving(version) { version == @latest and @unbuilt is none }
   claim @checked_up_to <= @tickets_issued
+  claim every ticket in @active { ticket <= @tickets_issued }
+  // Once the gate has shut, no request becomes active.
+  claim every method {
+    if old @stance is not :serving(_) {
+      every ticket in @active { (old @active).has(ticket) }
+    }
+  }
   claim every method {
     if old @stance is :closed { @stance is :closed }
   }
@@ -47,6 +54,7 @@ pub shared port Gate = State {
   current_stance,
   needs_build,
   active_count,
+  is_drained,
   newest_unchecked,
   is_waiting_for_check,
   notice,
@@ -63,7 +71,7 @@ pub shared port Gate = State {
 
 pub const stance_changed = tasks.Notify.new()
 pub const request_arrived = tasks.Notify.new()
-pub const request_left = tasks.Notify.new()
+pub const may_be_drained = tasks.Notify.new()
 pub const server_gone = tasks.Notify.new()
 
 pub fn State.new(has_build: Bool) -> State {
@@ -76,6 +84,13 @@ fn State.latest_version(self) -> Version uses nothing { @latest }
 fn State.current_stance(self) -> Stance uses nothing { @stance }
 fn State.needs_build(self) -> Bool uses nothing { @unbuilt is not none }
 fn State.active_count(self) -> Size uses nothing { @active.size }
+
+// Returns whether the server has no request to finish, and can't be given one.
+fn State.is_drained(self) -> Bool uses nothing {
+  claim result == (@stance is not :serving(_) and @active.size == 0)
+
+  @stance is not :serving(_) and @active.is_empty()
+}
 
 fn State.newest_unchecked(self) -> Ticket? uses nothing {
   if @checked_up_to < @tickets_issued { @tickets_issued } else { none }
@@ -90,6 +105,7 @@ fn State.notice(edit self, need: Need) {
   claim if need is :nothing { identical(self, old self) }
   claim if need is not :nothing { @latest == old @latest + 1 and @stance is :holding | :closed }
   claim @unbuilt == if need is :build { @latest } else { old @unbuilt }
+  claim @active == old @active
 
   if need is :nothing { return }
   @latest += 1
@@ -101,6 +117,7 @@ fn State.notice(edit self, need: Need) {
 // Records that every save from before this request arrived has been noticed.
 fn State.record_check(edit self, ticket: Ticket) {
   claim @checked_up_to == ticket
+  claim @active == old @active
 
   if ticket > @tickets_issued { panic("only a request that has arrived is checked") }
   @checked_up_to = ticket
@@ -110,6 +127,7 @@ fn State.record_check(edit self, ticket: Ticket) {
 // Records that a build which began at `version` has succeeded.
 fn State.record_build(edit self, version: Version) {
   claim if old @unbuilt is some(change) { @needs_build() == (version < change) }
+  claim @active == old @active
 
   if @unbuilt is some(change) and change <= version { @unbuilt = none }
 }
@@ -119,6 +137,8 @@ fn State.open(edit self, version: Version) {
   claim if old @stance is :holding {
     (@stance is :serving(_)) == (version == @latest and not @needs_build())
   }
+
+  claim @active == old @active
 
   if @stance is :closed or version != @latest or @needs_build() { return }
   @stance = :serving(version)
@@ -135,6 +155,8 @@ fn State.report(edit self, version: Version, take problem: Problem) {
       old @stance
     }
 
+  claim @active == old @active
+
   if @stance is :closed or version != @latest { return }
   @stance = :failed(problem)
   stance_changed.wake_all()
@@ -142,9 +164,11 @@ fn State.report(edit self, version: Version, take problem: Problem) {
 
 fn State.close(edit self) {
   claim @stance is :closed
+  claim @active == old @active
 
   @stance = :closed
   stance_changed.wake_all()
+  may_be_drained.wake_all()
 }
 
 // Only a save can mend a failed build. Any other problem may have passed, as when a database was
@@ -152,6 +176,7 @@ fn State.close(edit self) {
 fn State.arrive(edit self) -> Ticket {
   // No earlier check counts for it.
   claim result == old @tickets_issued + 1 and result > @checked_up_to
+  claim @active == old @active and not @active.has(result)
 
   if @stance is :failed(problem) and problem is not :build_failed(_, _) {
     @stance = :holding
@@ -165,6 +190,8 @@ fn State.arrive(edit self) -> Ticket {
 
 // Returns how many parked requests have taken a turn before this one since the gate opened.
 fn State.take_turn(edit self) -> Size {
+  claim @active == old @active
+
   @turns_taken += 1
   @turns_taken - 1
 }
@@ -174,7 +201,10 @@ fn State.admit(edit self, ticket: Ticket) -> Verdict? {
   claim (result is some(:forward)) == (@stance is :serving(_) and ticket <= @checked_up_to)
   claim (result is some(:explain(_))) == (@stance is :failed(_) and ticket <= @checked_up_to)
   claim (result is some(:shutting_down)) == (@stance is :closed)
-  claim if result is some(:forward) { @active.has(ticket) }
+  claim every other: Ticket {
+    @active.has(other)
+      == ((old @active).has(other) or (other == ticket and result is some(:forward)))
+  }
 
   if @is_waiting_for_check(ticket) { return none }
   match @stance {
@@ -190,5 +220,12 @@ fn State.admit(edit self, ticket: Ticket) -> Verdict? {
 
 // It's harmless to call this twice, or for a request that was never admitted.
 fn State.leave(edit self, ticket: Ticket) {
-  if @active.swap_remove(ticket) { request_left.wake_all() }
+  // This request stops counting as active, and every other goes on counting.
+  claim every other: Ticket {
+    @active.has(other) == ((old @active).has(other) and other != ticket)
+  }
+
+  claim identical(self, State { ..old self, active: @active })
+
+  if @active.swap_remove(ticket) { may_be_drained.wake_all() }
 }

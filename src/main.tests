@@ -198,6 +198,43 @@ test "an active request finishes on the old server, while new ones wait for the 
   })
 }
 
+test "the old server is stopped once the last of its requests is over, and not before" {
+  in_project(() => {
+    _ = launch_until_ready("--drain 1h")
+    (active, parked) = tasks.all(
+      () => tasks.map([0s, 2s, 1s], delay => after(delay, () => get("/slow").body)),
+      () => {
+        after(3s, () => save("page.html", "p2"))
+        page()
+      },
+    )
+    expect active == ["v1 p1", "v1 p1", "v1 p1"] and parked == "v1 p2"
+  })
+}
+
+test "an active request gets all of --drain, and no more, at a save or a signal" {
+  in_project(() => {
+    (drain, status) = each(("4200ms", "200"), ("3800ms", "502"), ("1500us", "502"))
+    process = launch_until_ready("--drain {drain}")
+    is_signal = each(false, true)
+
+    // The request has 4 s to go.
+    (active, _) = tasks.all(
+      () => statuses("tab", "/slow"),
+      () => after(1s, () => if is_signal { process.signal(:int) } else { save("main.c", "v2") }),
+    )
+    expect active == [status]
+  })
+}
+
+test "an idle server doesn't wait for --drain at shutdown" {
+  in_project(() => {
+    process = launch_until_ready("--drain 1h")
+    process.signal(:hup)
+    expect process.wait_for_exit(5s) == 129
+  })
+}
+
 test "an active request that outlasts --drain is cut off, with one response" {
   in_project(() => {
     _ = launch_until_ready("--drain 1s")

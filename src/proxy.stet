@@ -51,7 +51,16 @@ fn answer(client: net.Conn, edit input: Wire, request: Request, options: Options
   claim send_response.calls.size == 1
 
   // The server is only contacted for a request that the gate has just admitted.
-  claim before net.connect(_, _) { last Gate.admit returned some(:forward) }
+  claim before net.connect(_, _) {
+    last Gate.admit(ticket) returned some(:forward) and Gate.arrive returned ticket
+  }
+
+  // A request leaves the gate under its own ticket, and not before it's forwarded.
+  claim if succeeds {
+    after Gate.arrive returned ticket { Gate.leave(ticket) called }
+  }
+
+  claim before forward { Gate.leave never called }
 
   visit = Visit { ticket: Gate.arrive() }
   match park(visit.ticket, options.hold) {
@@ -85,6 +94,9 @@ fn park(ticket: Ticket, hold: Duration) -> Verdict? {
 }
 
 fn forward(client: net.Conn, edit input: Wire, request: Request, ticket: Ticket, port: net.Port) {
+  // While it's being forwarded, only a stream stops counting as active.
+  claim before Gate.leave(left) { left == ticket and last Response.is_stream returned true }
+
   server = until_server_is_gone(() => net.connect("localhost", port)) catch _ {
     return send_page(client, request, pages.no_response())
   }

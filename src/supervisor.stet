@@ -104,6 +104,19 @@ fn Supervisor.handle_outdated_build(edit self, changed: List<Text>) {
 
 // Runs one server, until a save makes it old or it ends by itself.
 fn Supervisor.serve(edit self) {
+  // The server is stopped only when it has no request to finish, has ended by itself, or has been
+  // retiring for all of --drain.
+  claim before Job.stop(server) {
+    last Gate.is_drained returned true
+      or server.ending is not none
+      or (any begin_drain returned began {
+        last Clock.monotonic returned now and now - began >= old @options.drain
+      })
+  }
+
+  // It's never just dropped, which would kill it at once.
+  claim after shell.start returned _ { Job.stop called }
+
   version = Gate.latest_version()
   port = @options.server_port
 
@@ -158,15 +171,18 @@ fn open_when_ready(version: Version, port: net.Port, probe_path: Str) {
 fn retire(take server: Job, limit: Duration) {
   claim Job.stop called
 
-  tasks.uncanceled(
-    limit,
-    () => tasks.cancel_when(
-      () => server.follow(),
-      () => {
-        _ = gate.request_left.wait_until(() => Gate.active_count() == 0)
-      },
-    ),
-  )
+  began = begin_drain()
+  while server.ending is none and not Gate.is_drained() {
+    waited = Clock.monotonic() - began
+    if waited >= limit { break }
+    tasks.uncanceled(
+      limit - waited,
+      () => tasks.cancel_when(
+        () => server.follow(),
+        () => { _ = gate.may_be_drained.wait_until(() => Gate.is_drained()) },
+      ),
+    )
+  }
 
   count = Gate.active_count()
   if count > 0 {
@@ -176,6 +192,9 @@ fn retire(take server: Job, limit: Duration) {
   server.stop()
   gate.server_gone.wake_all()
 }
+
+// This is a function so that a claim can tell this reading of the clock from earlier ones.
+fn begin_drain() -> MonotonicTime { Clock.monotonic() }
 
 fn report(version: Version, problem: Problem) {
   Gate.report(version, problem)
