@@ -2,21 +2,33 @@
 // responds with what app and page.html held when it started.
 import io
 import net
+import sockets
 import tasks
+import unix
 
 pub const build_time = 2s
 pub const start_time = 1s
 pub const slow_request_time = 5s
 
 // Stands in for `sh -c COMMAND`. The command `container` only waits, while the scene runs a server.
+// If there's a file named stubborn, the commands ignore SIGTERM.
 pub fn shell() -> u8 {
-  {
-    [_, command] = Env.args() else return serve()
-    if command == "container" { _ = tasks.sleep(forever) }
-    if command == "compile" { compile() } else { serve() }
-  } catch e {
-    io.report(100, "the fake project failed: {e}")
+  ignored: List<unix.SignalKind> = if (io.exists("stubborn") catch _ { false }) {
+    [:term]
+  } else {
+    []
   }
+
+  sockets.receive_signals(ignored, _ => run_command() catch e {
+    io.report(100, "the fake project failed: {e}")
+  })
+}
+
+fn run_command() -> u8 {
+  io.append_lines("pids.log", "{Process.pid()}\n")
+  [_, command] = Env.args() else return serve()
+  if command == "container" { _ = tasks.sleep(forever) }
+  if command == "compile" { compile() } else { serve() }
 }
 
 fn compile() -> u8 {
@@ -28,7 +40,10 @@ fn compile() -> u8 {
   _ = tasks.sleep(if source == "endless" { 24h } else { build_time })
   if source.contains("clean") { io.save("table.c", "always the same") }
   if source.contains("stamp") { io.save("stamp.html", "{Clock.now()}") }
-  if source.contains("mistake") { return io.report(1, "main.c:1: expected <expression>") }
+  if source.contains("mistake") {
+    return io.report(1, "main.c:1: expected <expression> in {source}")
+  }
+
   io.save("app", source)
   0
 }
@@ -37,7 +52,7 @@ fn compile() -> u8 {
 fn serve() -> u8 {
   io.append_lines("starts.log", "start\n")
   content = "{io.read_text("app")} {io.read_text("page.html")}"
-  if content.contains("crash") { return io.report(3, "no such table") }
+  if content.contains("crash") { return io.report(3, "no such table in {content}") }
   listener = net.listen("127.0.0.1", 3000)
   ready_at = Clock.monotonic() + start_time
   tasks.workers(

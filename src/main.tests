@@ -6,6 +6,7 @@ import server/scenarios {
   write_bytes_until, write_file,
 }
 import ./fake_project
+import ./stories { Story, Visit }
 
 with scenarios
 
@@ -515,6 +516,70 @@ fn check_plan(plan: Plan) {
   })
 }
 
+test "through any mishaps, each request gets one fair response, and nothing is left running" (
+  story: Story,
+) {
+  set_time_limit(120s)
+  play(story)
+}
+
+fn play(story: Story) {
+  in_project(() => {
+    write_file("main.c", "source#0")
+    write_file("page.html", "page#0")
+    if story.ignores_sigterm { write_file("stubborn", "") }
+    process = launch("--hold {story.hold.hold} --drain {story.drain.drain}")
+    began = Clock.monotonic()
+    _ = tasks.all(
+      () => tasks.each_index(story.steps.size, step => {
+        wait(story.time_of(step))
+        play_step(story, step, began)
+      }),
+      () => if story.stop_time() is some(time) {
+        after(time, () => process.signal(story.stop.signal))
+      },
+    )
+
+    if story.stop_gap is none {
+      after(1m, () => visit("last tab", "/", began)).check_when_quiet()
+      process.signal(story.stop.signal)
+    }
+
+    expect process.wait_for_exit(story.drain.drain + 4s) == story.stop.exit_code
+    expect running_commands().is_empty()
+  })
+}
+
+fn play_step(story: Story, step: Int, began: MonotonicTime) {
+  number = step + 1
+  match story.steps[step].1 {
+    :save_source => write_file("main.c", "source#{number}")
+    :save_mistake => write_file("main.c", "mistake source#{number}")
+    :save_page => write_file("page.html", "page#{number}")
+    :save_crashing_page => write_file("page.html", "crash page#{number}")
+    :kill_server => for command in running_commands() {
+      if command.words().has("serve") { command.signal(:kill) }
+    }
+    :request => story.check(visit("tab {step}", "/", began))
+    :slow_request => story.check(visit("tab {step}", "/slow", began))
+  }
+}
+
+fn visit(connection: Str, path: Str, began: MonotonicTime) -> Visit {
+  saved = "{read_file("main.c") else ""} {read_file("page.html") else ""}"
+  sent = Clock.monotonic() - began
+  reply =
+    write_bytes_until(connection, "GET {path} HTTP/1.1\r\n\r\n", 5m, sofar => sofar.is_closed())
+  Visit { saved, sent, answered: Clock.monotonic() - began, reply: reply.bytes().utf8_lossy() }
+}
+
+// Returns the builds and servers that have been started, and haven't ended. The simulated machine
+// doesn't end a process's descendants with it, so test/run.py looks for those.
+fn running_commands() -> List<HostProcess> {
+  pids = (read_file("pids.log") else "").lines().filter_map(line => line.to_int())
+  pids.map(pid => scenarios.process_with_pid(pid)).filter(command => command.exit_code() is none)
+}
+
 test "whenever a signal comes during a rebuild, each parked request gets one response" {
   set_time_limit(120s)
   in_project(() => {
@@ -529,7 +594,7 @@ test "whenever a signal comes during a rebuild, each parked request gets one res
       ),
     )
     expect parked.all(each => each == ["200"] or each == ["503"])
-    expect process.wait_for_exit(10s) == 143
+    expect process.wait_for_exit(10s) == 143 and running_commands().is_empty()
   })
 }
 

@@ -65,7 +65,7 @@ RUN = f"sleep 600 & echo $! >> pids; '{sys.executable}' server.py"
 
 
 @contextlib.contextmanager
-def project(*options, extra_files=0):
+def project(*options, extra_files=0, build=BUILD, run=RUN):
     folder = tempfile.mkdtemp(dir=".")
     with contextlib.chdir(folder), open("output.log", "w") as log:
         os.mkdir("src")
@@ -75,7 +75,7 @@ def project(*options, extra_files=0):
             Path(name).parent.mkdir(parents=True, exist_ok=True)
             Path(name).write_text(text)
         command = [os.environ["PROGRAM"], "--port", str(PORT), "--server-port", str(PORT + 1)]
-        command += ["--build", BUILD, "--run", RUN, "--build-on", "*.c", "--ignore", "stamp.c"]
+        command += ["--build", build, "--run", run, "--build-on", "*.c", "--ignore", "stamp.c"]
         process = subprocess.Popen([*command, *options], stdout=log, stderr=log)
         try:
             wait_until(lambda: "listening" in Path("output.log").read_text())
@@ -279,6 +279,16 @@ def test_the_working_folder_being_moved():
         assert active.result() == (200, "0")
         assert process.wait(30) == 1
         os.rename(folder + ".moved", folder)
+
+
+def test_nothing_outlives_a_signal_even_a_daemon_that_ignores_it():
+    stubborn = "trap '' TERM; setsid sleep 600 & echo $! $$ >> pids; touch began; sleep 600"
+    for stage, stop in [("build", signal.SIGINT), ("run", signal.SIGHUP)]:
+        with project(**{stage: stubborn}) as process:
+            wait_until(Path("began").exists)
+            process.send_signal(stop)
+            assert process.wait(30) == -stop
+            assert not any(map(is_running, Path("pids").read_text().split()))
 
 
 def test_being_killed():
