@@ -78,20 +78,27 @@ fn find_fault(path: Str) -> Fault? {
 }
 
 pub fn Patterns.need(self, path: Str) -> Need {
-  claim if covers(@ignore, path) or not covers(@build, path) { result is not :build }
-  claim if not covers(@ignore, path) and covers(@build, path) { result is :build }
+  claim (result is :build) == (is_covered(path, @build) and not is_covered(path, @ignore))
   claim (result is :restart)
-    == (covers(@restart, path) and not covers(@build, path) and not covers(@ignore, path))
+    == (is_covered(path, @restart)
+      and not is_covered(path, @build)
+      and not is_covered(path, @ignore))
 
   if @ignores(path) { return :nothing }
   if covers(@build, path) { return :build }
   if covers(@restart, path) { :restart } else { :nothing }
 }
 
-pub fn Patterns.ignores(self, path: Str) -> Bool { covers(@ignore, path) }
+pub fn Patterns.ignores(self, path: Str) -> Bool {
+  claim result == is_covered(path, @ignore)
+
+  covers(@ignore, path)
+}
 
 // A pattern that matches a folder covers everything below it.
 fn covers(patterns: [glob.Pattern], path: Str) -> Bool {
+  claim result == is_covered(path, patterns)
+
   is_or_is_below(path, place => patterns.any(pattern => pattern.matches(place)))
 }
 
@@ -99,9 +106,40 @@ fn covers(patterns: [glob.Pattern], path: Str) -> Bool {
 pub fn is_or_is_below(path: Str, test: fn(Str) -> Bool) -> Bool {
   var place: Str = path
   while not test(place) {
+    invariant ends_a_name(path, place.size) and place == path[..place.size]
+    invariant every end in place.size + 1..=path.size {
+      not (ends_a_name(path, end) and test(path[..end]))
+    }
+
     (folder, some(_)) = place.cut_last('/') else return false
     place = folder
   }
 
   true
+}
+
+// Whether the path's first `size` bytes are the whole of it, or a folder above it.
+spec fn ends_a_name(path: [u8], size: Int) -> Bool {
+  size == path.size or (0 <= size < path.size and path[size] == '/')
+}
+
+spec fn is_covered(path: [u8], patterns: [glob.Pattern]) -> Bool {
+  any size in 0..=path.size {
+    ends_a_name(path, size) and any pattern in patterns { pattern.matches_path(path[..size]) }
+  }
+}
+
+// The watch doesn't enter an ignored folder, and no save is lost by that. Nor is one lost for being
+// deep inside a folder that matters.
+pub proof fn a_folder_stands_for_all_below_it(patterns: Patterns, folder: Str, file: Str) {
+  require folder.size < file.size, file.bytes[..folder.size + 1] == folder.bytes + ['/']
+
+  claim if patterns.ignores(folder) { patterns.need(file) is :nothing }
+  claim if patterns.need(folder) is :build {
+    patterns.need(file) is :build or patterns.ignores(file)
+  }
+
+  claim if patterns.need(folder) is :restart {
+    patterns.need(file) is not :nothing or patterns.ignores(file)
+  }
 }
