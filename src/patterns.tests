@@ -134,3 +134,104 @@ test "a path is accepted if it's only names, with ./ before them or / after them
   is_accepted = is_obeyed(each(Option.all), spell(parts, :plain), "file") is not none
   expect is_accepted == names.all(part => part is :name | :dotted_name)
 }
+
+table Name | text: Str {
+  a        | "a"
+  ab       | "ab"
+  source   | "b.c"
+  hidden   | ".c"
+  accented | "é"
+}
+
+table Piece   | text: Str {
+  a           | "a"
+  star        | "*"
+  extension   | "*.c"
+  prefix      | "a*"
+  one_letter  | "?"
+  letter_set  | "[a-c]b"
+  choice      | `{ab,b.c}`
+  any_folders | "**"
+}
+
+table fits(piece: Piece, name: Name) -> Bool {
+  :star or :any_folders | _                  => true
+  :a                    | :a                 => true
+  :extension            | :source or :hidden => true
+  :prefix               | :a or :ab          => true
+  :one_letter           | :a or :accented    => true
+  :letter_set           | :ab                => true
+  :choice               | :ab or :source     => true
+  _                     | _                  => false
+}
+
+type Pieces = List<Piece> where 1 <= it.size <= 4
+data Sketch { begins_with_dot: Bool, pieces: Pieces, ends_with_slash: Bool }
+type Sketches = List<Sketch> where it.size <= 2
+
+fn Sketch.spell(self) -> Text {
+  middle = @pieces.map(piece => copy piece.text).join("/")
+  "{if @begins_with_dot { "./" } else { "" }}{middle}{if @ends_with_slash { "/" } else { "" }}"
+}
+
+// This is README.md's account of patterns, and uses neither glob nor the code above.
+fn Sketch.applies_to(self, file: [Name]) -> Bool {
+  if @pieces is [piece] and not @begins_with_dot { return file.any(name => fits(piece, name)) }
+  fits_start(@pieces, file)
+}
+
+fn fits_start(pieces: [Piece], names: [Name]) -> Bool {
+  if pieces.is_empty() { return true }
+  if names.is_empty() { return false }
+  if pieces[0] is :any_folders {
+    return fits_start(pieces[1..], names) or fits_start(pieces, names[1..])
+  }
+
+  fits(pieces[0], names[0]) and fits_start(pieces[1..], names[1..])
+}
+
+fn every_file(depth: Int) -> List<List<Name>> {
+  var files = List<List<Name>>()
+  for name in Name.all {
+    files.push([name])
+    if depth > 1 { files += every_file(depth - 1).map(below => [name] + below) }
+  }
+
+  files
+}
+
+fn compare_with_model(build: [Sketch], restart: [Sketch], ignore: [Sketch], depth: Int) {
+  patterns = Patterns.read(
+    build.map(sketch => sketch.spell()),
+    restart.map(sketch => sketch.spell()),
+    ignore.map(sketch => sketch.spell()),
+  )
+  for file in every_file(depth) {
+    expected: Need = if ignore.any(sketch => sketch.applies_to(file)) {
+      :nothing
+    } else if build.any(sketch => sketch.applies_to(file)) {
+      :build
+    } else if restart.any(sketch => sketch.applies_to(file)) {
+      :restart
+    } else {
+      :nothing
+    }
+
+    path = file.map(name => copy name.text).join("/")
+    expect (path, patterns.need(path)) == (path, expected)
+  }
+}
+
+test "a pattern covers the files that a plain model says" (sketch: Sketch) {
+  set_time_limit(120s)
+  compare_with_model([sketch], [], [], depth: 4)
+}
+
+test "several patterns together need what a plain model says" (
+  build: Sketches,
+  restart: Sketches,
+  ignore: Sketches,
+) {
+  set_time_limit(120s)
+  compare_with_model(build, restart, ignore, depth: 3)
+}
