@@ -140,7 +140,7 @@ fn State.open(edit self, version: Version) {
 
   claim @active == old @active
 
-  if @stance is :closed or version != @latest or @needs_build() { return }
+  if @stance is :closed or version != @latest or @unbuilt is not none { return }
   @stance = :serving(version)
   @turns_taken = 0
   stance_changed.wake_all()

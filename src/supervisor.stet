@@ -1,4 +1,5 @@
 // Builds the project and runs its server, again after each save, and reports both to the gate.
+import exec
 import net
 import system
 import tasks
@@ -38,6 +39,8 @@ pub fn run(options: Options, patterns: Patterns) {
 }
 
 fn Supervisor.step(edit self) {
+  claim before Supervisor.serve { last Gate.needs_build returned false }
+
   @tree.settle()
   if tasks.is_canceled() { return }
   if Gate.current_stance() is not :holding {
@@ -69,6 +72,15 @@ fn Supervisor.build(edit self) {
   // A build doesn't count as done if its sources were found to have changed meanwhile.
   claim before Gate.record_build(_) {
     last Tree.finish_build returned changed and changed.is_empty()
+  }
+
+  // Nor does one that failed, and it only counts for the version at which it began.
+  claim before Gate.record_build(version) {
+    last exec.wait_for_end returned :exited(0) and Gate.latest_version returned version
+  }
+
+  claim before Gate.record_build(_) {
+    after shell.start returned _ { Gate.latest_version never called }
   }
 
   command = @options.build else panic("nothing needs a build unless there's a command for it")
@@ -112,6 +124,13 @@ fn Supervisor.serve(edit self) {
       or (any begin_drain returned began {
         last Clock.monotonic returned now and now - began >= old @options.drain
       })
+  }
+
+  // It starts on a port that was found free, and only stands for the version at which it started.
+  claim before shell.start { probe.wait_until_free returned true }
+  claim before Gate.open(version) {
+    Gate.latest_version returned version
+      and after shell.start returned _ { Gate.latest_version never called }
   }
 
   // It's never just dropped, which would kill it at once.

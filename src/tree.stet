@@ -37,6 +37,8 @@ pub type Tree {
   // Whether the watch has come across any name, even an ignored one, since this was cleared.
   has_heard: Bool = false,
 }
+  // So a file that's ignored, or that no --build-on pattern covers, can't outdate a build.
+  claim every path in @changed_in_build { @patterns.need(path) is :build }
 
 pub fn Tree.open(patterns: Patterns) -> Tree {
   // The watch begins before the listing, so that no change can fall between the two.
@@ -94,9 +96,21 @@ fn let_others_run_twice() {
 
 // Waits for events, tells the gate about the files that matter, and returns the first of them.
 fn Tree.notice_next(edit self) -> Text? {
+  claim after Tree.read_events returned some(paths) { were_noticed(paths, @patterns) }
+
   paths = try @read_events()
-  for path in paths { Gate.notice(@patterns.need(path)) }
+  for at, path in paths {
+    invariant were_noticed(paths[..at], @patterns)
+
+    Gate.notice(@patterns.need(path))
+  }
+
   copy paths.first()
+}
+
+spec fn were_noticed(paths: [Text], patterns: Patterns) -> Bool {
+  (paths.all(path => patterns.need(path) is not :build) or Gate.notice(:build) called)
+    and (paths.all(path => patterns.need(path) is not :restart) or Gate.notice(:restart) called)
 }
 
 // Waits for a burst of changes to end.
@@ -124,6 +138,12 @@ pub fn Tree.watch_build(edit self) {
 
 // Tells the gate about the files that changed during a build which has now ended, and returns them.
 pub fn Tree.finish_build(edit self) -> List<Text> {
+  claim if succeeds {
+    every path in result { @patterns.need(path) is :build }
+  }
+
+  claim if succeeds { (Gate.notice(:build) called) == not result.is_empty() }
+
   // The build's last events are already queued, and mustn't be taken for saves that came after it.
   tasks.limit_waits(max_settling_time, () => {
     while tasks.limit_waits(5ms, () => @read_events()) is not none {}
