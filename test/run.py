@@ -190,6 +190,33 @@ def test_a_reload_straight_after_a_save_among_other_requests_and_writes():
             other.result()
 
 
+def test_every_way_of_saving_is_in_the_next_response():
+    gather = "cat src/*.c src/*/*.c src/*/*/*.c 2> /dev/null; true"
+    changes = [
+        "echo in place > src/main.c",
+        "echo appended >> src/main.c",
+        "mv src/main.c src/main.c~; echo after a backup > src/main.c",
+        "mkdir -p src/new/deep; echo in a new folder > src/new/deep/a.c",
+        "mv src/new src/renamed",
+        "echo in a renamed folder > src/renamed/deep/a.c",
+        "mv src/renamed attic/",
+        "mkdir -p $(seq -f attic/crowd/%g 3000); mv attic/crowd src/; echo last > src/crowd/999/b.c",
+        "mv attic/renamed src/back",
+        "echo in a folder that came back > src/back/deep/a.c",
+        "rm -r src/back; mkdir src/back; echo in its replacement > src/back/c.c",
+        "echo linked > attic/d; ln attic/d src/d.c",
+        ": > src/d.c",
+        "rm src/main.c",
+    ]
+    options = ["--build-on", ".", "--ignore", "{app,attic,pids,*.log}"]
+    with project(*options, build=f"({gather}) > app"):
+        os.mkdir("attic")
+        assert fetch()[0] == 200
+        for change in changes:
+            subprocess.run(change, shell=True, check=True)
+            assert fetch() == (200, subprocess.check_output(gather, shell=True, text=True)), change
+
+
 def test_an_active_request_and_a_failed_build():
     with project(), ThreadPoolExecutor(1) as pool:
         active = pool.submit(fetch, "/slow")
