@@ -236,6 +236,22 @@ def test_large_bodies():
         assert fetch("/large") == (200, "x" * (64 << 20))
 
 
+def test_a_download_that_nobody_reads_only_delays_its_own_server():
+    with project("--drain", "1s") as process:
+        assert fetch() == (200, "0")
+        with socket.create_connection(("127.0.0.1", PORT), 60) as client:
+            client.sendall(b"GET /large HTTP/1.1\r\n\r\n")
+            client.recv(1)
+            save("1")
+            assert fetch() == (200, "1")
+            time.sleep(3)
+            save("2")
+            assert fetch() == (200, "2")
+            assert Path("output.log").read_text().count("cutting off") == 1
+            process.terminate()
+            process.wait(5)
+
+
 def test_many_parked_requests():
     with project() as process:
         assert fetch() == (200, "0")
