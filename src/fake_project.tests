@@ -10,6 +10,9 @@ pub const build_time = 2s
 pub const start_time = 1s
 pub const slow_request_time = 5s
 
+// This is more than the connections between the server and a client can hold.
+pub const large_size = 4 << 20
+
 // Stands in for `sh -c COMMAND`. The command `container` only waits, while the scene runs a server.
 // If there's a file named stubborn, the commands ignore SIGTERM.
 pub fn shell() -> u8 {
@@ -94,6 +97,12 @@ fn respond(client: net.Conn, content: Str) {
       "/time" => client.add(ok("{Clock.now().ms()}"))
       "/half" => return client.add(ok("whole").trim_suffix("le"))
       "/hang-up" => return
+      "/large" => client.add(ok("x".repeat(large_size)))
+      "/large-events" => {
+        client.add("HTTP/1.1 200 OK\r\nContent-Type: text/event-stream\r\n\r\n")
+        client.add("x".repeat(large_size))
+      }
+      "/unfinished" => client.add(ok("whole").trim_suffix("le"))
       else => client.add(ok(content))
     }
   }

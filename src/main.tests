@@ -610,6 +610,31 @@ test "a request gets its response at shutdown, even if its connection outlives t
   })
 }
 
+// Sends a request, and reads no more once its response has begun.
+fn begin_and_pause(connection: Str, request: Str) {
+  _ = write_bytes_until(connection, request, 1s, reply => not reply.bytes().is_empty())
+}
+
+test "whatever a connection is stuck on, it holds nothing up for long once its server has gone" {
+  set_time_limit(120s)
+  in_project(() => {
+    // A server that the scene runs keeps its connections when the command is stopped.
+    outlives_command = each(false, true)
+    write_file("app", "v1")
+    run = if outlives_command { "container" } else { "serve" }
+    process = start_command("--port 8090 --run {run} --restart-on *.html --drain 5s")
+    wait(1s)
+    if outlives_command { _ = start_command("serve", program: "sh") }
+    expect page() == "v1 p1"
+    path = each("/slow", "/large", "/unfinished", "/events", "/large-events", "/socket")
+    request = if path == "/socket" { handshake(path) } else { "GET {path} HTTP/1.1\r\n\r\n" }
+    begin_and_pause("tab", request)
+    if each(false, true) { save("page.html", "p2") } else { running_commands()[0].signal(:kill) }
+    after(10s, () => process.signal(:int))
+    expect process.wait_for_exit(100ms) == 130
+  })
+}
+
 test "a crowd of parked requests doesn't reach the new server all at once" {
   in_project(() => {
     _ = launch()
