@@ -16,6 +16,9 @@ const head_timeout = 5m
 // and the client could lose the response.
 const linger = 2s
 
+// Once a server has gone, its clients get this long to take what it had already sent.
+const time_to_catch_up = 2s
+
 // Parked requests are released this far apart. A development server has a short queue for new
 // connections, and any that overflow it are stuck for seconds.
 const release_interval = 2ms
@@ -64,11 +67,21 @@ fn answer(client: net.Conn, edit input: Wire, request: Request, options: Options
 
   visit = Visit { ticket: Gate.arrive() }
   match park(visit.ticket, options.hold) {
-    some(:forward) => forward(client, edit input, request, visit.ticket, options.server_port)
+    some(:forward) => tasks.cancel_when(
+      () => forward(client, edit input, request, visit.ticket, options.server_port),
+      outlive_server,
+    )
     some(:explain(problem)) => send_page(client, request, pages.explain(problem))
     some(:shutting_down) => send_page(client, request, pages.shutting_down())
     none => send_page(client, request, pages.timed_out(options.hold))
   }
+}
+
+// A connection may be stuck for good, as a paused download is. If it stayed, it would hold up each
+// later restart, and the shutdown.
+fn outlive_server() {
+  _ = gate.server_gone.wait()
+  _ = tasks.sleep(time_to_catch_up)
 }
 
 // Returns none if the gate has no verdict within `hold`.
@@ -121,8 +134,8 @@ fn forward(client: net.Conn, edit input: Wire, request: Request, ticket: Ticket,
   }
 }
 
-// A connection that the server never accepted isn't closed when the server ends, so a wait on it
-// could outlast a shutdown, and leave its request with no response.
+// A connection that the server never accepted isn't closed when the server ends. So the wait for a
+// response ends here, while there's still time to send a page.
 fn until_server_is_gone<T: Owned, E>(wait: fn() -> T fails E) -> T fails E {
   tasks.cancel_on_wake(gate.server_gone, wait)
 }
