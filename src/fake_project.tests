@@ -11,7 +11,7 @@ pub const start_time = 1s
 pub const slow_request_time = 5s
 
 // This is more than the connections between the server and a client can hold.
-pub const large_size = 4 << 20
+pub const large_size = 1 << 20
 
 // Stands in for `sh -c COMMAND`. The command `container` only waits, while the scene runs a server.
 // If there's a file named stubborn, the commands ignore SIGTERM.

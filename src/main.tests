@@ -610,9 +610,10 @@ test "a request gets its response at shutdown, even if its connection outlives t
   })
 }
 
-// Sends a request, and reads no more once its response has begun.
+// Sends a request, and doesn't read its response.
 fn begin_and_pause(connection: Str, request: Str) {
-  _ = write_bytes_until(connection, request, 1s, reply => not reply.bytes().is_empty())
+  expect write_bytes_until(connection, request, 1us, _ => true).bytes().is_empty()
+  wait(1s)
 }
 
 test "whatever a connection is stuck on, it holds nothing up for long once its server has gone" {
