@@ -616,6 +616,15 @@ fn begin_and_pause(connection: Str, request: Str) {
   wait(1s)
 }
 
+test "a client that pauses for an hour still gets all of its response" {
+  in_project(() => {
+    _ = launch_until_ready()
+    begin_and_pause("tab", "GET {each("/large", "/large-events")} HTTP/1.1\r\n\r\n")
+    reply = after(1h, () => exchange("tab", ""))
+    expect reply.cut_text("\r\n\r\n").1?.size == fake_project.large_size
+  })
+}
+
 test "whatever a connection is stuck on, it holds nothing up for long once its server has gone" {
   set_time_limit(120s)
   in_project(() => {
