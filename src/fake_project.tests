@@ -64,7 +64,7 @@ fn serve() -> u8 {
       if Clock.monotonic() < ready_at {
         client.add("HTTP/1.1 503 Starting\r\nContent-Length: 0\r\n\r\n") catch _ {}
       } else {
-        respond(client, content) catch _ {}
+        tasks.idle_write_timeout(forever, () => respond(client, content)) catch _ {}
       }
     },
   )

@@ -67,21 +67,25 @@ fn answer(client: net.Conn, edit input: Wire, request: Request, options: Options
 
   visit = Visit { ticket: Gate.arrive() }
   match park(visit.ticket, options.hold) {
-    some(:forward) => tasks.cancel_when(
-      () => forward(client, edit input, request, visit.ticket, options.server_port),
-      outlive_server,
-    )
+    some(:forward) => while_server_lasts(() => {
+      forward(client, edit input, request, visit.ticket, options.server_port)
+    })
     some(:explain(problem)) => send_page(client, request, pages.explain(problem))
     some(:shutting_down) => send_page(client, request, pages.shutting_down())
     none => send_page(client, request, pages.timed_out(options.hold))
   }
 }
 
-// A connection may be stuck for good, as a paused download is. If it stayed, it would hold up each
-// later restart, and the shutdown.
-fn outlive_server() {
-  _ = gate.server_gone.wait()
-  _ = tasks.sleep(time_to_catch_up)
+// Either end may pause for as long as the server runs, as a video or a debugger does. But a
+// connection that stayed after that would hold up each later restart, and the shutdown.
+fn while_server_lasts(relay: fn()) {
+  tasks.cancel_when(
+    () => tasks.idle_write_timeout(forever, relay),
+    () => {
+      _ = gate.server_gone.wait()
+      _ = tasks.sleep(time_to_catch_up)
+    },
+  )
 }
 
 // Returns none if the gate has no verdict within `hold`.
