@@ -32,6 +32,9 @@ class Handler(http.server.BaseHTTPRequestHandler):
     protocol_version = "HTTP/1.1"
 
     def do_GET(self):
+        if self.path == "/no-length":
+            self.wfile.write(b"HTTP/1.0 200 OK\\r\\n\\r\\nthe first half")
+            time.sleep(600)
         if self.path == "/slow":
             open("slow.began", "w").close()
             time.sleep(1)
@@ -227,6 +230,19 @@ def test_an_active_request_and_a_failed_build():
         assert status == 500 and "<pre>1\n2\n" in page and "expected &lt;name&gt;" in page
         assert len(page) < 1 << 20
         assert "cleaned up 0" in Path("output.log").read_text()
+
+
+def test_a_response_that_is_cut_off_does_not_look_whole():
+    with project("--drain", "100ms"):
+        with contextlib.closing(http.client.HTTPConnection("127.0.0.1", PORT, timeout=60)) as client:
+            client.request("GET", "/no-length")
+            response = client.getresponse()
+            save("1")
+            try:
+                body = response.read()
+            except ConnectionResetError:
+                return
+        raise AssertionError(f"{body} came as if it were all")
 
 
 def test_large_bodies():
