@@ -3,6 +3,7 @@
 import contextlib
 import hashlib
 import http.client
+import itertools
 import os
 import shutil
 import signal
@@ -32,9 +33,8 @@ class Handler(http.server.BaseHTTPRequestHandler):
     protocol_version = "HTTP/1.1"
 
     def do_GET(self):
-        if self.path == "/no-length":
-            self.wfile.write(b"HTTP/1.0 200 OK\\r\\n\\r\\nthe first half")
-            time.sleep(600)
+        if self.path.startswith("/halves/"):
+            return self.reply_in_halves(*self.path.split("/")[2:])
         if self.path == "/slow":
             open("slow.began", "w").close()
             time.sleep(1)
@@ -43,6 +43,16 @@ class Handler(http.server.BaseHTTPRequestHandler):
     def do_POST(self):
         body = self.rfile.read(int(self.headers["Content-Length"]))
         self.reply(hashlib.sha256(body).hexdigest().encode())
+
+    def reply_in_halves(self, framing, pause):
+        start, end = {
+            "none": (b"\\r\\none ", b"two"),
+            "length": (b"Content-Length: 7\\r\\n\\r\\none ", b"two"),
+            "chunks": (b"Transfer-Encoding: chunked\\r\\n\\r\\n7\\r\\none ", b"two\\r\\n0\\r\\n\\r\\n"),
+        }[framing]
+        self.wfile.write(b"HTTP/1.1 200 OK\\r\\n" + start)
+        time.sleep(float(pause))
+        self.wfile.write(end)
 
     def reply(self, body):
         self.send_response(200)
@@ -232,17 +242,25 @@ def test_an_active_request_and_a_failed_build():
         assert "cleaned up 0" in Path("output.log").read_text()
 
 
-def test_a_response_that_is_cut_off_does_not_look_whole():
-    with project("--drain", "100ms"):
-        with contextlib.closing(http.client.HTTPConnection("127.0.0.1", PORT, timeout=60)) as client:
-            client.request("GET", "/no-length")
-            response = client.getresponse()
-            save("1")
-            try:
-                body = response.read()
-            except ConnectionResetError:
-                return
-        raise AssertionError(f"{body} came as if it were all")
+def test_a_response_looks_whole_exactly_if_it_is():
+    def read(response):
+        with contextlib.suppress(ConnectionResetError, http.client.IncompleteRead):
+            return response.read()
+
+    endings = [("1m", 0.3, b"one two"), ("100ms", 600, None)]
+    for (drain, pause, expected), is_signal in itertools.product(endings, [False, True]):
+        with project("--drain", drain) as process:
+            responses = {}
+            for framing in ["none", "length", "chunks"]:
+                client = http.client.HTTPConnection("127.0.0.1", PORT, timeout=60)
+                client.request("GET", f"/halves/{framing}/{pause}")
+                responses[framing] = client.getresponse()
+            if is_signal:
+                process.terminate()
+            else:
+                save("1")
+            bodies = {framing: read(response) for framing, response in responses.items()}
+            assert set(bodies.values()) == {expected}, (drain, is_signal, bodies)
 
 
 def test_large_bodies():
