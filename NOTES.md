@@ -39,7 +39,8 @@ doesn't have it, and other patterns keep their meaning, so it's accepted.
   with a message. The next request or change tries again.
 - At shutdown parked requests get 503, and the command ends by the signal that it got. It exits with
   2 for a bad command line, and with 1 if it can't listen, watch or run `sh`.
-- A request that's cut off before its response begins gets 502. After that, its connection is ended.
+- A request that's cut off before its response begins gets 502. After that, its connection is ended,
+  by a reset if the response has no length, so that a part can't pass for the whole.
 - Once a server has gone, its clients get 2 s to read what it had sent, and are then disconnected.
 - Each request is parked for a moment, while any saves before it are noticed. That counts toward
   `--hold`.

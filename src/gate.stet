@@ -54,6 +54,7 @@ pub shared port Gate = State {
   current_stance,
   needs_build,
   active_count,
+  is_active,
   is_drained,
   newest_unchecked,
   is_waiting_for_check,
@@ -67,6 +68,7 @@ pub shared port Gate = State {
   take_turn,
   admit,
   leave,
+  cut_off,
 }
 
 pub const stance_changed = tasks.Notify.new()
@@ -84,6 +86,7 @@ fn State.latest_version(self) -> Version uses nothing { @latest }
 fn State.current_stance(self) -> Stance uses nothing { @stance }
 fn State.needs_build(self) -> Bool uses nothing { @unbuilt is not none }
 fn State.active_count(self) -> Size uses nothing { @active.size }
+fn State.is_active(self, ticket: Ticket) -> Bool uses nothing { @active.has(ticket) }
 
 // Returns whether the server has no request to finish, and can't be given one.
 fn State.is_drained(self) -> Bool uses nothing {
@@ -228,4 +231,11 @@ fn State.leave(edit self, ticket: Ticket) {
   claim identical(self, State { ..old self, active: @active })
 
   if @active.swap_remove(ticket) { may_be_drained.wake_all() }
+}
+
+// Gives up on the active requests, since their server is about to be stopped.
+fn State.cut_off(edit self) {
+  claim identical(self, State { ..old self, active: @active }) and @active.size == 0
+
+  @active = Set()
 }

@@ -167,11 +167,17 @@ fn relay_response(edit output: Wire, client: net.Conn, request: Request, ticket:
 
   send_response(client, response.encode())
   if response.is_stream() { Gate.leave(ticket) }
-  output.copy_body(response.body, client) catch _ {
-    // A reset may lose what has been sent, so it's only for a body whose part would look whole.
-    if response.body is :until_close { net.reset(client) }
+  is_whole = {
+    output.copy_body(response.body, client)
+
+    // A server that's stopped closes its connections just as if it had finished.
+    response.is_stream() or Gate.is_active(ticket)
+  } catch _ {
+    false
   }
 
+  // A reset may lose what has been sent, so it's only for a body whose part would look whole.
+  if not is_whole and response.body is :until_close { net.reset(client) }
   response.opens_websocket()
 }
 

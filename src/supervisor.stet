@@ -119,12 +119,11 @@ fn Supervisor.serve(edit self) {
   // The server is stopped only when it has no request to finish, has ended by itself, or has been
   // retiring for all of --drain.
   claim before Job.stop(server) {
-    last Gate.is_drained returned true
-      or server.ending is not none
-      or (any begin_drain returned began {
-        last Clock.monotonic returned now and now - began >= old @options.drain
-      })
+    server.ending is not none or is_drain_over(old @options.drain)
   }
+
+  // Nor is a request given up on any sooner.
+  claim before Gate.cut_off { is_drain_over(old @options.drain) }
 
   // It starts on a port that was found free, and only stands for the version at which it started.
   claim before shell.start { probe.wait_until_free returned true }
@@ -158,6 +157,13 @@ fn Supervisor.serve(edit self) {
   }
 
   retire(server, @options.drain)
+}
+
+spec fn is_drain_over(limit: Duration) -> Bool {
+  last Gate.is_drained returned true
+    or (any begin_drain returned began {
+      last Clock.monotonic returned now and now - began >= limit
+    })
 }
 
 // Opens the gate when the server is ready. Returns at a save, or when the server ends.
@@ -205,9 +211,11 @@ fn retire(take server: Job, limit: Duration) {
 
   count = Gate.active_count()
   if count > 0 {
-    Log.line("rebuild: cutting off {count.with_noun("request", "requests")}")
+    Log.line("rebuild: cutting off {system.unquoted_line(count.with_noun("request", "requests"))}")
   }
 
+  // A server that has ended by itself may have sent its responses whole.
+  if server.ending is none { Gate.cut_off() }
   server.stop()
   gate.server_gone.wake_all()
 }
