@@ -5,6 +5,7 @@ import net
 import sockets
 import tasks
 import unix
+import ./wire
 
 pub const build_time = 2s
 pub const start_time = 1s
@@ -51,18 +52,23 @@ fn compile() -> u8 {
   0
 }
 
-// It keeps its connections open after a response, as real servers do.
+pub const not_ready = "HTTP/1.1 503 Starting\r\nContent-Length: 0\r\n\r\n"
+
+// It keeps its connections open after a response, as real servers do. If there's a file named
+// early-reply, that's all that a connection gets if it's made before the server is ready.
 fn serve() -> u8 {
   io.append_lines("starts.log", "start\n")
   content = "{io.read_text("app")} {io.read_text("page.html")}"
   if content.contains("crash") { return io.report(3, "no such table in {content}") }
+  early_reply = io.read_text("early-reply") catch io.Error { reason: :missing, .. } { not_ready }
   listener = net.listen("127.0.0.1", 3000)
   ready_at = Clock.monotonic() + start_time
   tasks.workers(
     () => listener.next_client(),
     client => {
       if Clock.monotonic() < ready_at {
-        client.add("HTTP/1.1 503 Starting\r\nContent-Length: 0\r\n\r\n") catch _ {}
+        client.add(early_reply) catch _ {}
+        wire.discard_input(client.id())
       } else {
         tasks.idle_write_timeout(forever, () => respond(client, content)) catch _ {}
       }

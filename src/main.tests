@@ -83,6 +83,22 @@ test "a request that isn't HTTP gets 400, and one that the server drops gets 502
   })
 }
 
+fn expect_page_despite(early_reply: Str) {
+  in_project(() => {
+    write_file("early-reply", early_reply)
+    _ = launch("--hold 10s")
+    expect page() == "v1 p1"
+  })
+}
+
+test "a server that sends hints and then 503 isn't ready" {
+  expect_page_despite("HTTP/1.1 103 Early Hints\r\n\r\n{fake_project.not_ready}")
+}
+
+test "a server that never answers its first connection is still found to be ready" {
+  expect_page_despite("")
+}
+
 test "a port that's taken is reported" {
   in_project(() => {
     _ = launch()
