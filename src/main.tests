@@ -86,7 +86,7 @@ test "a request that isn't HTTP gets 400, and one that the server drops gets 502
 fn expect_page_despite(early_reply: Str) {
   in_project(() => {
     write_file("early-reply", early_reply)
-    _ = launch("--hold 10s")
+    _ = launch("--hold 6s")
     expect page() == "v1 p1"
   })
 }
@@ -97,6 +97,31 @@ test "a server that sends hints and then 503 isn't ready" {
 
 test "a server that never answers its first connection is still found to be ready" {
   expect_page_despite("")
+}
+
+table Interim | head: Str {
+  go_on       | "HTTP/1.1 100 Continue\r\n\r\n"
+  working     | "HTTP/1.1 102 Processing\r\n\r\n"
+  hints       | "HTTP/1.1 103 Early Hints\r\nLink: </a.css>\r\n\r\n"
+}
+
+type Interims = List<Interim> where it.size <= 2
+type Cut = Int where 0 <= it <= 150
+
+test "whatever a starting server says, and wherever it falls silent, it's served once it's ready" (
+  interims: Interims,
+  bytes_left_out: Cut,
+) {
+  set_time_limit(120s)
+  reply = interims.map(interim => copy interim.head).join("") + fake_project.not_ready
+  expect_page_despite(reply.first_bytes(max(reply.size - bytes_left_out, 0)))
+}
+
+test "a slow probe is waited for, and its first answer counts" {
+  in_project(() => {
+    _ = launch("--probe /slow --hold 8500ms")
+    expect page() == "v1 p1"
+  })
 }
 
 test "a port that's taken is reported" {
