@@ -35,6 +35,8 @@ doesn't have it, and other patterns keep their meaning, so it's accepted.
 - A save doesn't interrupt a build. The build ends, its result is disregarded, and another begins.
 - A failed build gives 500 until the next change, and even a change that only needs a restart then
   builds again.
+- If the probe has no answer in 2 s, more are sent beside it, one at a time. An interim response, such
+  as 103, isn't an answer.
 - A server that ends by itself gives 502 with its output, and so does another program on its port,
   with a message. The next request or change tries again.
 - At shutdown parked requests get 503, and the command ends by the signal that it got. It exits with

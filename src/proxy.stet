@@ -160,7 +160,9 @@ fn relay_request(edit input: Wire, server: net.Conn, request: Request) {
 
 // Returns whether the connection has become a WebSocket.
 fn relay_response(edit output: Wire, client: net.Conn, request: Request, ticket: Ticket) -> Bool {
-  response = until_server_is_gone(() => final_response(edit output, client, request)) catch _ {
+  response = until_server_is_gone(() => {
+    output.read_response(request, interim => client.add(interim.encode()))
+  }) catch _ {
     send_page(client, request, pages.no_response())
     return false
   }
@@ -179,15 +181,6 @@ fn relay_response(edit output: Wire, client: net.Conn, request: Request, ticket:
   // A reset may lose what has been sent, so it's only for a body whose part would look whole.
   if not is_whole and response.body is :until_close { net.reset(client) }
   response.opens_websocket()
-}
-
-// Passes on any interim responses, and returns the one that follows them.
-fn final_response(edit output: Wire, client: net.Conn, request: Request) -> Response {
-  loop {
-    response = Response.parse(output.read_head(), request)
-    if not response.is_interim() { return response }
-    client.add(response.encode())
-  }
 }
 
 fn send_page(client: net.Conn, request: Request, page: Page) {

@@ -2,7 +2,7 @@
 import error
 import net
 import ./body { Body }
-import ./heads
+import ./heads { Request, Response }
 
 const max_head_bytes = 256 << 10
 
@@ -23,6 +23,19 @@ pub fn Wire.read_head(edit self) -> List<u8> {
 
     if @unread.size > max_head_bytes { fail heads.Malformed {} }
     @unread += @conn.next() else fail CutOff {}
+  }
+}
+
+// Returns the response that follows any interim ones, such as "100 Continue".
+pub fn Wire.read_response(
+  edit self,
+  request: Request,
+  on_interim: fn(Response) fails error.Error,
+) -> Response {
+  loop {
+    response = Response.parse(@read_head(), request)
+    if not response.is_interim() { return response }
+    on_interim(response)
   }
 }
 
