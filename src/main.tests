@@ -401,6 +401,14 @@ test "./src is only the folder at the top, and two dots can be part of a name" {
   })
 }
 
+test "a folder that's named like Vim's test file is watched" {
+  in_project(() => {
+    write_file("posts/4913/index.html", "old")
+    launch_watching("--restart-on *.html")
+    expect work_after_saving("posts/4913/index.html") == (0, 1)
+  })
+}
+
 test "ignored files that the build writes, and ones that need a restart, start no more work" {
   in_project(() => {
     _ = launch_until_ready("--ignore generated.c --ignore stamp.c")
