@@ -28,6 +28,19 @@ test need_of {
   "templates/home.txt~"  => :nothing
 }
 
+test "unasked, only version control's folders hide what's in them" (name: Text) {
+  folder = each(name, "{name}~", ".#{name}", "#{name}#", ".{name}.swp", "4913").replace("/", "-")
+  if folder is "" | "." | ".." | ".git" | ".hg" { return }
+  patterns = Patterns.read(["."], [], [])
+  expect not patterns.ignores("src/{folder}")
+  expect patterns.need("src/{folder}/main.c") is :build
+}
+
+test "an editor's own files need nothing" {
+  name = each("a.c~", ".#a.c", "#a.c#", ".a.c.swp", "4913")
+  expect Patterns.read(["."], [], []).need("{each("", "src/")}{name}") is :nothing
+}
+
 expect Patterns.read(["*.c"], ["!x"], []) fails BadPattern { pattern: "!x", .. }
 
 fn refusal(pattern: Text) -> Text {
