@@ -25,7 +25,8 @@ doesn't have it, and other patterns keep their meaning, so it's accepted.
 - The rules for a pattern's path also apply to each choice in its braces. So `{.,src}` covers every
   file, and `{src,../lib}`, `{src,}` and `src/{,gen}/*.c` are refused.
 - A backslash doesn't hide a dot or a slash from those rules, and is refused in a leading `.` or `./`.
-- .git, .hg and editors' backup, lock and swap files are always ignored. .gitignore isn't read.
+- .git and .hg are always ignored. So are files, but not folders, with the names that editors use:
+  `*~`, `.#*`, `#*#`, `.*.sw?` and `4913`. .gitignore isn't read.
 - Links aren't followed, so a change behind one isn't noticed.
 - Between builds, any event on a file counts, even `touch`. During a build only new contents count,
   and not if they're undone within 100 ms.

@@ -28,16 +28,20 @@ pub type Patterns {
   pub readonly build: List<glob.Pattern>,
   pub readonly restart: List<glob.Pattern>,
   pub readonly ignore: List<glob.Pattern>,
+  pub readonly editor_files: List<glob.Pattern>,
 }
 
-// Version control's folders, and the backup, lock and swap files of editors.
-const always_ignored: List<Text> = [".git", ".hg", "*~", ".#*", "#*#", ".*.sw?", "4913"]
+const version_control: List<Text> = [".git", ".hg"]
+
+// Editors' backup, lock and swap files. These never cover a folder, since posts/4913 is the user's.
+const editor_files: List<Text> = ["*~", ".#*", "#*#", ".*.sw?", "4913"]
 
 pub fn Patterns.read(build: [Text], restart: [Text], ignore: [Text]) -> Patterns {
   Patterns {
     build: read_all(build),
     restart: read_all(restart),
-    ignore: read_all(always_ignored) + read_all(ignore),
+    ignore: read_all(version_control) + read_all(ignore),
+    editor_files: read_all(editor_files),
   }
 }
 
@@ -78,13 +82,11 @@ fn find_fault(path: Str) -> Fault? {
 }
 
 pub fn Patterns.need(self, path: Str) -> Need {
-  claim (result is :build) == (is_covered(path, @build) and not is_covered(path, @ignore))
+  claim (result is :build) == (is_covered(path, @build) and not is_left_out(path, self))
   claim (result is :restart)
-    == (is_covered(path, @restart)
-      and not is_covered(path, @build)
-      and not is_covered(path, @ignore))
+    == (is_covered(path, @restart) and not is_covered(path, @build) and not is_left_out(path, self))
 
-  if @ignores(path) { return :nothing }
+  if @ignores(path) or @editor_files.any(pattern => pattern.matches(path)) { return :nothing }
   if covers(@build, path) { return :build }
   if covers(@restart, path) { :restart } else { :nothing }
 }
@@ -129,6 +131,11 @@ spec fn is_covered(path: [u8], patterns: [glob.Pattern]) -> Bool {
   }
 }
 
+spec fn is_left_out(file: [u8], patterns: Patterns) -> Bool {
+  is_covered(file, patterns.ignore)
+    or any pattern in patterns.editor_files { pattern.matches_path(file) }
+}
+
 // The watch doesn't enter an ignored folder, and no save is lost by that. Nor is one lost for being
 // deep inside a folder that matters.
 pub proof fn a_folder_stands_for_all_below_it(patterns: Patterns, folder: Str, file: Str) {
@@ -136,10 +143,10 @@ pub proof fn a_folder_stands_for_all_below_it(patterns: Patterns, folder: Str, f
 
   claim if patterns.ignores(folder) { patterns.need(file) is :nothing }
   claim if patterns.need(folder) is :build {
-    patterns.need(file) is :build or patterns.ignores(file)
+    patterns.need(file) is :build or is_left_out(file, patterns)
   }
 
   claim if patterns.need(folder) is :restart {
-    patterns.need(file) is not :nothing or patterns.ignores(file)
+    patterns.need(file) is not :nothing or is_left_out(file, patterns)
   }
 }

@@ -160,7 +160,7 @@ def test_a_reload_straight_after_a_save():
 
 def test_a_request_that_overtakes_its_save():
     """The command is frozen, as on a busy machine, so both are waiting when it runs again."""
-    with project() as process:
+    with project("--ignore", "*~") as process:
         assert fetch() == (200, "0")
         saves = ["1", "a mistake", "2", "3", "a mistake", "4"]
         for text, earlier_events in zip(saves, [0, 0, 0, 5000, 5000, 5000]):
@@ -190,7 +190,7 @@ def test_a_reload_straight_after_a_save_among_other_requests_and_writes():
             action()
 
     is_over = threading.Event()
-    with project("--restart-on", "app"), ThreadPoolExecutor(5) as pool:
+    with project("--restart-on", "app", "--ignore", "*~"), ThreadPoolExecutor(5) as pool:
         assert fetch() == (200, "0")
         others = [pool.submit(repeat, action) for action in [scribble] + [fetch] * 4]
         try:
