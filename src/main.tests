@@ -420,6 +420,30 @@ test "ignored files that the build writes, and ones that need a restart, start n
   })
 }
 
+// Returns how long a request waits after a save, while another file is written every 2 ms.
+fn wait_after_saving(path: Str, busy_file: Str?) -> Duration {
+  tasks.cancel_when(
+    () => {
+      began = Clock.monotonic()
+      save(path, "new")
+      expect page().contains("new")
+      Clock.monotonic() - began
+    },
+    () => while tasks.sleep(2ms) is :woke {
+      if busy_file is some(file) { write_file(file, "more") }
+    },
+  )
+}
+
+test "a busy log doesn't slow a build" {
+  set_time_limit(120s)
+  in_project(() => {
+    _ = launch_until_ready()
+    usual = wait_after_saving("main.c", none)
+    expect wait_after_saving("main.c", "debug.log") <= usual + 100ms
+  })
+}
+
 test "a generated file that isn't ignored only costs a build when its contents change" {
   in_project(() => {
     write_file("main.c", "generate v1")
