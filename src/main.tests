@@ -435,12 +435,14 @@ fn wait_after_saving(path: Str, busy_file: Str?) -> Duration {
   )
 }
 
-test "a busy log doesn't slow a build" {
+test "a busy file that needs nothing slows neither a build nor a restart" {
   set_time_limit(120s)
   in_project(() => {
-    _ = launch_until_ready()
-    usual = wait_after_saving("main.c", none)
-    expect wait_after_saving("main.c", "debug.log") <= usual + 100ms
+    _ = launch_until_ready("--ignore vendor")
+    path = each("main.c", "page.html")
+    usual = wait_after_saving(path, none)
+    busy_file = each("debug.log", "vendor/a.c", ".main.c.swp")
+    expect wait_after_saving(path, busy_file) <= usual + 100ms
   })
 }
 
