@@ -18,9 +18,12 @@ const max_settling_time = 2s
 // follow each other more quickly, such as generating a file and then formatting it, count as one.
 const still_time = 100ms
 
-// This many reads get through the longest queue of events that Linux keeps by default. So a check
+// This many reads get through the longest queue of events that Linux keeps by default. So reading
 // can end there, if some program writes so busily that the queue is never found empty.
-const max_reads_per_check = 100
+const max_queued_reads = 100
+
+// How long a system that reports changes late is given, at the end of a build.
+const reporting_time = 5ms
 
 // The latest event on a file.
 data Touch { at: MonotonicTime, is_mid_write: Bool }
@@ -76,7 +79,7 @@ pub fn Tree.wait_for_change(edit self) -> Text? {
 // Reads the events that are already queued, and returns a change that matters. If there's none, it
 // tells the gate that no save came before this request.
 fn Tree.check(edit self, ticket: Ticket) -> Text? {
-  for _ in 0..max_reads_per_check {
+  for _ in 0..max_queued_reads {
     @has_heard = false
     change = tasks.cancel_when(() => @notice_next(), let_others_run_twice)
     if change is not none or tasks.is_canceled() { return change }
@@ -144,10 +147,14 @@ pub fn Tree.finish_build(edit self) -> List<Text> {
 
   claim if succeeds { (Gate.notice(:build) called) == not result.is_empty() }
 
-  // The build's last events are already queued, and mustn't be taken for saves that came after it.
-  tasks.limit_waits(max_settling_time, () => {
-    while tasks.limit_waits(5ms, () => @read_events()) is not none {}
-  })
+  // The build's last events mustn't be taken for saves that came after it. This reads those that
+  // are queued, and doesn't wait for quiet, which a busy log would never give.
+  _ = tasks.sleep(reporting_time)
+  for _ in 0..max_queued_reads {
+    @has_heard = false
+    _ = tasks.cancel_when(() => @read_events(), let_others_run_twice)
+    if not @has_heard { break }
+  }
 
   @compare(@touched.keys())
   changed = replace(edit @changed_in_build, Set()).keys()
