@@ -1,4 +1,5 @@
 // These run the real main on a simulated machine, with the project in fake_project.tests.
+import file_details
 import io
 import tasks
 import server/scenarios {
@@ -461,6 +462,39 @@ test "a save that's undone during a build gets another, since the build may have
   in_project(() => {
     _ = launch()
     for source in ["v2", "v1"] { after(500ms, () => save("main.c", source)) }
+    expect page() == "v1 p1" and count_lines("builds.log") == 2
+  })
+}
+
+test "a save that's undone after 160 ms counts, even if the build writes a file in between" {
+  in_project(() => {
+    _ = launch()
+    after(500ms, () => write_file("main.c", "v2"))
+    after(80ms, () => write_file("main.o", ""))
+    after(80ms, () => write_file("main.c", "v1"))
+    expect page() == "v1 p1" and count_lines("builds.log") == 2
+  })
+}
+
+// Replaces a link as git does, by removing it and making another.
+fn relink(path: Path, target: Path) {
+  scenarios.main_host()
+    .run_function(
+      () => {
+        io.remove(path)
+        file_details.make_symlink(target, path)
+      } catch e {
+        panic("{e}")
+      }
+    )
+}
+
+test "a link that's changed for a second of a build counts" {
+  in_project(() => {
+    relink("config.c", "one")
+    _ = launch()
+    after(500ms, () => relink("config.c", "two"))
+    after(1s, () => relink("config.c", "one"))
     expect page() == "v1 p1" and count_lines("builds.log") == 2
   })
 }
