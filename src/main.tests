@@ -476,27 +476,56 @@ test "a save that's undone after 160 ms counts, even if the build writes a file 
   })
 }
 
-// Replaces a link as git does, by removing it and making another.
-fn relink(path: Path, target: Path) {
-  scenarios.main_host()
-    .run_function(
-      () => {
-        io.remove(path)
-        file_details.make_symlink(target, path)
-      } catch e {
-        panic("{e}")
+type Way = write | symlink | hard_link
+
+// Makes config.c stand for another file. A link is replaced as git does it, by removing it first.
+fn configure(way: Way, source: Path) {
+  scenarios.main_host().run_function(() => {
+    {
+      if way is not :write { io.remove("config.c") }
+      match way {
+        :write => io.copy_file(source, "config.c")
+        :symlink => file_details.make_symlink(source, "config.c")
+        :hard_link => file_details.make_hard_link(source, "config.c")
       }
+    } catch e {
+      panic("{e}")
+    }
+  })
+}
+
+type Stay = Int where 120 <= it <= 1000
+type ShortGap = Int where 0 <= it <= 150
+type OtherWrites = List<(ShortGap, Bool)> where it.size <= 6
+
+fn expect_undone_save_to_count(way: Way, stay: Stay, other_writes: OtherWrites) {
+  in_project(() => {
+    for name in ["one", "two", "same.c"] { write_file(name, name) }
+    configure(way, "one")
+    _ = launch()
+    after(500ms, () => configure(way, "two"))
+    _ = tasks.all(
+      () => after(Duration.from_ms(stay), () => configure(way, "one")),
+      () => for (gap, is_source) in other_writes {
+        name = if is_source { "same.c" } else { "main.o" }
+        after(Duration.from_ms(gap), () => write_file(name, name))
+      },
     )
+    expect page() == "v1 p1" and count_lines("builds.log") == 2
+  })
 }
 
 test "a link that's changed for a second of a build counts" {
-  in_project(() => {
-    relink("config.c", "one")
-    _ = launch()
-    after(500ms, () => relink("config.c", "two"))
-    after(1s, () => relink("config.c", "one"))
-    expect page() == "v1 p1" and count_lines("builds.log") == 2
-  })
+  expect_undone_save_to_count(:symlink, 1000, [])
+}
+
+test "however a save is made, it counts if it stays for over 100 ms of a build" (
+  way: Way,
+  stay: Stay,
+  other_writes: OtherWrites,
+) {
+  set_time_limit(120s)
+  expect_undone_save_to_count(way, stay, other_writes)
 }
 
 test "the failure of a build isn't shown if its mistake has been mended meanwhile" {
