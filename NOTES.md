@@ -29,7 +29,7 @@ doesn't have it, and other patterns keep their meaning, so it's accepted.
   `*~`, `.#*`, `#*#`, `.*.sw?` and `4913`. .gitignore isn't read.
 - Links aren't followed, so a change behind one isn't noticed.
 - Between builds, any event on a file counts, even `touch`. During a build only new contents count,
-  and not if they're undone within 100 ms.
+  and not if they're undone within 100 ms, or before the file is closed.
 - After builds in a row that were outdated, there are pauses of 1, 5 and 10 s. A save in a pause
   starts the count of five again.
 - Work begins once the files have been still for 50 ms, or after 2 s if they never are.

@@ -12,15 +12,8 @@ pub type Contents =
   | unread(io.Stat)
 
 pub fn read(path: Str) -> Contents {
-  top: Path = "."
-  file = top.inside(path) else panic("a watch and a listing only name what's below the top")
-
-  // A build can't find a file that's behind a locked folder either.
-  found = io.stat_no_follow(file) catch io.Error { reason: :not_folder | :denied | :link, .. } {
-    none
-  }
-
-  stat = found else return :missing
+  file = locate(path)
+  stat = find(file) else return :missing
   {
     match stat.kind {
       :file => :bytes(hash_of(file))
@@ -30,6 +23,20 @@ pub fn read(path: Str) -> Contents {
   } catch _ {
     :unread(stat)
   }
+}
+
+pub fn is_empty_file(path: Str) -> Bool {
+  find(locate(path)) is some(stat) and stat.kind is :file and stat.size == 0
+}
+
+fn locate(path: Str) -> Path {
+  top: Path = "."
+  top.inside(path) else panic("a watch and a listing only name what's below the top")
+}
+
+// A build can't find a file that's behind a locked folder either.
+fn find(file: Path) -> io.Stat? {
+  io.stat_no_follow(file) catch io.Error { reason: :not_folder | :denied | :link, .. } { none }
 }
 
 fn hash_of(file: Path) -> u64 {

@@ -4,6 +4,7 @@ import file_watch
 import io
 import system
 import tasks
+import unix
 import ./contents { Contents }
 import ./gate { Gate, Ticket }
 import ./patterns { Patterns }
@@ -27,6 +28,11 @@ const reporting_time = 5ms
 
 // The latest event on a file.
 data Touch { at: MonotonicTime, is_mid_write: Bool }
+
+// Returns when the file's contents count during a build, if it has no other event first.
+fn Touch.due(self) -> MonotonicTime? {
+  if @is_mid_write { none } else { @at + still_time }
+}
 
 pub type Tree {
   patterns: Patterns,
@@ -131,11 +137,16 @@ pub fn Tree.settle(edit self) {
 // it may have read a save that's undone before it ends.
 pub fn Tree.watch_build(edit self) {
   while not tasks.is_canceled() {
-    _ = tasks.limit_waits(still_time, () => @read_events())
     now = Clock.monotonic()
     @compare(@touched.filter_map((path, touch) => {
-      if not touch.is_mid_write and now - touch.at >= still_time { copy path } else { none }
+      if touch.due() is some(due) and due <= now { copy path } else { none }
     }))
+
+    next_due = @touched.filter_map((_, touch) => touch.due()).min()
+    _ = tasks.limit_waits(
+      next_due.map(due => due - Clock.monotonic()) else forever,
+      () => @read_events(),
+    )
   }
 }
 
@@ -177,15 +188,10 @@ fn Tree.read_events(edit self) -> List<Text>? {
   })
 
   @has_heard = true
-  var paths = List<Text>(), gone_folders = Set<Text>(), mid_write = Set<Text>()
+  var paths = List<Text>(), gone_folders = Set<Text>(), last_kinds = Map<Text, unix.ChangeKind>()
   for event in events {
     path = system.decode_file_name(event.name)
-    if event.kind is :created | :written {
-      mid_write.add(path)
-    } else {
-      mid_write.swap_remove(path)
-    }
-
+    last_kinds[path] = event.kind
     match event.kind {
       :watch_ended => fail error.other("the working folder was moved or removed")
       :events_lost => paths += @known.keys() + @list_files()
@@ -206,7 +212,14 @@ fn Tree.read_events(edit self) -> List<Text>? {
 
   at = Clock.monotonic()
   for path in paths {
-    @touched[path] = Touch { at, is_mid_write: mid_write.has(path) }
+    is_mid_write = match last_kinds.get(path) {
+      some(:written) => true
+      // A new link is whole at once, and no close follows it.
+      some(:created) => tasks.uncanceled(forever, () => contents.is_empty_file(path))
+      else => false
+    }
+
+    @touched[path] = Touch { at, is_mid_write }
   }
 
   paths

@@ -230,6 +230,15 @@ def test_every_way_of_saving_is_in_the_next_response():
             assert fetch() == (200, subprocess.check_output(gather, shell=True, text=True)), change
 
 
+def test_a_slow_generator_that_writes_the_same_contents_costs_no_build():
+    generate = (
+        "import os, time; name = 'src/generated.c'; os.remove(name); file = open(name, 'wb', 0); "
+        "time.sleep(0.3); file.write(b'con'); time.sleep(0.3); file.write(b'stant\\n')"
+    )
+    with project(build=f"echo >> builds.log; cp src/main.c app; '{sys.executable}' -c \"{generate}\""):
+        assert fetch() == (200, "0") and builds() == 1
+
+
 def test_an_active_request_and_a_failed_build():
     with project(), ThreadPoolExecutor(1) as pool:
         active = pool.submit(fetch, "/slow")
