@@ -3,6 +3,7 @@ import exec
 import net
 import system
 import tasks
+import unix { Watch }
 import ./gate { Gate, Problem, Version }
 import ./pages
 import ./patterns { Patterns }
@@ -34,6 +35,15 @@ type Supervisor {
 
 // Works until the task is canceled, and leaves nothing running.
 pub fn run(options: Options, patterns: Patterns) {
+  // These functions claim when each report may be made, so nothing else may make it.
+  claim never uses Gate.open except [open_when_ready]
+  claim never uses Gate.record_build except [Supervisor.build]
+  claim never uses Gate.record_check except [Tree.wait_for_change]
+  claim never uses Gate.cut_off except [Supervisor.serve]
+
+  // Outside a build, events are only read by the function that's proved to report them.
+  claim never uses Watch.read except [Tree.notice_next, Tree.watch_build, Tree.finish_build]
+
   var supervisor = Supervisor { options, tree: Tree.open(patterns) }
   while not tasks.is_canceled() { supervisor.step() }
 }
