@@ -55,3 +55,36 @@ test "a response that isn't HTTP, or that upgrades unasked, is refused" {
     each("OK", "99", "200 OK\r\nno colon", "101 Switching"),
   ) fails Malformed {}
 }
+
+type Damage = List<(u8, u8)> where it.size <= 4
+
+// Overwrites each of these places with a byte.
+fn damaged(sample: Str, damage: Damage) -> List<u8> {
+  var bytes = copy sample.bytes
+  for (at, byte) in damage { bytes[Int(at) % bytes.size] = byte }
+  bytes
+}
+
+// These came from curl and from Node.
+const real_request = "POST /a?b=c HTTP/1.1\r\nHost: localhost:8080\r\nUser-Agent: curl/7.88.1\r\n"
+  + "Accept: */*\r\nContent-Length: 3\r\nContent-Type: application/x-www-form-urlencoded\r\n\r\n"
+
+const real_response = "HTTP/1.1 200 OK\r\nDate: Wed, 06 Jan 2027 15:10:00 GMT\r\n"
+  + "Connection: keep-alive\r\nKeep-Alive: timeout=5\r\nTransfer-Encoding: chunked\r\n\r\n"
+
+test "a real head that's damaged is refused, or passed on as one head with the same body" (
+  damage: Damage,
+) {
+  request = Request.parse(real_request)
+  expect request.body is :sized(3)
+  expect Response.parse(real_response, request).body is :chunked(_)
+  if (Request.parse(damaged(real_request, damage)) catch _ { none }) is some(read) {
+    sent = read.encode()
+    expect size_of_head(sent) == sent.size and Request.parse(sent).body == read.body
+  }
+
+  if (Response.parse(damaged(real_response, damage), request) catch _ { none }) is some(read) {
+    sent = read.encode()
+    expect size_of_head(sent) == sent.size and Response.parse(sent, request).body == read.body
+  }
+}
