@@ -1,9 +1,21 @@
 # Notes
 
-## Open question
-**Should a pattern that begins with `~/` be refused?** When the shell leaves it alone, as in
-`'~/project/src'`, it names a folder called `~`, and covers nothing. The owner's list of refusals
-doesn't have it, and other patterns keep their meaning, so it's accepted.
+## Open questions
+In the first three, a save that's made during a build is lost, against rule 2. Saving again mends it.
+
+1. **Should the command touch a file that was saved during a build?** It builds again, but make
+   finds nothing to do if the first build's output is newer than the save, so old code is served.
+   Touching the file would cure that, but the command would need the right to change your sources,
+   and editors would see the change. Today it only reads, and README.md warns of this.
+2. **Should a save count if it's undone within 100 ms, during a build?** If the build read it, as it
+   can in `git stash; git stash pop`, the code that was taken back is served. Counting it would
+   outdate every build that generates a file and then formats it, unless that file is ignored.
+3. **Should a failed build be tried again if a `--restart-on` file changed during it?** If that save
+   mended the build, the 500 page stays. Trying again would break rule 4 for a failing build that
+   writes such a file. Today, files that the build reads belong in `--build-on`.
+4. **Should a pattern be refused if it begins with `~/`, or names a link to a folder?** Either is
+   accepted, and then saves there are never noticed. When the shell leaves it alone, `'~/project/src'`
+   names a folder called `~`. The owner's list of refusals has neither.
 
 ## Rules that always hold
 1. Once my save is noticed, no new request reaches the old server. On Linux, a save that has
@@ -32,6 +44,8 @@ doesn't have it, and other patterns keep their meaning, so it's accepted.
   and not if they're undone within 100 ms, or before the file is closed.
 - After builds in a row that were outdated, there are pauses of 1, 5 and 10 s. A save in a pause
   starts the count of five again.
+- If the system drops events between builds, as it does once thousands are waiting, every file counts
+  as saved.
 - Work begins once the files have been still for 50 ms, or after 2 s if they never are.
 - A save doesn't interrupt a build. The build ends, its result is disregarded, and another begins.
 - A failed build gives 500 until the next change, and even a change that only needs a restart then
