@@ -180,6 +180,24 @@ def test_a_request_that_overtakes_its_save():
                 assert reply.endswith(f"\r\n\r\n{text}"), (text, reply[:200])
 
 
+def test_a_save_behind_the_events_of_a_folder_that_has_left():
+    with project("--ignore", "attic") as process:
+        os.mkdir("junk")
+        assert fetch() == (200, "0")
+        with socket.create_connection(("127.0.0.1", PORT), 60) as client:
+            time.sleep(0.1)
+            process.send_signal(signal.SIGSTOP)
+            client.sendall(b"GET / HTTP/1.1\r\n")
+            os.rename("junk", "attic")
+            for n in range(15_000):
+                Path(f"attic/{n % 2}{'x' * 250}").touch()
+            save("1")
+            client.sendall(b"\r\n")
+            process.send_signal(signal.SIGCONT)
+            reply = client.makefile("rb").read().decode()
+        assert reply.endswith("\r\n\r\n1"), reply
+
+
 def test_a_reload_straight_after_a_save_among_other_requests_and_writes():
     def scribble():
         for name in ["notes.txt", "notes.txt~"]:
