@@ -158,44 +158,62 @@ def test_a_reload_straight_after_a_save():
         assert builds() == 16, builds()
 
 
+@contextlib.contextmanager
+def frozen(process):
+    """Stands for a busy machine. All that happens meanwhile is waiting when the command runs again."""
+    time.sleep(0.1)
+    process.send_signal(signal.SIGSTOP)
+    yield
+    process.send_signal(signal.SIGCONT)
+
+
+# The watch discards each of these kinds of event at a different stage.
+BACKLOGS = ["none", "unmatched", "ignored", "in a folder that has left"]
+
+
+def queue_events(backlog):
+    """Nearly fills the system's queue with events that need nothing. It needs a folder named junk."""
+    if backlog == "none":
+        return
+    folder = "junk"
+    if backlog == "in a folder that has left":
+        folder = shutil.move("junk", f"{time.time_ns()}.old")
+        os.mkdir("junk")
+    for n in range(15_000):
+        Path(folder, f"{n % 2}{'x' * 250}{'.old' if backlog == 'ignored' else ''}").touch()
+
+
 def test_a_request_that_overtakes_its_save():
-    """The command is frozen, as on a busy machine, so both are waiting when it runs again."""
-    with project("--ignore", "*~") as process:
-        assert fetch() == (200, "0")
-        saves = ["1", "a mistake", "2", "3", "a mistake", "4"]
-        for text, earlier_events in zip(saves, [0, 0, 0, 5000, 5000, 5000]):
-            with socket.create_connection(("127.0.0.1", PORT), 60) as client:
-                time.sleep(0.1)
-                process.send_signal(signal.SIGSTOP)
-                client.sendall(b"GET / HTTP/1.1\r\n")
-                for n in range(earlier_events):
-                    Path(f"{n % 2}{'x' * 200}~").touch()
-                save(text)
-                client.sendall(b"\r\n")
-                process.send_signal(signal.SIGCONT)
-                reply = client.makefile("rb").read().decode()
-            if "mistake" in text:
-                assert reply.startswith("HTTP/1.1 500 "), reply
-            else:
-                assert reply.endswith(f"\r\n\r\n{text}"), (text, reply[:200])
-
-
-def test_a_save_behind_the_events_of_a_folder_that_has_left():
-    with project("--ignore", "attic") as process:
+    with project("--ignore", "*.old") as process:
         os.mkdir("junk")
         assert fetch() == (200, "0")
-        with socket.create_connection(("127.0.0.1", PORT), 60) as client:
-            time.sleep(0.1)
-            process.send_signal(signal.SIGSTOP)
-            client.sendall(b"GET / HTTP/1.1\r\n")
-            os.rename("junk", "attic")
-            for n in range(15_000):
-                Path(f"attic/{n % 2}{'x' * 250}").touch()
+        for backlog, text in itertools.product(BACKLOGS, ["1", "a mistake", "2"]):
+            with socket.create_connection(("127.0.0.1", PORT), 60) as client:
+                with frozen(process):
+                    client.sendall(b"GET / HTTP/1.1\r\n")
+                    queue_events(backlog)
+                    save(text)
+                    client.sendall(b"\r\n")
+                reply = client.makefile("rb").read().decode()
+            if "mistake" in text:
+                assert reply.startswith("HTTP/1.1 500 "), (backlog, reply)
+            else:
+                assert reply.endswith(f"\r\n\r\n{text}"), (backlog, text, reply[:200])
+
+
+def test_a_build_that_overtakes_its_own_writes():
+    for backlog in BACKLOGS:
+        with project("--ignore", "*.old", build=f"{BUILD} touch done") as process:
+            os.mkdir("junk")
+            assert fetch() == (200, "0")
+            os.rename("done", "paused")
             save("1")
-            client.sendall(b"\r\n")
-            process.send_signal(signal.SIGCONT)
-            reply = client.makefile("rb").read().decode()
-        assert reply.endswith("\r\n\r\n1"), reply
+            wait_until(lambda: Path("app").read_text() == "1")
+            with frozen(process):
+                queue_events(backlog)
+                os.remove("paused")
+                wait_until(Path("done").exists)
+            assert fetch() == (200, "1") and builds() == 2, (backlog, builds())
 
 
 def test_a_reload_straight_after_a_save_among_other_requests_and_writes():
