@@ -4,7 +4,7 @@ import file_watch
 import io
 import system
 import tasks
-import unix
+import unix { Watch }
 import ./contents { Contents }
 import ./gate { Gate, Ticket }
 import ./patterns { Patterns }
@@ -43,8 +43,6 @@ pub type Tree {
   touched: Map<Text, Touch> = Map(),
   // The files that need a build, and whose contents have changed since this build began.
   changed_in_build: Set<Text> = Set(),
-  // Whether the watch has come across any name, even an ignored one, since this was cleared.
-  has_heard: Bool = false,
 }
   // So a file that's ignored, or that no --build-on pattern covers, can't outdate a build.
   claim every path in @changed_in_build { @patterns.need(path) is :build }
@@ -71,40 +69,48 @@ pub fn Tree.wait_for_change(edit self) -> Text? {
   }
 
   while not tasks.is_canceled() {
-    change = match Gate.newest_unchecked() {
+    paths = match Gate.newest_unchecked() {
       some(ticket) => @check(ticket)
-      none => tasks.cancel_on_wake(gate.request_arrived, () => @notice_next())
+      none => tasks.cancel_on_wake(gate.request_arrived, () => @notice_next()) else []
     }
 
-    if change is not none { return change }
+    if paths.first() is some(path) { return copy path }
   }
 
   none
 }
 
-// Reads the events that are already queued, and returns a change that matters. If there's none, it
+// Reads the events that are already queued, and returns files that matter. If there are none, it
 // tells the gate that no save came before this request.
-fn Tree.check(edit self, ticket: Ticket) -> Text? {
-  for _ in 0..max_queued_reads {
-    @has_heard = false
-    change = tasks.cancel_when(() => @notice_next(), let_others_run_twice)
-    if change is not none or tasks.is_canceled() { return change }
-    if not @has_heard { break }
+fn Tree.check(edit self, ticket: Ticket) -> List<Text> {
+  with Watch = OnlyQueued {} {
+    for _ in 0..max_queued_reads {
+      paths = @notice_next() else break
+      if not paths.is_empty() { return paths }
+    }
   }
 
-  Gate.record_check(ticket)
-  none
+  if not tasks.is_canceled() { Gate.record_check(ticket) }
+  []
 }
 
-// The watch has no read that doesn't wait, so a read is cut off once it has had its chance. That
-// takes two turns, since it may give up its first for fairness. A time limit wouldn't do, because
-// on a busy machine any limit can pass before the read begins.
-fn let_others_run_twice() {
-  for _ in 0..2 { _ = tasks.sleep(0s) }
+// Makes the watch give none when the system has no events left, instead of waiting for one. That
+// has to be decided for each read of the system's queue, since the watch may discard all that one
+// gives, and read again.
+type OnlyQueued {}
+
+OnlyQueued is Watch {
+  forward open, add, add_tree, remove, close
+
+  // A read has had its chance after two turns, since it may give up its first for fairness. A time
+  // limit wouldn't do, because on a busy machine any limit can pass before the read begins.
+  fn read(self, watcher: unix.Watcher) -> Watch.read {
+    tasks.cancel_when(() => Watch.read(watcher), () => for _ in 0..2 { _ = tasks.sleep(0s) })
+  }
 }
 
-// Waits for events, tells the gate about the files that matter, and returns the first of them.
-fn Tree.notice_next(edit self) -> Text? {
+// Waits for events, tells the gate about the files that matter, and returns them.
+fn Tree.notice_next(edit self) -> List<Text>? {
   claim after Tree.read_events returned some(paths) { were_noticed(paths, @patterns) }
 
   paths = try @read_events()
@@ -114,7 +120,7 @@ fn Tree.notice_next(edit self) -> Text? {
     Gate.notice(@patterns.need(path))
   }
 
-  copy paths.first()
+  paths
 }
 
 spec fn were_noticed(paths: [Text], patterns: Patterns) -> Bool {
@@ -161,10 +167,10 @@ pub fn Tree.finish_build(edit self) -> List<Text> {
   // The build's last events mustn't be taken for saves that came after it. This reads those that
   // are queued, and doesn't wait for quiet, which a busy log would never give.
   _ = tasks.sleep(reporting_time)
-  for _ in 0..max_queued_reads {
-    @has_heard = false
-    _ = tasks.cancel_when(() => @read_events(), let_others_run_twice)
-    if not @has_heard { break }
+  with Watch = OnlyQueued {} {
+    for _ in 0..max_queued_reads {
+      if @read_events() is none { break }
+    }
   }
 
   @compare(@touched.keys())
@@ -182,12 +188,7 @@ fn Tree.compare(edit self, paths: [Text]) {
 
 // Waits for events, and returns the files that matter among those that they touch.
 fn Tree.read_events(edit self) -> List<Text>? {
-  events = try @watch.next_skipping((name, _) => {
-    @has_heard = true
-    is_ignored(@patterns, name)
-  })
-
-  @has_heard = true
+  events = try @watch.next_skipping((name, _) => is_ignored(@patterns, name))
   var paths = List<Text>(), gone_folders = Set<Text>(), last_kinds = Map<Text, unix.ChangeKind>()
   for event in events {
     path = system.decode_file_name(event.name)
