@@ -331,6 +331,19 @@ test "moving a folder away is a change only if it held a file that matters" {
   })
 }
 
+test "a folder of sources can be replaced by a link to itself" {
+  in_project(() => {
+    write_file("lib/list.c", "")
+    _ = launch_until_ready()
+    scenarios.main_host().run_function(() => {
+      io.remove_tree("lib") catch e { panic("{e}") }
+      file_details.make_symlink("lib", "lib") catch e { panic("{e}") }
+    })
+
+    expect page() == "v1 p1" and count_lines("builds.log") == 2
+  })
+}
+
 test "a command line that makes no sense is refused" {
   in_project(() => {
     (arguments, message) = each(
