@@ -1,6 +1,7 @@
 // These run the real main on a simulated machine, with the project in fake_project.tests.
 import file_details
 import io
+import system
 import tasks
 import server/scenarios {
   HostProcess, anonymous, read_file, run_command, start_command, wait, write_bytes,
@@ -331,16 +332,49 @@ test "moving a folder away is a change only if it held a file that matters" {
   })
 }
 
-test "a folder of sources can be replaced by a link to itself" {
-  in_project(() => {
-    write_file("lib/list.c", "")
-    _ = launch_until_ready()
-    scenarios.main_host().run_function(() => {
-      io.remove_tree("lib") catch e { panic("{e}") }
-      file_details.make_symlink("lib", "lib") catch e { panic("{e}") }
-    })
+type Entry = nothing | file | folder_of_sources | link(target: Text)
 
-    expect page() == "v1 p1" and count_lines("builds.log") == 2
+const entries: List<Entry> = [
+  :nothing,
+  :file,
+  :folder_of_sources,
+  :link("page.html"),
+  :link("docs"),
+  :link("nowhere"),
+  :link("lib"),
+]
+
+fn replace_lib(entry: Entry) {
+  scenarios.main_host().run_function(() => {
+    {
+      io.remove_tree("lib")
+      match entry {
+        :nothing => {}
+        :file => io.save("lib", "")
+        :folder_of_sources => {
+          io.make_folders("lib/deep")
+          io.save("lib/deep/list.c", "{Clock.now()}")
+        }
+        :link(target) => file_details.make_symlink(system.any_path(target), "lib")
+      }
+    } catch e {
+      panic("{e}")
+    }
+  })
+}
+
+test "anything can take anything's place, and that gets a build exactly if sources come or go" {
+  set_time_limit(120s)
+  in_project(() => {
+    (first, second) = (each(entries), each(entries))
+    write_file("docs/a.txt", "")
+    replace_lib(first)
+    _ = launch()
+
+    // That's during the first build, or long after it.
+    after(each(1s, 1m), () => replace_lib(second))
+    builds = if [first, second].has(:folder_of_sources) { 2 } else { 1 }
+    expect page() == "v1 p1" and count_lines("builds.log") == builds
   })
 }
 

@@ -376,6 +376,10 @@ def test_odd_files():
         os.mkfifo("src/pipe.c")
         os.symlink("/nowhere", "src/link.c")
         Path(os.fsdecode(b"src/\xff.c")).touch()
+        # This file's path is too long to be opened from the top.
+        deep = Path(*["d" * 200] * 20)
+        deep.mkdir(parents=True)
+        subprocess.run(["touch", "a" * 200 + ".c"], cwd=deep, check=True)
         save("1")
         assert fetch() == (200, "1")
 
