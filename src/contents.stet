@@ -34,9 +34,12 @@ fn locate(path: Str) -> Path {
   top.inside(path) else panic("a watch and a listing only name what's below the top")
 }
 
-// A build can't find a file that's behind a locked folder either.
+// A build can't find a file either if it's behind a locked folder or a loop of links, or if its
+// path is too long.
 fn find(file: Path) -> io.Stat? {
-  io.stat_no_follow(file) catch io.Error { reason: :not_folder | :denied | :link, .. } { none }
+  io.stat_no_follow(file) catch io.Error { reason: :not_folder | :denied | :link | :invalid, .. } {
+    none
+  }
 }
 
 fn hash_of(file: Path) -> u64 {
