@@ -5,6 +5,7 @@ import hashlib
 import http.client
 import itertools
 import os
+import pty
 import shutil
 import signal
 import socket
@@ -78,7 +79,7 @@ RUN = f"sleep 600 & echo $! >> pids; '{sys.executable}' server.py"
 
 
 @contextlib.contextmanager
-def project(*options, extra_files=0, build=BUILD, run=RUN):
+def project(*options, extra_files=0, build=BUILD, run=RUN, terminal=None):
     folder = tempfile.mkdtemp(dir=".")
     with contextlib.chdir(folder), open("output.log", "w") as log:
         os.mkdir("src")
@@ -89,20 +90,25 @@ def project(*options, extra_files=0, build=BUILD, run=RUN):
             Path(name).write_text(text)
         command = [os.environ["PROGRAM"], "--port", str(PORT), "--server-port", str(PORT + 1)]
         command += ["--build", build, "--run", run, "--build-on", "*.c", "--ignore", "stamp.c"]
-        process = subprocess.Popen([*command, *options], stdout=log, stderr=log)
+        process = subprocess.Popen([*command, *options], stdout=terminal or log, stderr=subprocess.STDOUT)
         try:
-            wait_until(lambda: "listening" in Path("output.log").read_text())
+            wait_until(lambda: is_listening(PORT))
             yield process
             process.terminate()
             process.wait(30)
             wait_until(lambda: not any(map(is_running, Path("pids").read_text().split())))
-            wait_until(lambda: socket.socket().connect_ex(("127.0.0.1", PORT + 1)) != 0)
+            wait_until(lambda: not is_listening(PORT + 1))
         except BaseException:
             print(Path("output.log").read_text()[-3000:])
             raise
         finally:
             process.kill()
     shutil.rmtree(folder)
+
+
+def is_listening(port):
+    with socket.socket() as client:
+        return client.connect_ex(("127.0.0.1", port)) == 0
 
 
 def is_running(pid):
@@ -351,6 +357,28 @@ def test_many_parked_requests():
         process.send_signal(signal.SIGTERM)
         expect_one_response_each(clients, 503)
         assert process.wait(30) == -signal.SIGTERM
+
+
+def test_parked_requests_are_answered_while_the_terminal_is_paused():
+    ctrl_s, ctrl_q = b"\x13", b"\x11"
+    keyboard, terminal = pty.openpty()
+    with project("--hold", "1s", terminal=terminal) as process:
+        wait_until(lambda: fetch() == (200, "0"))
+        os.write(keyboard, ctrl_s)
+        Path("paused").touch()
+        save("1")
+        expect_one_response_each(park(2), 504)
+        clients = park(2)
+        time.sleep(0.3)
+        process.terminate()
+        expect_one_response_each(clients, 503)
+        os.write(keyboard, ctrl_q)
+
+
+def test_the_commands_get_the_users_variables():
+    os.environ["FLAVOR"] = "mint"
+    with project(build="printf $FLAVOR > app", run=f"printf $FLAVOR >> app; {RUN}"):
+        assert fetch() == (200, "mintmint")
 
 
 def test_a_page_gets_through_an_unread_upload():
