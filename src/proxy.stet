@@ -1,6 +1,7 @@
 // The HTTP proxy. Each connection carries one request, which waits at the gate, and then gets
 // either the server's response or a page.
 import net
+import serving
 import tasks
 import ./gate { Gate, Ticket, Verdict }
 import ./heads { Request, Response }
@@ -28,6 +29,9 @@ unique type Visit { ticket: Ticket } cleanup Gate.leave(ticket)
 
 // Serves until the task is canceled, and then until each request has had its response.
 pub fn serve(listener: net.Conn, options: Options) {
+  // Otherwise a log line that nobody reads would block every task. This belongs in the proxy's own
+  // task, since in main's it would also take the user's variables away from the commands.
+  _serving = serving.begin()
   tasks.workers(() => listener.next_client(), client => serve_client(client, options))
 }
 
