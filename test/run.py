@@ -435,6 +435,17 @@ def test_the_working_folder_being_moved():
         os.rename(folder + ".moved", folder)
 
 
+def test_a_build_gets_to_clean_up_when_the_watch_fails():
+    build = "trap 'rm half.o; exit' TERM; sleep 600 & echo $! > pids; touch half.o; wait"
+    with project(build=build) as process:
+        wait_until(Path("half.o").exists)
+        folder = os.getcwd()
+        os.rename(folder, folder + ".moved")
+        assert process.wait(30) == 1
+        os.rename(folder + ".moved", folder)
+        assert not Path("half.o").exists()
+
+
 def test_nothing_outlives_a_signal_even_a_daemon_that_ignores_it():
     stubborn = "trap '' TERM; setsid sleep 600 & echo $! $$ >> pids; touch began; sleep 600"
     for stage, stop in [("build", signal.SIGINT), ("run", signal.SIGHUP)]:
