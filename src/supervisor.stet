@@ -93,6 +93,11 @@ fn Supervisor.build(edit self) {
     after shell.start returned _ { Gate.latest_version never called }
   }
 
+  // It's never dropped while it runs, which would kill it at once.
+  claim after shell.start returned _ {
+    Job.stop called or any exec.wait_for_end returned end { end is :exited(_) | :killed(_) }
+  }
+
   command = @options.build else panic("nothing needs a build unless there's a command for it")
   version = Gate.latest_version()
   Log.line("rebuild: building")
