@@ -102,7 +102,15 @@ fn Supervisor.build(edit self) {
   version = Gate.latest_version()
   Log.line("rebuild: building")
   var job = shell.start(command, @options.server_port)
-  tasks.cancel_when_with(edit job, () => @tree.watch_build(), (edit build) => build.follow())
+  tasks.cancel_when_with(
+    edit job,
+    () => @tree.watch_build(),
+    (edit build) => build.follow(),
+  ) catch e {
+    job.stop()
+    fail e
+  }
+
   ending = job.ending else return job.stop()
   changed = @tree.finish_build()
   if not changed.is_empty() { return @handle_outdated_build(changed) }
