@@ -412,6 +412,14 @@ def test_odd_files():
         assert fetch() == (200, "1")
 
 
+def test_a_huge_file_does_not_slow_a_restart():
+    with project("--restart-on", "*.mp4", "--hold", "10s"):
+        assert fetch() == (200, "0")
+        with open("film.mp4", "w") as film:
+            film.truncate(200 << 30)  # It's sparse, so it takes no room.
+        assert fetch() == (200, "0")
+
+
 def test_watching_the_whole_working_folder():
     with project("--build-on", ".", "--ignore", "{app,pids,*.log}", extra_files=20_000):
         assert fetch() == (200, "0")
