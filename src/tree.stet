@@ -245,6 +245,9 @@ fn Tree.list_files(self) -> List<Text> {
 
 // Records what the file holds now, and returns whether that's different from before.
 fn Tree.look_at(edit self, path: Str) -> Bool {
+  // Reading takes time, and only a build's sources are ever judged by their contents.
+  claim before contents.read { (old @patterns).need(path) is :build }
+
   now = tasks.uncanceled(forever, () => contents.read(path))
   before = @known.swap_remove(path) else :missing
   if now is not :missing { @known[path] = now }
