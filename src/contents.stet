@@ -8,7 +8,7 @@ pub type Contents =
   | missing
   | bytes(hash: u64)
   | link(target: List<u8>)
-  // A pipe or a device, or a file that couldn't be read. It's compared by its size and time.
+  // A pipe or a device, or a file that wasn't read. It's compared by its size and time.
   | unread(io.Stat)
 
 pub fn read(path: Str) -> Contents {
@@ -23,6 +23,12 @@ pub fn read(path: Str) -> Contents {
   } catch _ {
     :unread(stat)
   }
+}
+
+// Describes the file without reading it.
+pub fn glance_at(path: Str) -> Contents {
+  stat = find(locate(path)) else return :missing
+  :unread(stat)
 }
 
 pub fn is_empty_file(path: Str) -> Bool {

@@ -324,11 +324,12 @@ test "a burst of saves gets one build" {
 
 test "moving a folder away is a change only if it held a file that matters" {
   in_project(() => {
-    (file, builds) = each(("lib/deep/list.c", 2), ("lib/deep/notes.txt", 1))
-    write_file(file, "")
+    (file, builds, starts) = each(("list.c", 2, 2), ("list.html", 1, 2), ("notes.txt", 1, 1))
+    write_file("lib/deep/{file}", "")
     _ = launch_until_ready("--ignore attic")
     scenarios.main_host().run_function(() => io.rename("lib", "attic") catch e { panic("{e}") })
-    expect after(10s, () => count_lines("builds.log")) == builds
+    wait(10s)
+    expect count_lines("builds.log") == builds and count_lines("starts.log") == starts
   })
 }
 

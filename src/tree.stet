@@ -248,7 +248,10 @@ fn Tree.look_at(edit self, path: Str) -> Bool {
   // Reading takes time, and only a build's sources are ever judged by their contents.
   claim before contents.read { (old @patterns).need(path) is :build }
 
-  now = tasks.uncanceled(forever, () => contents.read(path))
+  now = tasks.uncanceled(forever, () => {
+    if @patterns.need(path) is :build { contents.read(path) } else { contents.glance_at(path) }
+  })
+
   before = @known.swap_remove(path) else :missing
   if now is not :missing { @known[path] = now }
   @touched.swap_remove(path)
