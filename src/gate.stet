@@ -108,7 +108,7 @@ fn State.notice(edit self, need: Need) {
   claim if need is :nothing { identical(self, old self) }
   claim if need is not :nothing { @latest == old @latest + 1 and @stance is :holding | :closed }
   claim @unbuilt == if need is :build { @latest } else { old @unbuilt }
-  claim @active == old @active
+  claim identical(self, State { ..old self, latest: @latest, unbuilt: @unbuilt, stance: @stance })
 
   if need is :nothing { return }
   @latest += 1
@@ -120,7 +120,7 @@ fn State.notice(edit self, need: Need) {
 // Records that every save from before this request arrived has been noticed.
 fn State.record_check(edit self, ticket: Ticket) {
   claim @checked_up_to == ticket
-  claim @active == old @active
+  claim identical(self, State { ..old self, checked_up_to: @checked_up_to })
 
   if ticket > @tickets_issued { panic("only a request that has arrived is checked") }
   @checked_up_to = ticket
@@ -130,7 +130,7 @@ fn State.record_check(edit self, ticket: Ticket) {
 // Records that a build which began at `version` has succeeded.
 fn State.record_build(edit self, version: Version) {
   claim if old @unbuilt is some(change) { @needs_build() == (version < change) }
-  claim @active == old @active
+  claim identical(self, State { ..old self, unbuilt: @unbuilt })
 
   if @unbuilt is some(change) and change <= version { @unbuilt = none }
 }
@@ -141,7 +141,7 @@ fn State.open(edit self, version: Version) {
     (@stance is :serving(_)) == (version == @latest and not @needs_build())
   }
 
-  claim @active == old @active
+  claim identical(self, State { ..old self, stance: @stance, turns_taken: @turns_taken })
 
   if @stance is :closed or version != @latest or @unbuilt is not none { return }
   @stance = :serving(version)
@@ -158,7 +158,7 @@ fn State.report(edit self, version: Version, take problem: Problem) {
       old @stance
     }
 
-  claim @active == old @active
+  claim identical(self, State { ..old self, stance: @stance })
 
   if @stance is :closed or version != @latest { return }
   @stance = :failed(problem)
@@ -167,7 +167,7 @@ fn State.report(edit self, version: Version, take problem: Problem) {
 
 fn State.close(edit self) {
   claim @stance is :closed
-  claim @active == old @active
+  claim identical(self, State { ..old self, stance: @stance })
 
   @stance = :closed
   stance_changed.wake_all()
@@ -179,7 +179,9 @@ fn State.close(edit self) {
 fn State.arrive(edit self) -> Ticket {
   // No earlier check counts for it.
   claim result == old @tickets_issued + 1 and result > @checked_up_to
-  claim @active == old @active and not @active.has(result)
+  claim not @active.has(result)
+  claim @stance == old @stance or (old @stance is :failed(_) and @stance is :holding)
+  claim identical(self, State { ..old self, stance: @stance, tickets_issued: @tickets_issued })
 
   if @stance is :failed(problem) and problem is not :build_failed(_, _) {
     @stance = :holding
@@ -193,7 +195,7 @@ fn State.arrive(edit self) -> Ticket {
 
 // Returns how many parked requests have taken a turn before this one since the gate opened.
 fn State.take_turn(edit self) -> Size {
-  claim @active == old @active
+  claim identical(self, State { ..old self, turns_taken: @turns_taken })
 
   @turns_taken += 1
   @turns_taken - 1
@@ -208,6 +210,8 @@ fn State.admit(edit self, ticket: Ticket) -> Verdict? {
     @active.has(other)
       == ((old @active).has(other) or (other == ticket and result is some(:forward)))
   }
+
+  claim identical(self, State { ..old self, active: @active })
 
   if @is_waiting_for_check(ticket) { return none }
   match @stance {
