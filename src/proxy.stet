@@ -29,6 +29,16 @@ unique type Visit { ticket: Ticket } cleanup Gate.leave(ticket)
 
 // Serves until the task is canceled, and then until each request has had its response.
 pub fn serve(listener: net.Conn, options: Options) {
+  // The claims on `answer` cover every contact with the server, and every request's leaving.
+  claim never uses Net.connect except [answer]
+  claim never uses Gate.leave except [answer]
+
+  // Only the supervisor knows when these reports are true.
+  claim never uses Gate.open
+  claim never uses Gate.record_build
+  claim never uses Gate.record_check
+  claim never uses Gate.cut_off
+
   // Otherwise a log line that nobody reads would block every task. This belongs in the proxy's own
   // task, since in main's it would also take the user's variables away from the commands.
   _serving = serving.begin()
@@ -36,6 +46,8 @@ pub fn serve(listener: net.Conn, options: Options) {
 }
 
 fn serve_client(client: net.Conn, options: Options) {
+  claim send_response.calls.size <= 1
+
   var input = Wire.new(client.id())
   request = Request.parse(tasks.limit_waits(head_timeout, () => input.read_head())) catch e {
     if e is heads.Malformed(_) {

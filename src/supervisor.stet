@@ -41,6 +41,9 @@ pub fn run(options: Options, patterns: Patterns) {
   claim never uses Gate.record_check except [Tree.wait_for_change]
   claim never uses Gate.cut_off except [Supervisor.serve]
 
+  // Only a request knows when it's over.
+  claim never uses Gate.leave
+
   // Outside a build, events are only read by the function that's proved to report them.
   claim never uses Watch.read except [Tree.notice_next, Tree.watch_build, Tree.finish_build]
 
