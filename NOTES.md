@@ -16,6 +16,14 @@ In the first three, a save that's made during a build is lost, against rule 2. S
 4. **Should a pattern be refused if it begins with `~/`, or names a link to a folder?** Either is
    accepted, and then saves there are never noticed. When the shell leaves it alone, `'~/project/src'`
    names a folder called `~`. The owner's list of refusals has neither.
+5. **Should a pattern that ends in `/` only cover folders, as in .gitignore?** Today the slash means
+   nothing, so `--ignore build/` also hides saves of a file named scripts/build.
+6. **Should a server that keeps restarting itself be stopped, as such a build is?** If it writes a
+   watched file as it starts, it's restarted without end, and requests get 504. The terminal names
+   the file each time. A limit could mistake a person's saves for that.
+7. **Should a parked request be dropped if its client has left?** Today it's still forwarded, so a
+   form that's sent twice during a build is handled twice. But a client that has only finished
+   sending looks the same, and would get no response.
 
 ## Rules that always hold
 1. Once my save is noticed, no new request reaches the old server. On Linux, a save that has
@@ -39,7 +47,8 @@ In the first three, a save that's made during a build is lost, against rule 2. S
 - A backslash doesn't hide a dot or a slash from those rules, and is refused in a leading `.` or `./`.
 - .git and .hg are always ignored. So are files, but not folders, with the names that editors use:
   `*~`, `.#*`, `#*#`, `.*.sw?` and `4913`. .gitignore isn't read.
-- Links aren't followed, so a change behind one isn't noticed.
+- Links aren't followed, so a change behind one isn't noticed. One to a file whose path is too long for
+  the system, at about 4,096 bytes on Linux, may not be either.
 - Between builds, any event on a file counts, even `touch`. During a build only new contents count,
   and not if they're undone within 100 ms, or before the file is closed.
 - After builds in a row that were outdated, there are pauses of 1, 5 and 10 s. A save in a pause
@@ -61,10 +70,16 @@ In the first three, a save that's made during a build is lost, against rule 2. S
 - Once a server has gone, its clients get 2 s to read what it had sent, and are then disconnected.
 - Each request is parked for a moment, while any saves before it are noticed. That counts toward
   `--hold`.
-- A parked request is still forwarded if its client has left. Parked requests are released 2 ms apart.
-- WebSockets and event streams don't delay a restart, and end with the old server.
+- Parked requests are released 2 ms apart.
+- The proxy takes as many connections as its limits allow, such as 512 with 1,024 file descriptors.
+  Any more wait to be accepted, and aren't parked yet. At shutdown, a request that hasn't been read
+  gets no response.
+- WebSockets and event streams don't delay a restart, and end with the old server. A WebSocket also
+  ends as soon as either side closes its half.
 - Each connection carries one HTTP/1.x request. A head of over about 256 KiB gets 400.
 - A command gets no input. It's stopped by SIGTERM, and by SIGKILL 3 s later. Whatever it leaves in
   the background, such as a build daemon, is killed when it ends.
 - Both commands' output and errors go to standard output. A page shows at least the first and the
   last 256 KiB.
+- While nobody reads the output, as after Ctrl-S, parked requests still get their 504 or 503. Builds,
+  restarts and the exit may be held up, and the command's own log lines may be dropped.
