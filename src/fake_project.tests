@@ -1,5 +1,5 @@
 // A small project for the scenes to work on. Its build compiles main.c to app, and its server
-// responds with what app and page.html held when it started.
+// responds with what app and page.html held when it started. It also has a stand-in for make.
 import io
 import net
 import sockets
@@ -32,7 +32,11 @@ fn run_command() -> u8 {
   io.append_lines("pids.log", "{Process.pid()}\n")
   [_, command] = Env.args() else return serve()
   if command == "container" { _ = tasks.sleep(forever) }
-  if command == "compile" { compile() } else { serve() }
+  match command {
+    "compile" => compile()
+    "make" => make()
+    else => serve()
+  }
 }
 
 fn compile() -> u8 {
@@ -50,6 +54,29 @@ fn compile() -> u8 {
 
   io.save("app", source)
   0
+}
+
+// Compiles a.c and then b.c, each only if it's newer than its object, which takes a second.
+fn make() -> u8 {
+  io.append_lines("builds.log", "build\n")
+  for name in ["a", "b"] {
+    source: Path = "./{name}.c"
+    object: Path = "./{name}.o"
+    if not is_newer(source, object) { continue }
+    io.append_lines("compiled.log", "{name}.c\n")
+    text = io.read_text(source)
+    _ = tasks.sleep(1s)
+    if text.contains("mistake") { return io.report(2, "{name}.c:1: expected <expression>") }
+    io.save(object, text)
+  }
+
+  io.save("app", "{io.read_text("a.o")} {io.read_text("b.o")}")
+  0
+}
+
+fn is_newer(source: Path, target: Path) -> Bool {
+  made = io.stat(target) else return true
+  io.stat(source) is some(saved) and saved.modified > made.modified
 }
 
 pub const not_ready = "HTTP/1.1 503 Starting\r\nContent-Length: 0\r\n\r\n"

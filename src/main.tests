@@ -620,6 +620,67 @@ test "a person who saves during many builds in a row gets the last save" {
   })
 }
 
+const make_options = "--port 8090 --build make --run serve --build-on *.c"
+
+fn launch_make(more_options: Str = "") -> HostProcess {
+  process = start_command("{make_options} {more_options}")
+  wait(200ms)
+  process
+}
+
+// Plays a scene once make's first build is over.
+fn with_make(more_options: Str = "", scene: fn(HostProcess)) {
+  in_project(() => {
+    write_file("a.c", "a0")
+    write_file("b.c", "b0")
+    process = launch_make(more_options)
+    expect page() == "a0 b0 p1"
+    scene(process)
+  })
+}
+
+fn stat_of(path: Path) -> io.Stat? {
+  scenarios.main_host().run_function(() => io.stat_no_follow(path) catch e { panic("{e}") })
+}
+
+test "make gets a save that came during its build, and no other file gets a new time" {
+  with_make(scene: _ => {
+    other = stat_of("b.c")
+    write_file("a.c", "a1")
+    after(500ms, () => write_file("a.c", "a2"))
+    expect page() == "a2 b0 p1"
+    expect after(1m, () => count_lines("builds.log")) == 3 and count_lines("starts.log") == 2
+    expect stat_of("b.c") == other and read_file("compiled.log") == "a.c\nb.c\na.c\na.c\n"
+
+    write_file("a.c", "a3")
+    saved = stat_of("a.c")
+    expect page() == "a3 b0 p1" and stat_of("a.c") == saved
+  })
+}
+
+test "make gets a save that came during a build that failed" {
+  with_make(scene: _ => {
+    write_file("a.c", "a1")
+    write_file("b.c", "a mistake")
+    after(500ms, () => write_file("a.c", "a2"))
+    expect get("/").status() == 500
+    write_file("b.c", "b1")
+    expect page() == "a2 b1 p1"
+  })
+}
+
+test "make gets a save that came during a build that Ctrl-C stopped" {
+  with_make(scene: process => {
+    write_file("a.c", "a1")
+    write_file("b.c", "b1")
+    after(500ms, () => write_file("a.c", "a2"))
+    after(1100ms, () => process.signal(:int))
+    expect process.wait_for_exit(5s) == 130
+    _ = launch_make()
+    expect page() == "a2 b1 p1"
+  })
+}
+
 fn handshake(path: Str) -> Text {
   "GET {path} HTTP/1.1\r\nConnection: Upgrade\r\nUpgrade: websocket\r\n\r\n"
 }
