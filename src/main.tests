@@ -681,6 +681,41 @@ test "make gets a save that came during a build that Ctrl-C stopped" {
   })
 }
 
+type Move = save_a | save_b | save_mistake | start_again(stories.Stop)
+type MakeGap = Int where 0 <= it <= 2500
+type Moves = List<(MakeGap, Move)> where it.size <= 6
+
+test "however saves fall among make's builds, failures and stops, the last ones are served" (
+  moves: Moves,
+) {
+  set_time_limit(120s)
+  with_make(scene: first => {
+    var process = first
+    for step, (gap, move) in moves {
+      wait(Duration.from_ms(gap))
+      match move {
+        :save_a => write_file("a.c", "a{step + 1}")
+        :save_b => write_file("b.c", "b{step + 1}")
+        :save_mistake => write_file("b.c", "mistake {step}")
+        :start_again(stop) => {
+          process.signal(stop.signal)
+          expect process.wait_for_exit(5s) == stop.exit_code
+          process = launch_make()
+        }
+      }
+    }
+
+    if read_file("b.c") is some(text) and text.contains("mistake") {
+      expect get("/").status() == 500
+      write_file("b.c", "mended")
+    }
+
+    expect page() == "{read_file("a.c") else ""} {read_file("b.c") else ""} p1"
+    builds = count_lines("builds.log")
+    expect after(1m, () => count_lines("builds.log")) == builds
+  })
+}
+
 fn handshake(path: Str) -> Text {
   "GET {path} HTTP/1.1\r\nConnection: Upgrade\r\nUpgrade: websocket\r\n\r\n"
 }
