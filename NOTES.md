@@ -1,12 +1,6 @@
 # Notes
 
 ## Open questions
-In the first three, a save that's made during a build is lost, against rule 2. Saving again mends it.
-
-1. **Should the command touch a file that was saved during a build?** It builds again, but make
-   finds nothing to do if the first build's output is newer than the save, so old code is served.
-   Touching the file would cure that, but the command would need the right to change your sources,
-   and editors would see the change. Today it only reads, and README.md warns of this.
 2. **Should a save count if it's undone within 100 ms, during a build?** If the build read it, as it
    can in `git stash; git stash pop`, the code that was taken back is served. Counting it would
    outdate every build that generates a file and then formats it, unless that file is ignored.
@@ -28,7 +22,8 @@ In the first three, a save that's made during a build is lost, against rule 2. S
 ## Rules that always hold
 1. Once my save is noticed, no new request reaches the old server. On Linux, a save that has
    finished is noticed before any later request gets the server or a page about it.
-2. No save is lost, even one that I make during a build, and a failed build never gives me old code.
+2. No save is lost, and a failed build never gives me old code. A save that I make during a build is
+   in the next version that I'm served, even if my build only compares times.
 3. Each parked request gets exactly one response, even on timeout or shutdown.
 4. Files that the build itself writes never trigger another build, if I name them with `--ignore` or
    no `--build-on` pattern matches them. Any other change of contents during a build counts as a save.
@@ -38,6 +33,8 @@ In the first three, a save that's made during a build is lost, against rule 2. S
 7. A path that I give as a pattern is either obeyed or refused, never accepted and then disregarded
    because of how I spelled it.
 8. With `--build-on .`, every save of a file that isn't ignored is in the next version that I'm served.
+9. The command itself never changes what my files hold, and never creates or removes one. It only
+   changes the time of a file that needs a build and has changed during one.
 
 ## Other rules
 - `--ignore` wins over `--build-on`, which wins over `--restart-on`. A file that none matches needs
@@ -51,6 +48,9 @@ In the first three, a save that's made during a build is lost, against rule 2. S
   the system, at about 4,096 bytes on Linux, may not be either.
 - Between builds, any event on a file counts, even `touch`. During a build only new contents count,
   and not if they're undone within 100 ms, or before the file is closed.
+- A new time isn't a save, and costs no build or restart. New contents at that moment count as saved
+  during the build. A time that's already in the future is kept. A symbolic link gets a new time of
+  its own, and what it leads to doesn't. Hard links are one file, and share their time.
 - After builds in a row that were outdated, there are pauses of 1, 5 and 10 s. A save in a pause
   starts the count of five again.
 - If the system drops events between builds, as it does once thousands are waiting, every file counts

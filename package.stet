@@ -5,5 +5,5 @@ limits src/main.stet
   may run sh -c *
   may connect to localhost:($--server-port or 3000)
   may listen on 127.0.0.1:($--port or 8080)
-  may read .
+  may edit .
   only src/shell may use exec.any_program

@@ -1,4 +1,5 @@
 import cli
+import file_details
 import io
 import net
 import sockets
@@ -9,6 +10,15 @@ import ./patterns { Patterns }
 import ./proxy
 import ./shell
 import ./supervisor
+
+// Apart from running the user's commands, it never changes what a file holds, and never creates or
+// removes one.
+claim never uses files except [
+  files.read,
+  shell.start,
+  io.Folder.open_to_edit,
+  file_details.set_metadata,
+]
 
 // Rebuilds and restarts a development server on every save, and holds requests until it's ready.
 data Rebuild {

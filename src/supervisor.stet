@@ -101,6 +101,12 @@ fn Supervisor.build(edit self) {
     Job.stop called or any exec.wait_for_end returned end { end is :exited(_) | :killed(_) }
   }
 
+  // However it ends, its sources are then dealt with, and not while it can still write anything.
+  claim after shell.start returned _ { Tree.finish_build called }
+  claim before Tree.finish_build {
+    Job.stop called or any exec.wait_for_end returned end { end is :exited(_) | :killed(_) }
+  }
+
   command = @options.build else panic("nothing needs a build unless there's a command for it")
   version = Gate.latest_version()
   Log.line("rebuild: building")
@@ -111,11 +117,17 @@ fn Supervisor.build(edit self) {
     (edit build) => build.follow(),
   ) catch e {
     job.stop()
+    _ = @finish_build() catch _ { [] }
     fail e
   }
 
-  ending = job.ending else return job.stop()
-  changed = @tree.finish_build()
+  ending = job.ending else {
+    job.stop()
+    _ = @finish_build()
+    return
+  }
+
+  changed = @finish_build()
   if not changed.is_empty() { return @handle_outdated_build(changed) }
   @outdated_builds = 0
   if ending is :exited(0) {
@@ -123,6 +135,11 @@ fn Supervisor.build(edit self) {
   } else {
     report(version, :build_failed(ending.describe(), job.output()))
   }
+}
+
+// A signal mustn't cut this short, since the next run can't tell what was saved during this build.
+fn Supervisor.finish_build(edit self) -> List<Text> {
+  tasks.uncanceled(forever, () => @tree.finish_build())
 }
 
 fn Supervisor.handle_outdated_build(edit self, changed: List<Text>) {

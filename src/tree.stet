@@ -8,6 +8,7 @@ import unix { Watch }
 import ./contents { Contents }
 import ./gate { Gate, Ticket }
 import ./patterns { Patterns }
+import ./times
 
 // A save is often several writes, so work begins when the files have been still for this long.
 pub const quiet_time = 50ms
@@ -25,6 +26,9 @@ const max_queued_reads = 100
 
 // How long a system that reports changes late is given, at the end of a build.
 const reporting_time = 5ms
+
+// How long it's given to report a new time, which is known to be coming.
+const max_echo_time = 1s
 
 // The latest event on a file.
 data Touch { at: MonotonicTime, is_mid_write: Bool }
@@ -164,19 +168,53 @@ pub fn Tree.finish_build(edit self) -> List<Text> {
 
   claim if succeeds { (Gate.notice(:build) called) == not result.is_empty() }
 
-  // The build's last events mustn't be taken for saves that came after it. This reads those that
-  // are queued, and doesn't wait for quiet, which a busy log would never give.
+  // Even if the watch has failed, the changes that it gave aren't lost to a later run.
+  claim Tree.renew_times called
+
+  // The build's last events mustn't be taken for saves that came after it.
   _ = tasks.sleep(reporting_time)
+  @read_queued_events() catch e {
+    _ = @renew_times()
+    fail e
+  }
+
+  renewed = @renew_times()
+  if not renewed.is_empty() { @absorb_events(renewed) }
+  changed = replace(edit @changed_in_build, Set()).keys()
+  if not changed.is_empty() { Gate.notice(:build) }
+  changed
+}
+
+// This doesn't wait for quiet, which a busy log would never give.
+fn Tree.read_queued_events(edit self) {
   with Watch = OnlyQueued {} {
     for _ in 0..max_queued_reads {
       if @read_events() is none { break }
     }
   }
+}
+
+// The build may have read a file before it was saved, and written its output after. One that
+// compares times, as make does, would then find nothing to do. Returns the files with new times.
+fn Tree.renew_times(edit self) -> List<Text> {
+  claim if succeeds { times.renew called }
+  claim before times.renew(paths) {
+    every path in paths { (old @patterns).need(path) is :build }
+  }
 
   @compare(@touched.keys())
-  changed = replace(edit @changed_in_build, Set()).keys()
-  if not changed.is_empty() { Gate.notice(:build) }
-  changed
+  times.renew(@changed_in_build.keys())
+}
+
+// A new time makes an event, which mustn't be taken for a save. So these events are judged as a
+// build's are, by the contents, and a real save among them still counts.
+fn Tree.absorb_events(edit self, renewed: [Text]) {
+  tasks.limit_waits(max_echo_time, () => {
+    while not renewed.all(path => @touched.has(path)) and @read_events() is not none {}
+  })
+
+  @read_queued_events()
+  @compare(@touched.keys())
 }
 
 // A change that only needs a restart is left out, since the server starts after the build anyway.
