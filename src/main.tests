@@ -639,9 +639,11 @@ fn with_make(more_options: Str = "", scene: fn(HostProcess)) {
   })
 }
 
-fn stat_of(path: Path) -> io.Stat? {
-  scenarios.main_host().run_function(() => io.stat_no_follow(path) catch e { panic("{e}") })
+fn on_disk<T: Owned>(action: fn() -> T fails io.Error) -> T {
+  scenarios.main_host().run_function(() => action() catch e { panic("{e}") })
 }
+
+fn stat_of(path: Path) -> io.Stat? { on_disk(() => io.stat_no_follow(path)) }
 
 test "make gets a save that came during its build, and no other file gets a new time" {
   with_make(scene: _ => {
@@ -677,6 +679,27 @@ test "make gets a save that came during a build that Ctrl-C stopped" {
     after(1100ms, () => process.signal(:int))
     expect process.wait_for_exit(5s) == 130
     _ = launch_make()
+    expect page() == "a2 b1 p1"
+  })
+}
+
+// Here the objects count as sources too, so they get new times along with the save.
+test "make gets a second save of a file, even if what it makes from that file isn't ignored" {
+  with_make("--build-on *.o", _ => {
+    write_file("a.c", "a1")
+    write_file("b.c", "b1")
+
+    // That's before a.o is written, or after it.
+    after(each(500ms, 1500ms), () => write_file("a.c", "a2"))
+    expect page() == "a2 b1 p1"
+  })
+}
+
+test "a save that's newer than a file which is made from it stays newer" {
+  with_make("--build-on *.o", _ => {
+    on_disk(() => io.remove("a.o"))
+    write_file("b.c", "b1")
+    after(1500ms, () => write_file("a.c", "a2"))
     expect page() == "a2 b1 p1"
   })
 }
