@@ -1,6 +1,10 @@
 # Notes
 
 ## Open questions
+1. **Is it enough to ask that a build's outputs are ignored, for rule 2?** One that `--build-on` covers
+   can't be told from a save, so it gets a new time too. Such files keep their order, except that those
+   whose saves led to the build come last. So a second save of a file is safe. But another file that's
+   saved after the build read it, and before an unignored output was made from it, still looks built.
 2. **Should a save count if it's undone within 100 ms, during a build?** If the build read it, as it
    can in `git stash; git stash pop`, the code that was taken back is served. Counting it would
    outdate every build that generates a file and then formats it, unless that file is ignored.

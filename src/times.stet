@@ -3,18 +3,33 @@ import file_details
 import io
 import system { FileTime }
 
-// Makes each file's time later than all that has been written so far. Returns those that it
-// changed.
-pub fn renew(paths: [Text]) -> List<Text> {
-  time = FileTime.of(Clock.now() + 1us)
-  paths.filter(path => advance(path, time) catch e {
-    // What has gone, or is now behind a link, needs no time.
-    if e.reason is not :missing | :not_folder | :link {
-      Log.line("rebuild: can't set the time of {path}, so a build may skip it: {e.reason}")
+// Makes each file's time later than all that has been written so far, and returns those that it
+// changed. The build may have made some of them from others, and mustn't find those up to date. So
+// they keep their order, except that the user's known `sources` come last.
+pub fn renew(paths: [Text], sources: Set<Text>) -> List<Text> {
+  in_order = paths.map(path => (sources.has(path), time_of(path), copy path)).sorted()
+  var time = Clock.now(), renewed = List<Text>()
+  for (_, _, path) in in_order {
+    time += 1us
+    is_renewed = advance(path, FileTime.of(time)) catch e {
+      // What has gone, or is now behind a link, needs no time.
+      if e.reason is not :missing | :not_folder | :link {
+        Log.line("rebuild: can't set the time of {path}, so a build may skip it: {e.reason}")
+      }
+
+      false
     }
 
-    false
-  })
+    if is_renewed { renewed.push(path) }
+  }
+
+  renewed
+}
+
+// Any time will do for a file that can't be looked at, since `advance` can't change it either.
+fn time_of(path: Str) -> FileTime {
+  stat = io.Folder.open_to_read(".").stat(path) catch _ { none }
+  stat?.modified else FileTime.from_seconds(0)
 }
 
 // A Folder follows no link, on the way or at the end, so a link only gets a new time of its own.

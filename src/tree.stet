@@ -47,6 +47,9 @@ pub type Tree {
   touched: Map<Text, Touch> = Map(),
   // The files that need a build, and whose contents have changed since this build began.
   changed_in_build: Set<Text> = Set(),
+  // The files that need a build and were saved between builds, since the last one that wasn't
+  // outdated. Unlike any that change during a build, these are known to be the user's.
+  saved_for_build: Set<Text> = Set(),
 }
   // So a file that's ignored, or that no --build-on pattern covers, can't outdate a build.
   claim every path in @changed_in_build { @patterns.need(path) is :build }
@@ -139,7 +142,10 @@ pub fn Tree.settle(edit self) {
     while tasks.limit_waits(quiet_time, () => @wait_for_change()) is not none {}
   })
 
-  for path in @touched.keys() { _ = @look_at(path) }
+  for path in @touched.keys() {
+    _ = @look_at(path)
+    if @known.has(path) and @patterns.need(path) is :build { @saved_for_build.add(path) }
+  }
 }
 
 // Watches during a build, until the task is canceled. An event doesn't say who caused it, so here a
@@ -181,7 +187,7 @@ pub fn Tree.finish_build(edit self) -> List<Text> {
   renewed = @renew_times()
   if not renewed.is_empty() { @absorb_events(renewed) }
   changed = replace(edit @changed_in_build, Set()).keys()
-  if not changed.is_empty() { Gate.notice(:build) }
+  if changed.is_empty() { @saved_for_build = Set() } else { Gate.notice(:build) }
   changed
 }
 
@@ -198,12 +204,12 @@ fn Tree.read_queued_events(edit self) {
 // compares times, as make does, would then find nothing to do. Returns the files with new times.
 fn Tree.renew_times(edit self) -> List<Text> {
   claim if succeeds { times.renew called }
-  claim before times.renew(paths) {
+  claim before times.renew(paths, _) {
     every path in paths { (old @patterns).need(path) is :build }
   }
 
   @compare(@touched.keys())
-  times.renew(@changed_in_build.keys())
+  times.renew(@changed_in_build.keys(), @saved_for_build)
 }
 
 // A new time makes an event, which mustn't be taken for a save. So these events are judged as a
