@@ -683,6 +683,51 @@ test "make gets a save that came during a build that Ctrl-C stopped" {
   })
 }
 
+test "make gets a save that came while a build was being stopped" {
+  with_make(scene: process => {
+    write_file("stubborn", "")
+    write_file("a.c", "a1")
+    after(300ms, () => process.signal(:int))
+    after(300ms, () => write_file("a.c", "a2"))
+    expect process.wait_for_exit(5s) == 130
+    _ = launch_make()
+    expect page() == "a2 b0 p1"
+  })
+}
+
+test "a real save counts, even just as the file gets its new time" {
+  set_time_limit(120s)
+  with_make(scene: _ => {
+    write_file("a.c", "a1")
+    after(500ms, () => write_file("a.c", "a2"))
+    saved = stat_of("a.c")
+    while stat_of("a.c") == saved { wait(1ms) }
+    after(Duration.from_ms(each(0..6)), () => write_file("a.c", "a3"))
+    expect page() == "a3 b0 p1" and after(1m, () => count_lines("builds.log")) == 3
+  })
+}
+
+test "what's deleted during a build stays deleted, and nothing behind a link gets a new time" {
+  in_project(() => {
+    for path in ["x.c", "y.c", "z.c", "lib/list.c"] { write_file(path, "old") }
+    for path in ["notes.txt", "attic/list.c"] { write_file(path, "other") }
+    process = launch("--ignore attic")
+    wait(500ms)
+    on_disk(() => {
+      for path in ["x.c", "y.c", "z.c", "lib"] { io.remove_tree("./{path}") }
+      file_details.make_symlink("notes.txt", "y.c")
+      file_details.make_symlink("attic", "lib")
+      io.make_folders("z.c")
+    })
+
+    others: List<Path> = ["notes.txt", "attic", "attic/list.c", "lib", "z.c", "main.c"]
+    before = others.map(path => stat_of(path))
+    expect page() == "v1 p1" and after(1m, () => count_lines("builds.log")) == 2
+    expect stat_of("x.c") is none and others.map(path => stat_of(path)) == before
+    expect not process.stderr().contains("can't")
+  })
+}
+
 // Here the objects count as sources too, so they get new times along with the save.
 test "make gets a second save of a file, even if what it makes from that file isn't ignored" {
   with_make("--build-on *.o", _ => {

@@ -178,8 +178,10 @@ pub fn Tree.finish_build(edit self) -> List<Text> {
   claim Tree.renew_times called
 
   // The build's last events mustn't be taken for saves that came after it.
-  _ = tasks.sleep(reporting_time)
-  @read_queued_events() catch e {
+  {
+    tasks.limit_waits(reporting_time, () => @watch_build())
+    @read_queued_events()
+  } catch e {
     _ = @renew_times()
     fail e
   }
