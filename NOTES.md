@@ -55,6 +55,9 @@
 - A new time isn't a save, and costs no build or restart. New contents at that moment count as saved
   during the build. A time that's already in the future is kept. A symbolic link gets a new time of
   its own, and what it leads to doesn't. Hard links are one file, and share their time.
+- The new time is this machine's at the end of the build, or up to 2 s later on a disk that rounds
+  times down. So it isn't later than an output that's dated in the future. No time is set if the
+  command is killed before the build has stopped, as by SIGKILL or a second Ctrl-C.
 - After builds in a row that were outdated, there are pauses of 1, 5 and 10 s. A save in a pause
   starts the count of five again.
 - If the system drops events between builds, as it does once thousands are waiting, every file counts

@@ -3,15 +3,19 @@ import file_details
 import io
 import system { FileTime }
 
+// Some disks round a time down, by up to 2 s. There, the first of these that's enough is added.
+const leads: List<Duration> = [0s, 10ms, 1s, 2s]
+
 // Makes each file's time later than all that has been written so far, and returns those that it
 // changed. The build may have made some of them from others, and mustn't find those up to date. So
 // they keep their order, except that the user's known `sources` come last.
 pub fn renew(paths: [Text], sources: Set<Text>) -> List<Text> {
   in_order = paths.map(path => (sources.has(path), time_of(path), copy path)).sorted()
-  var time = Clock.now(), renewed = List<Text>()
+  began = Clock.now()
+  var time = began, renewed = List<Text>()
   for (_, _, path) in in_order {
     time += 1us
-    is_renewed = advance(path, FileTime.of(time)) catch e {
+    is_renewed = advance(path, time, past: began) catch e {
       // What has gone, or is now behind a link, needs no time.
       if e.reason is not :missing | :not_folder | :link {
         Log.line("rebuild: can't set the time of {path}, so a build may skip it: {e.reason}")
@@ -33,14 +37,19 @@ fn time_of(path: Str) -> FileTime {
 }
 
 // A Folder follows no link, on the way or at the end, so a link only gets a new time of its own.
-fn advance(path: Str, time: FileTime) -> Bool {
+fn advance(path: Str, time: Moment, past: Moment) -> Bool {
   claim before file_details.set_metadata(_, name, mode, _, accessed, user, group) {
     name == path and mode is none and accessed is none and user is none and group is none
   }
 
   top = io.Folder.open_to_edit(".")
   stat = top.stat(path) else return false
-  if stat.kind is :folder or stat.modified >= time { return false }
-  file_details.set_metadata(top, path, modified: time)
-  true
+  if stat.kind is :folder or stat.modified >= FileTime.of(time) { return false }
+  for lead in leads {
+    file_details.set_metadata(top, path, modified: FileTime.of(time + lead))
+    kept = top.stat(path) else return false
+    if kept.modified > FileTime.of(past) { return true }
+  }
+
+  fail top.error(path, :unsupported)
 }
