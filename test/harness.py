@@ -72,11 +72,11 @@ RUN = f"sleep 600 & echo $! >> pids; '{sys.executable}' server.py"
 
 
 @contextlib.contextmanager
-def project(*options, extra_files=0, build=BUILD, run=RUN, terminal=None):
+def project(*options, files={}, extra_files=0, build=BUILD, run=RUN, terminal=None):
     folder = tempfile.mkdtemp(dir=".")
     with contextlib.chdir(folder), open("output.log", "w") as log:
         os.mkdir("src")
-        files = {"server.py": SERVER, "src/main.c": "0", "src/generated.c": "constant\n"}
+        files = {"server.py": SERVER, "src/main.c": "0", "src/generated.c": "constant\n"} | files
         files |= {f"lib/{n % 500}/{n}.c": "int x;\n" * 100 for n in range(extra_files)}
         for name, text in files.items():
             Path(name).parent.mkdir(parents=True, exist_ok=True)
@@ -109,11 +109,11 @@ def is_running(pid):
     return state.stdout.strip()[:1] not in ("", "Z")
 
 
-def wait_until(test):
+def wait_until(test, interval=0.01):
     deadline = time.monotonic() + 30
     while not test():
         assert time.monotonic() < deadline, "it never came true"
-        time.sleep(0.01)
+        time.sleep(interval)
 
 
 def fetch(path="/", body=None):
