@@ -450,6 +450,17 @@ test "./src is only the folder at the top, and two dots can be part of a name" {
   })
 }
 
+test "a pattern that ends in a slash covers what's in its folders, and no file of that name" {
+  in_project(() => {
+    (patterns, for_file, for_folder) =
+      each(("--restart-on . --ignore build/", 1, 0), ("--restart-on build/", 0, 1))
+    write_file("scripts/build", "old")
+    launch_watching(patterns)
+    expect work_after_saving("scripts/build") == (0, for_file)
+    for path in ["build/x", "src/build/x"] { expect work_after_saving(path) == (0, for_folder) }
+  })
+}
+
 test "a folder that's named like Vim's test file is watched" {
   in_project(() => {
     write_file("posts/4913/index.html", "old")
