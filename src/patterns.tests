@@ -189,8 +189,10 @@ fn Sketch.spell(self) -> Text {
 
 // This is README.md's account of patterns, and uses neither glob nor the code above.
 fn Sketch.applies_to(self, file: [Name]) -> Bool {
-  if @pieces is [piece] and not @begins_with_dot { return file.any(name => fits(piece, name)) }
-  fits_start(@pieces, file)
+  // After a slash, it has to match one of the folders that the file is in.
+  names = if @ends_with_slash { file[..file.size - 1] } else { file }
+  if @pieces is [piece] and not @begins_with_dot { return names.any(name => fits(piece, name)) }
+  fits_start(@pieces, names)
 }
 
 fn fits_start(pieces: [Piece], names: [Name]) -> Bool {
