@@ -14,8 +14,6 @@
 4. **Should a pattern be refused if it begins with `~/`, or names a link to a folder?** Either is
    accepted, and then saves there are never noticed. When the shell leaves it alone, `'~/project/src'`
    names a folder called `~`. The owner's list of refusals has neither.
-5. **Should a pattern that ends in `/` only cover folders, as in .gitignore?** Today the slash means
-   nothing, so `--ignore build/` also hides saves of a file named scripts/build.
 6. **Should a server that keeps restarting itself be stopped, as such a build is?** If it writes a
    watched file as it starts, it's restarted without end, and requests get 504. The terminal names
    the file each time. A limit could mistake a person's saves for that.
@@ -45,6 +43,8 @@
   nothing.
 - The rules for a pattern's path also apply to each choice in its braces. So `{.,src}` covers every
   file, and `{src,../lib}`, `{src,}` and `src/{,gen}/*.c` are refused.
+- A slash goes after braces, as in `{build,dist}/`, and `{build/,dist/}` is refused. `src/**/` matches
+  the folders below src, so it doesn't cover a file that's directly in src.
 - A backslash doesn't hide a dot or a slash from those rules, and is refused in a leading `.` or `./`.
 - .git and .hg are always ignored. So are files, but not folders, with the names that editors use:
   `*~`, `.#*`, `#*#`, `.*.sw?` and `4913`. .gitignore isn't read.

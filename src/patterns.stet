@@ -24,11 +24,14 @@ pub fn BadPattern.explain(self) -> Text {
   }
 }
 
+// One that ends in a slash only matches folders.
+pub data Pattern { names: glob.Pattern, only_folders: Bool }
+
 pub type Patterns {
-  pub readonly build: List<glob.Pattern>,
-  pub readonly restart: List<glob.Pattern>,
-  pub readonly ignore: List<glob.Pattern>,
-  pub readonly editor_files: List<glob.Pattern>,
+  pub readonly build: List<Pattern>,
+  pub readonly restart: List<Pattern>,
+  pub readonly ignore: List<Pattern>,
+  pub readonly editor_files: List<Pattern>,
 }
 
 const version_control: List<Text> = [".git", ".hg"]
@@ -45,9 +48,9 @@ pub fn Patterns.read(build: [Text], restart: [Text], ignore: [Text]) -> Patterns
   }
 }
 
-fn read_all(patterns: [Text]) -> List<glob.Pattern> { patterns.map(pattern => read_one(pattern)) }
+fn read_all(patterns: [Text]) -> List<Pattern> { patterns.map(pattern => read_one(pattern)) }
 
-fn read_one(pattern: Str) -> glob.Pattern {
+fn read_one(pattern: Str) -> Pattern {
   if find_fault(pattern) is some(fault) { fail BadPattern { pattern, reason: :path(fault) } }
   options = glob.Options {}
   as_written = glob.Pattern.read(pattern.trim_suffix("/"), options) catch error {
@@ -64,8 +67,12 @@ fn read_one(pattern: Str) -> glob.Pattern {
   }
 
   // To glob, . is only a name, which no file has.
-  if not paths.any(path => path == "." or path == "./") { return as_written }
-  glob.Pattern.read("**", options) catch _ { panic("** is a valid pattern") }
+  if paths.any(path => path == "." or path == "./") {
+    everything = glob.Pattern.read("**", options) catch _ { panic("** is a valid pattern") }
+    return Pattern { names: everything, only_folders: false }
+  }
+
+  Pattern { names: as_written, only_folders: pattern.ends_with("/") }
 }
 
 fn find_fault(path: Str) -> Fault? {
@@ -81,27 +88,36 @@ fn find_fault(path: Str) -> Fault? {
   none
 }
 
-pub fn Patterns.need(self, path: Str) -> Need {
-  claim (result is :build) == (is_covered(path, @build) and not is_left_out(path, self))
+// A link counts as a file, wherever it leads.
+pub fn Patterns.need(self, file: Str) -> Need {
+  claim (result is :build) == (is_covered(file, false, @build) and not is_left_out(file, self))
   claim (result is :restart)
-    == (is_covered(path, @restart) and not is_covered(path, @build) and not is_left_out(path, self))
+    == (is_covered(file, false, @restart)
+      and not is_covered(file, false, @build)
+      and not is_left_out(file, self))
 
-  if @ignores(path) or @editor_files.any(pattern => pattern.matches(path)) { return :nothing }
-  if covers(@build, path) { return :build }
-  if covers(@restart, path) { :restart } else { :nothing }
+  if @ignores(file, is_folder: false) or @editor_files.any(pattern => pattern.names.matches(file)) {
+    return :nothing
+  }
+
+  if covers(@build, file, is_folder: false) { return :build }
+  if covers(@restart, file, is_folder: false) { :restart } else { :nothing }
 }
 
-pub fn Patterns.ignores(self, path: Str) -> Bool {
-  claim result == is_covered(path, @ignore)
+pub fn Patterns.ignores(self, path: Str, is_folder: Bool) -> Bool {
+  claim result == is_covered(path, is_folder, @ignore)
 
-  covers(@ignore, path)
+  covers(@ignore, path, is_folder)
 }
 
 // A pattern that matches a folder covers everything below it.
-fn covers(patterns: [glob.Pattern], path: Str) -> Bool {
-  claim result == is_covered(path, patterns)
+fn covers(patterns: [Pattern], path: Str, is_folder: Bool) -> Bool {
+  claim result == is_covered(path, is_folder, patterns)
 
-  is_or_is_below(path, place => patterns.any(pattern => pattern.matches(place)))
+  is_or_is_below(path, place => {
+    is_file = place.size == path.size and not is_folder
+    patterns.any(pattern => not (is_file and pattern.only_folders) and pattern.names.matches(place))
+  })
 }
 
 // Returns whether `test` holds for the path, or for a folder above it.
@@ -125,15 +141,18 @@ spec fn ends_a_name(path: [u8], size: Int) -> Bool {
   size == path.size or (0 <= size < path.size and path[size] == '/')
 }
 
-spec fn is_covered(path: [u8], patterns: [glob.Pattern]) -> Bool {
+spec fn is_covered(path: [u8], is_folder: Bool, patterns: [Pattern]) -> Bool {
   any size in 0..=path.size {
-    ends_a_name(path, size) and any pattern in patterns { pattern.matches_path(path[..size]) }
+    ends_a_name(path, size) and any pattern in patterns {
+      pattern.names.matches_path(path[..size])
+        and if pattern.only_folders { size < path.size or is_folder } else { true }
+    }
   }
 }
 
 spec fn is_left_out(file: [u8], patterns: Patterns) -> Bool {
-  is_covered(file, patterns.ignore)
-    or any pattern in patterns.editor_files { pattern.matches_path(file) }
+  is_covered(file, false, patterns.ignore)
+    or any pattern in patterns.editor_files { pattern.names.matches_path(file) }
 }
 
 // The watch doesn't enter an ignored folder, and no save is lost by that. Nor is one lost for being
@@ -141,12 +160,12 @@ spec fn is_left_out(file: [u8], patterns: Patterns) -> Bool {
 pub proof fn a_folder_stands_for_all_below_it(patterns: Patterns, folder: Str, file: Str) {
   require folder.size < file.size, file.bytes[..folder.size + 1] == folder.bytes + ['/']
 
-  claim if patterns.ignores(folder) { patterns.need(file) is :nothing }
-  claim if patterns.need(folder) is :build {
+  claim if patterns.ignores(folder, is_folder: true) { patterns.need(file) is :nothing }
+  claim if is_covered(folder, true, patterns.build) {
     patterns.need(file) is :build or is_left_out(file, patterns)
   }
 
-  claim if patterns.need(folder) is :restart {
+  claim if is_covered(folder, true, patterns.restart) {
     patterns.need(file) is not :nothing or is_left_out(file, patterns)
   }
 }

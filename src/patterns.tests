@@ -32,7 +32,7 @@ test "unasked, only version control's folders hide what's in them" (name: Text) 
   folder = each(name, "{name}~", ".#{name}", "#{name}#", ".{name}.swp", "4913").replace("/", "-")
   if folder is "" | "." | ".." | ".git" | ".hg" { return }
   patterns = Patterns.read(["."], [], [])
-  expect not patterns.ignores("src/{folder}")
+  expect not patterns.ignores("src/{folder}", is_folder: true)
   expect patterns.need("src/{folder}/main.c") is :build
 }
 
@@ -62,6 +62,7 @@ test refusal {
   `{src,}`          => `"{src,}" expands to "": it's empty`
   `src/{,gen}/*.c`  => `"src/{,gen}/*.c" expands to "src//*.c": it has a doubled slash`
   `src/{,gen/}*.c`  => "accepted"
+  `{build,dist}/`   => "accepted"
   `{.,src}/*.c`     => "accepted"
   `\.env`           => "accepted"
   `\\./a`           => "accepted"
@@ -70,6 +71,9 @@ test refusal {
 }
 
 expect Patterns.read([`{.,src}`], [], []).need("docs/a.txt") is :build
+expect Patterns.read([each("./", `{.,src}/`)], [], []).need("main.c") is :build
+expect Patterns.read([], [], [`{build/,dist/}`]) fails BadPattern { reason: :syntax(_), .. }
+expect Patterns.read([], [], ["build/"]).ignores("src/build", is_folder: true)
 expect Patterns.read(["*.c"], ["."], ["."]).need("main.c") is :nothing
 expect Patterns.read([`{a,b}`.repeat(100)], [], []) fails BadPattern { reason: :syntax(_), .. }
 

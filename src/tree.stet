@@ -56,14 +56,18 @@ pub type Tree {
 
 pub fn Tree.open(patterns: Patterns) -> Tree {
   // The watch begins before the listing, so that no change can fall between the two.
-  watch = file_watch.watch_tree_filtered(".", [], (name, _) => is_ignored(patterns, name))
+  watch = file_watch.watch_tree_filtered(
+    ".",
+    [],
+    (name, is_folder) => is_ignored(patterns, name, is_folder),
+  )
   var tree = Tree { patterns, watch }
   for path in tree.list_files() { _ = tree.look_at(path) }
   tree
 }
 
-fn is_ignored(patterns: Patterns, name: [u8]) -> Bool {
-  patterns.ignores(system.decode_file_name(name))
+fn is_ignored(patterns: Patterns, name: [u8], is_folder: Bool) -> Bool {
+  patterns.ignores(system.decode_file_name(name), is_folder)
 }
 
 // Waits for a change that matters, and returns its path, or none if the task is canceled. The gate
@@ -234,7 +238,7 @@ fn Tree.compare(edit self, paths: [Text]) {
 
 // Waits for events, and returns the files that matter among those that they touch.
 fn Tree.read_events(edit self) -> List<Text>? {
-  events = try @watch.next_skipping((name, _) => is_ignored(@patterns, name))
+  events = try @watch.next_skipping((name, is_folder) => is_ignored(@patterns, name, is_folder))
   var paths = List<Text>(), gone_folders = Set<Text>(), last_kinds = Map<Text, unix.ChangeKind>()
   for event in events {
     path = system.decode_file_name(event.name)
@@ -280,7 +284,7 @@ fn Tree.list_files(self) -> List<Text> {
     forever,
     () => io.walk(
       ".",
-      folder => not @patterns.ignores(folder),
+      folder => not @patterns.ignores(folder, is_folder: true),
       (folder, _) => Log.line("rebuild: can't watch {folder}"),
     ),
   )

@@ -311,6 +311,22 @@ def test_watching_the_whole_working_folder():
         assert fetch() == (200, "1")
 
 
+def test_a_file_or_a_link_in_the_place_of_an_ignored_folder():
+    with project("--build-on", "./work", "--ignore", "build/", files={"work/build/x": ""}):
+        assert fetch() == (200, "0")
+        changes = [
+            ("rm -r work/build", 0),
+            ("touch work/build", 1),
+            ("rm work/build", 1),
+            ("mkdir work/build; touch work/build/x", 0),
+            ("rm -r work/build; ln -s ../src work/build", 1),
+        ]
+        for change, more_builds in changes:
+            expected = builds() + more_builds
+            subprocess.run(change, shell=True, check=True)
+            assert fetch() == (200, "0") and builds() == expected, change
+
+
 def test_the_working_folder_being_moved():
     with project() as process, ThreadPoolExecutor(1) as pool:
         active = pool.submit(fetch, "/slow")
