@@ -111,7 +111,9 @@ def test_a_reload_straight_after_a_save_among_other_requests_and_writes():
             action()
 
     is_over = threading.Event()
-    with project("--restart-on", "app", "--ignore", "*~"), ThreadPoolExecutor(5) as pool:
+    # The scribbling can overflow the watch, which calls for a build. That mustn't undo the save.
+    build = "test -e app || cp src/main.c app"
+    with project("--restart-on", "app", "--ignore", "*~", build=build), ThreadPoolExecutor(5) as pool:
         assert fetch() == (200, "0")
         others = [pool.submit(repeat, action) for action in [scribble] + [fetch] * 4]
         try:
