@@ -402,6 +402,10 @@ test "a pattern that isn't a plain path in the working folder is refused before 
       ("--restart-on ''", "it's empty"),
       ("--restart-on templates//*.html", `"templates//*.html": it has a doubled slash`),
       ("--build make --build-on . --ignore src/./gen", `"src/./gen": it has . as a part`),
+      ("--restart-on ~/project/src", `"~/project/src": it begins with ~`),
+      ("--build make --build-on *.c --build-on ~", `"~": it begins with ~`),
+      (`--build make --build-on {src,~/lib}`, `"{src,~/lib}" expands to "~/lib": it begins with ~`),
+      ("--restart-on ./~ --ignore *~ --ignore ~/.cache/", `"~/.cache/": it begins with ~`),
     )
     process = start_command("--run ./app {options}")
     expect process.wait_for_exit(1s) == 2 and process.stdout() == ""
