@@ -86,6 +86,7 @@ table Part    | text: Str {
   up          | ".."
   name        | "src"
   dotted_name | "..a"
+  tilde       | "~"
 }
 
 type Parts = List<Part> where 1 <= it.size <= 5
@@ -102,16 +103,16 @@ fn spell(parts: Parts, spelling: Spelling) -> Text {
   }
 }
 
-// Follows a path from the working folder as the system would, and returns the names that lead to
-// where it ends. That's none if it names nothing, or leaves the folder.
+// Follows a path from the working folder as a shell and the system would, and returns the names
+// that lead to where it ends. That's none if it names nothing, or leaves the folder.
 fn follow(parts: Parts) -> List<Str>? {
-  if parts[0] is :blank { return none }
+  if parts[0] is :blank | :tilde { return none }
   var names = List<Str>()
   for part in parts {
     match part {
       :blank | :here => {}
       :up => _ = try names.pop()
-      :name | :dotted_name => names.push(part.text)
+      :name | :dotted_name | :tilde => names.push(part.text)
     }
   }
 
@@ -149,7 +150,8 @@ test "a path is accepted if it's only names, with ./ before them or / after them
   if names.size > 1 and names.last() == :blank { names = names[..names.size - 1] }
   if names.first() == :here { names = names[1..] }
   is_accepted = is_obeyed(each(Option.all), spell(parts, :plain), "file") is not none
-  expect is_accepted == names.all(part => part is :name | :dotted_name)
+  expect is_accepted
+    == (parts[0] is not :tilde and names.all(part => part is :name | :dotted_name | :tilde))
 }
 
 table Name | text: Str {
