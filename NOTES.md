@@ -42,10 +42,11 @@
 - `--ignore` wins over `--build-on`, which wins over `--restart-on`. A file that none matches needs
   nothing.
 - The rules for a pattern's path also apply to each choice in its braces. So `{.,src}` covers every
-  file, and `{src,../lib}`, `{src,}` and `src/{,gen}/*.c` are refused.
+  file, and `{src,../lib}`, `{src,~/lib}`, `{src,}` and `src/{,gen}/*.c` are refused.
 - A slash goes after braces, as in `{build,dist}/`, and `{build/,dist/}` is refused. `src/**/` matches
   the folders below src, so it doesn't cover a file that's directly in src.
 - A backslash doesn't hide a dot or a slash from those rules, and is refused in a leading `.` or `./`.
+  `\~/src` and `~ann/src` name folders that are called `~` and `~ann`.
 - .git and .hg are always ignored. So are files, but not folders, with the names that editors use:
   `*~`, `.#*`, `#*#`, `.*.sw?` and `4913`. .gitignore isn't read.
 - Links aren't followed, so a change behind one isn't noticed. One to a file whose path is too long for

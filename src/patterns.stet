@@ -7,6 +7,7 @@ pub type Need = nothing | restart | build
 pub table Fault | message: Str {
   empty         | "it's empty"
   absolute      | "it begins with /. Write it from the working folder, as in ./src"
+  home          | "it begins with ~. Write it from the working folder, as in ./src"
   parent_part   | "it has .. as a part, and only the working folder is watched"
   doubled_slash | "it has a doubled slash"
   late_dot      | "it has . as a part after its start"
@@ -81,6 +82,7 @@ fn find_fault(path: Str) -> Fault? {
   parts = plain.split('/').list()
   if plain.is_empty() { return :empty }
   if plain.starts_with("/") { return :absolute }
+  if parts[0] == "~" { return :home }
   if parts.has("..") { return :parent_part }
   if plain.contains("//") { return :doubled_slash }
   if parts[1..].has(".") { return :late_dot }

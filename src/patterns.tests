@@ -52,6 +52,11 @@ test refusal {
   ""                => `"": it's empty`
   "/"               => `"/": it begins with /. Write it from the working folder, as in ./src`
   "/src"            => `"/src": it begins with /. Write it from the working folder, as in ./src`
+  "~"               => `"~": it begins with ~. Write it from the working folder, as in ./src`
+  "./~"             => "accepted"
+  "a/~"             => "accepted"
+  "*~"              => "accepted"
+  "~*"              => "accepted"
   "a/../b"          => `"a/../b": it has .. as a part, and only the working folder is watched`
   "src//"           => `"src//": it has a doubled slash`
   "src/."           => `"src/.": it has . as a part after its start`
