@@ -465,6 +465,48 @@ test "a pattern that ends in a slash covers what's in its folders, and no file o
   })
 }
 
+// Returns the lines that warn of links, once the server has started.
+fn link_warnings(patterns: Str) -> List<Text> {
+  process =
+    start_command("--port 8090 --build compile --run serve --ignore \{app,*.log} {patterns}")
+  wait(200ms)
+  expect page() == "v1 p1"
+  process.stderr().lines().filter(line => line.contains("link")).map(line => copy line)
+}
+
+fn warning(pattern: Str, link: Str) -> Text {
+  "rebuild: \"{pattern}\": {link} is a link, and changes behind it aren't noticed"
+}
+
+fn make_link(path: Str, target: Str) {
+  on_disk(() => file_details.make_symlink(system.any_path(target), system.any_path(path)))
+}
+
+test "a pattern that names a link gets one warning, and the server starts" {
+  in_project(() => {
+    write_file("theme/a.html", "")
+    make_link("templates", "theme")
+    pattern = each("templates", "./templates/", "templates/*.html")
+    expect link_warnings("--restart-on {pattern}") == [warning(pattern, "templates")]
+  })
+}
+
+test "other links get no warning, and pointing one elsewhere counts if a pattern covers it" {
+  in_project(() => {
+    for path in ["theme/a.html", "other/a.html"] { write_file(path, "") }
+    make_link("templates", "theme")
+    (patterns, starts) = each(
+      ("--restart-on *.html", 1),
+      ("--restart-on .", 2),
+      ("--restart-on . --ignore templates", 1),
+    )
+    expect link_warnings(patterns) == []
+    on_disk(() => io.remove("templates"))
+    make_link("templates", "other")
+    expect after(1m, () => count_lines("starts.log")) == starts
+  })
+}
+
 test "a folder that's named like Vim's test file is watched" {
   in_project(() => {
     write_file("posts/4913/index.html", "old")
