@@ -491,6 +491,56 @@ test "a pattern that names a link gets one warning, and the server starts" {
   })
 }
 
+// Each of these matches the name a-b.
+table Part   | text: Str {
+  plain      | "a-b"
+  star       | "a*"
+  one_letter | "a?b"
+  letter_set | "[a]-b"
+  choice     | `{a-b,c}`
+  escaped    | `a\-b`
+}
+
+type Parts = List<Part> where it.size <= 2
+type Depth = Int where 1 <= it <= 3
+
+table Option | flag: Str {
+  build_on   | "--build-on"
+  restart_on | "--restart-on"
+  ignore     | "--ignore"
+}
+
+test "a link gets a warning exactly if a watched pattern's plain start reaches it" (
+  option: Option,
+  last_parts: Parts,
+  has_dot: Bool,
+  has_slash: Bool,
+  depth: Depth,
+) {
+  set_time_limit(120s)
+  in_project(() => {
+    link = List.filled(depth, "a-b").join("/")
+    write_file("{link}.txt", "")
+
+    // It leads to a file, to a folder where the link is met again, or nowhere.
+    make_link(link, each("a-b.txt", ".", "missing"))
+
+    // Drawn parts alone would seldom be plain for long enough.
+    parts = List.filled(each(0, depth - 1, depth), Part.plain) + last_parts
+    if parts.is_empty() { return }
+    middle = parts.map(part => copy part.text).join("/")
+    pattern = "{if has_dot { "./" } else { "" }}{middle}{if has_slash { "/" } else { "" }}"
+    is_reached = parts.size >= depth and parts[..depth].all(part => part is :plain)
+    expected: List<Text> = if is_reached and option is not :ignore {
+      [warning(pattern, link)]
+    } else {
+      []
+    }
+
+    expect link_warnings("--build-on *.c {option.flag} '{pattern}'") == expected
+  })
+}
+
 test "other links get no warning, and pointing one elsewhere counts if a pattern covers it" {
   in_project(() => {
     for path in ["theme/a.html", "other/a.html"] { write_file(path, "") }
