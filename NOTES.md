@@ -11,9 +11,6 @@
 3. **Should a failed build be tried again if a `--restart-on` file changed during it?** If that save
    mended the build, the 500 page stays. Trying again would break rule 4 for a failing build that
    writes such a file. Today, files that the build reads belong in `--build-on`.
-4. **Should a pattern be refused if it begins with `~/`, or names a link to a folder?** Either is
-   accepted, and then saves there are never noticed. When the shell leaves it alone, `'~/project/src'`
-   names a folder called `~`. The owner's list of refusals has neither.
 6. **Should a server that keeps restarting itself be stopped, as such a build is?** If it writes a
    watched file as it starts, it's restarted without end, and requests get 504. The terminal names
    the file each time. A limit could mistake a person's saves for that.
@@ -51,6 +48,7 @@
   `*~`, `.#*`, `#*#`, `.*.sw?` and `4913`. .gitignore isn't read.
 - Links aren't followed, so a change behind one isn't noticed. One to a file whose path is too long for
   the system, at about 4,096 bytes on Linux, may not be either.
+- A pattern's link gets its warning even if it leads nowhere, or is ignored.
 - Between builds, any event on a file counts, even `touch`. During a build only new contents count,
   and not if they're undone within 100 ms, or before the file is closed.
 - A new time isn't a save, and costs no build or restart. New contents at that moment count as saved

@@ -35,9 +35,11 @@ pub fn is_empty_file(path: Str) -> Bool {
   find(locate(path)) is some(stat) and stat.kind is :file and stat.size == 0
 }
 
+pub fn is_link(path: Str) -> Bool { find(locate(path)) is some(stat) and stat.kind is :link }
+
 fn locate(path: Str) -> Path {
   top: Path = "."
-  top.inside(path) else panic("a watch and a listing only name what's below the top")
+  top.inside(path) else panic("a watch, a listing and a pattern only name what's below the top")
 }
 
 // A build can't find a file either if it's behind a locked folder or a loop of links, or if its

@@ -5,6 +5,7 @@ import net
 import sockets
 import system
 import tasks
+import ./contents
 import ./gate { Gate }
 import ./patterns { Patterns }
 import ./proxy
@@ -56,7 +57,14 @@ fn is_url_path(text: Str) -> Bool {
   text.starts_with("/") and text.bytes.all(byte => byte is '!'..='~')
 }
 
+fn warn_of_link(pattern: Str) {
+  link = patterns.plain_paths(pattern).first_where(path => contents.is_link(path)) else return
+  warning = "\"{pattern}\": {link} is a link, and changes behind it aren't noticed"
+  Log.line("rebuild: {system.unquoted_line(warning)}")
+}
+
 fn serve(options: Rebuild, watched: Patterns) {
+  for pattern in options.build_on + options.restart_on { warn_of_link(pattern) }
   Rebuild { run, build, port, server_port, probe, hold, drain, .. } = options
   commands = supervisor.Options { build, run, server_port, probe_path: probe, drain }
   listener = net.listen("127.0.0.1", port)

@@ -486,8 +486,8 @@ test "a pattern that names a link gets one warning, and the server starts" {
   in_project(() => {
     write_file("theme/a.html", "")
     make_link("templates", "theme")
-    pattern = each("templates", "./templates/", "templates/*.html")
-    expect link_warnings("--restart-on {pattern}") == [warning(pattern, "templates")]
+    pattern = each("templates", "./templates/", "templates/*.html", `templates/\[id].html`)
+    expect link_warnings("--restart-on '{pattern}'") == [warning(pattern, "templates")]
   })
 }
 

@@ -90,6 +90,22 @@ fn find_fault(path: Str) -> Fault? {
   none
 }
 
+const special = ascii_set(`*?[{}\`)
+
+// Returns each path on the way to a pattern's first part that isn't a plain name, from the top
+// down. The pattern has to be one that's accepted.
+pub fn plain_paths(pattern: Str) -> List<Text> {
+  var names = List<Str>(), paths = List<Text>()
+  for part in pattern.split('/') {
+    if part.find_in(special) is not none { break }
+    if part is "." | "" { continue }
+    names.push(part)
+    paths.push(names.join("/"))
+  }
+
+  paths
+}
+
 // A link counts as a file, wherever it leads.
 pub fn Patterns.need(self, file: Str) -> Need {
   claim (result is :build) == (is_covered(file, false, @build) and not is_left_out(file, self))

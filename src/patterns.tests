@@ -82,6 +82,14 @@ expect Patterns.read([], [], ["build/"]).ignores("src/build", is_folder: true)
 expect Patterns.read(["*.c"], ["."], ["."]).need("main.c") is :nothing
 expect Patterns.read([`{a,b}`.repeat(100)], [], []) fails BadPattern { reason: :syntax(_), .. }
 
+test plain_paths {
+  "./"            => []
+  "./src/web/"    => ["src", "src/web"]
+  "src/*/web"     => ["src"]
+  `src/{a/b,c}/d` => ["src"]
+  `src/a\/b`      => ["src"]
+}
+
 type Option = build_on | restart_on | ignore
 type Spelling = plain | escaped_dots | escaped_slashes | among_choices | last_part_among_choices
 
