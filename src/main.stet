@@ -11,6 +11,7 @@ import ./patterns { Patterns }
 import ./proxy
 import ./shell
 import ./supervisor
+import ./times
 
 // Apart from running the user's commands, it never changes what a file holds, and never creates or
 // removes one.
@@ -20,6 +21,9 @@ claim never uses files except [
   io.Folder.open_to_edit,
   file_details.set_metadata,
 ]
+
+// That function claims which times it sets.
+claim never uses file_details.set_metadata except [times.renew]
 
 // Rebuilds and restarts a development server on every save, and holds requests until it's ready.
 data Rebuild {

@@ -9,6 +9,7 @@ import ./pages
 import ./patterns { Patterns }
 import ./probe
 import ./shell { Job }
+import ./times
 import ./tree { Tree }
 
 pub data Options {
@@ -46,6 +47,9 @@ pub fn run(options: Options, patterns: Patterns) {
 
   // Outside a build, events are only read by the function that's proved to report them.
   claim never uses Watch.read except [Tree.notice_next, Tree.watch_build, Tree.finish_build]
+
+  // A file's time is only set at the end of a build.
+  claim never uses times.renew except [Tree.renew_times]
 
   var supervisor = Supervisor { options, tree: Tree.open(patterns) }
   while not tasks.is_canceled() { supervisor.step() }

@@ -10,10 +10,16 @@ const leads: List<Duration> = [0s, 10ms, 1s, 2s]
 // changed. The build may have made some of them from others, and mustn't find those up to date. So
 // they keep their order, except that the user's known `sources` come last.
 pub fn renew(paths: [Text], sources: Set<Text>) -> List<Text> {
-  in_order = paths.map(path => (sources.has(path), time_of(path), copy path)).sorted()
+  claim before file_details.set_metadata(_, name, mode, _, accessed, user, group) {
+    paths.has(name) and mode is none and accessed is none and user is none and group is none
+  }
+
+  in_order =
+    List.filled_by(paths.size, at => (sources.has(paths[at]), time_of(paths[at]), at)).sorted()
   began = Clock.now()
   var time = began, renewed = List<Text>()
-  for (_, _, path) in in_order {
+  for (_, _, at) in in_order {
+    path = paths[at]
     time += 1us
     is_renewed = advance(path, time, past: began) catch e {
       // What has gone, or is now behind a link, needs no time.
@@ -38,10 +44,6 @@ fn time_of(path: Str) -> FileTime {
 
 // A Folder follows no link, on the way or at the end, so a link only gets a new time of its own.
 fn advance(path: Str, time: Moment, past: Moment) -> Bool {
-  claim before file_details.set_metadata(_, name, mode, _, accessed, user, group) {
-    name == path and mode is none and accessed is none and user is none and group is none
-  }
-
   top = io.Folder.open_to_edit(".")
   stat = top.stat(path) else return false
   if stat.kind is :folder or stat.modified >= FileTime.of(time) { return false }
