@@ -5,24 +5,14 @@
    can't be told from a save, so it gets a new time too. Such files keep their order, except that those
    whose saves led to the build come last. So a second save of a file is safe. But another file that's
    saved after the build read it, and before an unignored output was made from it, still looks built.
-2. **Should a save count if it's undone within 100 ms, during a build?** If the build read it, as it
-   can in `git stash; git stash pop`, the code that was taken back is served. Counting it would
-   outdate every build that generates a file and then formats it, unless that file is ignored.
-3. **Should a failed build be tried again if a `--restart-on` file changed during it?** If that save
-   mended the build, the 500 page stays. Trying again would break rule 4 for a failing build that
-   writes such a file. Today, files that the build reads belong in `--build-on`.
-6. **Should a server that keeps restarting itself be stopped, as such a build is?** If it writes a
-   watched file as it starts, it's restarted without end, and requests get 504. The terminal names
-   the file each time. A limit could mistake a person's saves for that.
-7. **Should a parked request be dropped if its client has left?** Today it's still forwarded, so a
-   form that's sent twice during a build is handled twice. But a client that has only finished
-   sending looks the same, and would get no response.
 
 ## Rules that always hold
 1. Once my save is noticed, no new request reaches the old server. On Linux, a save that has
    finished is noticed before any later request gets the server or a page about it.
 2. No save is lost, and a failed build never gives me old code. A save that I make during a build is
-   in the next version that I'm served, even if my build only compares times.
+   in the next version that I'm served, even if my build only compares times. The exceptions:
+   - A save that's undone within 100 ms during a build doesn't count.
+   - A `--restart-on` save during a build that fails doesn't build again.
 3. Each parked request gets exactly one response, even on timeout or shutdown.
 4. Files that the build itself writes never trigger another build, if I name them with `--ignore` or
    no `--build-on` pattern matches them. Any other change of contents during a build counts as a save.
