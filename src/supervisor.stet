@@ -50,6 +50,8 @@ pub fn run(options: Options, patterns: Patterns) {
 
   // A file's time is only set at the end of a build.
   claim never uses times.renew except [Tree.renew_times]
+  claim never uses Tree.renew_times except [Tree.finish_build]
+  claim never uses Tree.finish_build except [Supervisor.build]
 
   var supervisor = Supervisor { options, tree: Tree.open(patterns) }
   while not tasks.is_canceled() { supervisor.step() }
