@@ -1,10 +1,11 @@
 # Notes
 
 ## Open questions
-1. **Is it enough to ask that a build's outputs are ignored, for rule 2?** One that `--build-on` covers
-   can't be told from a save, so it gets a new time too. Such files keep their order, except that those
-   whose saves led to the build come last. So a second save of a file is safe. But another file that's
-   saved after the build read it, and before an unignored output was made from it, still looks built.
+1. **Should a 504 page reload when another try at a broken server fails too?** It doesn't. Each reload
+   asks for one more try, so if failing takes longer than `--hold`, the page would get 504 again, and
+   start the server for ever, against rule 12. It does reload if the try succeeds, or after a save.
+2. **May a run without `--live` turn away the pages that an earlier run left open?** It does, for rule
+   12: their `/.rebuild/wait?…` gets 404, and never reaches the server. Nothing else changes.
 
 ## Rules that always hold
 1. Once my save is noticed, no new request reaches the old server. On Linux, a save that has
@@ -13,6 +14,9 @@
    in the next version that I'm served, even if my build only compares times. The exceptions:
    - A save that's undone within 100 ms during a build doesn't count.
    - A `--restart-on` save during a build that fails doesn't build again.
+   - I have to ignore my build's outputs. One that `--build-on` covers can't be told from a save, so it
+     gets a new time too. Then a file that's saved after the build read it, and before that output was
+     made from it, may still look built. A second save of a file that led to the build is safe.
 3. Each parked request gets exactly one response, even on timeout or shutdown.
 4. Files that the build itself writes never trigger another build, if I name them with `--ignore` or
    no `--build-on` pattern matches them. Any other change of contents during a build counts as a save.
@@ -22,12 +26,17 @@
 7. A path that I give as a pattern is either obeyed or refused, never accepted and then disregarded
    because of how I spelled it.
 8. With `--build-on .`, every save of a file that isn't ignored is in the next version that I'm served.
+   The exception is that I have to ignore my build's outputs, as in rule 2.
 9. The command itself never changes what my files hold, and never creates or removes one. It only
    changes the time of a file that needs a build and has changed during one.
+10. With `--live`, an open page ends up showing my last save, and never reloads twice for the same
+    outcome. An outcome is that the new server is ready, or that there's an error to show.
+11. A page keeps every byte that my server sent, and no other body is changed.
+12. A page that's only waiting never starts, stops or holds up anything.
 
 ## Other rules
-- `--ignore` wins over `--build-on`, which wins over `--restart-on`. A file that none matches needs
-  nothing.
+- `--ignore` wins over `--build-on`, which wins over `--restart-on`, which wins over `--reload-on`. A
+  file that none matches needs nothing.
 - The rules for a pattern's path also apply to each choice in its braces. So `{.,src}` covers every
   file, and `{src,../lib}`, `{src,~/lib}`, `{src,}` and `src/{,gen}/*.c` are refused.
 - A slash goes after braces, as in `{build,dist}/`, and `{build/,dist/}` is refused. `src/**/` matches
@@ -79,3 +88,25 @@
   last 256 KiB.
 - While nobody reads the output, as after Ctrl-S, parked requests still get their 504 or 503. Builds,
   restarts and the exit may be held up, and the command's own log lines may be dropped.
+
+## Other rules, with `--live`
+- A page request is a GET whose `Accept` names text/html, and whose `Sec-Fetch-Dest`, if any, is
+  `document`. The server gets it with `Accept-Encoding: identity`, and with no range or condition.
+- Its answer is a page if it's text/html, even an empty one, unless it's a 204, 205 or 304, or has a
+  `Content-Disposition` other than `inline`. So are the command's own 500, 502, 503 and 504.
+- A page that's cut off gets no script. But if it has neither a length nor chunks, a server that dies
+  by itself can't be told from one that has finished.
+- A page that's compressed anyway gets no script, and the terminal says so once in each run.
+- Every response but a 1xx says `Cache-Control: no-store`, in place of the server's.
+- A path that begins with `/.rebuild/`, with or without percent escapes, never reaches the server. It
+  isn't parked, and gets 404 unless it's one of the script's.
+- A page has the saves that had been noticed when its request left the gate. It reloads once a later
+  one has had an outcome, even if another build has begun by the time that its script runs.
+- A 504 page reloads at the first outcome after its request arrived.
+- A server that ends with no save, or that's started again by a request, reloads no page that has
+  every save. Nor is it an outcome if such a try fails again, unless it's by a failed build.
+- A `--reload-on` save reloads once such files have been still for 50 ms, or after 2 s if they never
+  are. One that's made while there's an error shows at the next outcome.
+- A page only tries to reload once. If I cancel that, it stays until I reload it myself.
+- A waiting page keeps one WebSocket open, which counts among the proxy's connections. While it can't,
+  as when the command is stopped, it asks twice a second.
