@@ -16,6 +16,17 @@ pub type Response { pub readonly status: Int, pub readonly body: Body, head: Hea
 // These describe one connection, so they aren't passed on.
 const connection_headers: [Str] = ["connection", "keep-alive", "proxy-connection", "upgrade"]
 
+// With these, a server may send part of a page, compress it, or refer to the browser's own copy.
+const shortcut_headers: [Str] = [
+  "te",
+  "range",
+  "if-range",
+  "if-match",
+  "if-none-match",
+  "if-modified-since",
+  "if-unmodified-since",
+]
+
 const close_line = "Connection: close\r\n"
 const upgrade_lines = "Connection: Upgrade\r\nUpgrade: websocket\r\n"
 
@@ -43,6 +54,21 @@ pub fn Request.parse(bytes: [u8]) -> Request {
 
 pub fn Request.wants_websocket(self) -> Bool { @body.is_complete() and @head.names_websocket() }
 
+// Whether a browser will show the answer as a tab's page, and can safely ask for it again.
+pub fn Request.wants_page(self) -> Bool {
+  @head.first_line.starts_with("GET ")
+    and @head.items("accept").any(item => without_parameters(item) == "text/html")
+    and @head.items("sec-fetch-dest").all(item => item == "document")
+}
+
+// Returns a request for the whole answer, uncompressed, whatever copy the browser has.
+pub fn Request.without_shortcuts(self) -> Request {
+  var head = copy @head
+  for name in shortcut_headers { head.remove(name) }
+  head.set("Accept-Encoding", "identity")
+  Request { ..self, head }
+}
+
 pub fn Request.encode(self) -> List<u8> {
   @head.encode(if @wants_websocket() { upgrade_lines } else { close_line })
 }
@@ -67,6 +93,10 @@ pub fn Response.opens_websocket(self) -> Bool { @status == 101 }
 pub fn Response.is_stream(self) -> Bool {
   @opens_websocket()
     or @head.items("content-type").any(item => item.starts_with("text/event-stream"))
+}
+
+pub fn Response.forbid_storing(edit self) {
+  if @status >= 200 { @head.set("Cache-Control", "no-store") }
 }
 
 pub fn Response.encode(self) -> List<u8> {
@@ -94,6 +124,17 @@ fn Head.items(self, name: Str) -> List<List<u8>> {
   @headers
     .filter(header => header.name.equals_no_case_ascii(name))
     .flat_map(header => header.value.split(',').map(item => item.trim().lower_ascii()))
+}
+
+fn without_parameters(value: [u8]) -> [u8] { value.cut(';').0.trim() }
+
+fn Head.remove(edit self, name: Str) {
+  @headers.retain(header => not header.name.equals_no_case_ascii(name))
+}
+
+fn Head.set(edit self, name: Str, value: [u8]) {
+  @remove(name)
+  @headers.push(Header { name, value })
 }
 
 fn Head.names_websocket(self) -> Bool { @items("upgrade").any(item => item == "websocket") }

@@ -88,3 +88,19 @@ test "a real head that's damaged is refused, or passed on as one head with the s
     expect size_of_head(sent) == sent.size and Response.parse(sent, request).body == read.body
   }
 }
+
+fn wants_page(method: Str, headers: Str) -> Bool {
+  Request.parse("{method} / HTTP/1.1\r\n{headers}\r\n\r\n").wants_page()
+}
+
+test wants_page {
+  "GET", "Accept: text/html,*/*;q=0.8"                   => true
+  "GET", "accept: image/png\r\nACCEPT: Text/HTML ;q=0.9" => true
+  "GET", "Accept: text/html\r\nSec-Fetch-Dest: document" => true
+  "GET", "Accept: text/html\r\nSec-Fetch-Dest: empty"    => false
+  "GET", "Accept: text/html\r\nSec-Fetch-Dest: iframe"   => false
+  "GET", "Accept: */*, text/*, text/html-fragment"       => false
+  "GET", "Sec-Fetch-Dest: document"                      => false
+  "POST", "Accept: text/html"                            => false
+  "HEAD", "Accept: text/html"                            => false
+}

@@ -32,6 +32,7 @@ data Rebuild {
   build_on: List<Text>,    // files that need a build and a restart, such as '*.go'
   restart_on: List<Text>,  // files that only need a restart
   ignore: List<Text>,      // files that need nothing, such as those that the build writes
+  live: Bool,              // have open pages reload themselves
   port: net.Port = 8080,   // the port to point your browser at (8080 by default)
   // the port for your server, which gets it as $PORT (3000 by default)
   server_port: net.Port = 3000,
@@ -76,7 +77,7 @@ fn serve(options: Rebuild, watched: Patterns) {
   with Gate = gate.State.new(has_build: build is not none) {
     _ = tasks.all(
       () => supervisor.run(commands, watched),
-      () => proxy.serve(listener, proxy.Options { server_port, hold }),
+      () => proxy.serve(listener, proxy.Options { server_port, hold, is_live: options.live }),
       () => {
         // A signal ends this wait, and so does a failure of the supervisor.
         _ = tasks.sleep(forever)

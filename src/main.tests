@@ -1124,3 +1124,39 @@ test "a response that the server breaks off isn't followed by a page" {
     expect statuses("browser", "/half") == ["200"]
   })
 }
+
+const page_request = "GET /canned HTTP/1.1\r\nAccept: text/html,*/*;q=0.8\r\n\r\n"
+
+// Returns what a request gets, if the server sends these bytes and then closes the connection.
+fn relayed(canned: [u8], request: Str = page_request) -> Text {
+  write_file("canned", canned)
+  exchange("tab {Clock.now()}", request)
+}
+
+test "only with --live, a final response says no-store in place of what the server said" {
+  in_project(() => {
+    (options, rules) = each(
+      ("", "Cache-Control: max-age=600\r\ncache-control: public\r\n"),
+      ("--live", "Cache-Control: no-store\r\n"),
+    )
+    _ = launch(options)
+    start = "HTTP/1.1 103 Early Hints\r\n\r\nHTTP/1.1 200 OK\r\n"
+    canned = "{start}Cache-Control: max-age=600\r\ncache-control: public\r\n\r\na \{}"
+    expect relayed(canned, "GET /canned HTTP/1.1\r\n\r\n")
+      == "{start}{rules}Connection: close\r\n\r\na \{}"
+  })
+}
+
+test "only with --live, and only for a page, the server is asked for a whole, uncompressed answer" {
+  in_project(() => {
+    (options, accept) = (each("", "--live"), each("text/html", "*/*"))
+    _ = launch(options)
+    start = "GET /echo HTTP/1.1\r\nAccept: {accept}\r\nCookie: a=1\r\n"
+    shortcuts = "accept-encoding: gzip\r\nRange: bytes=2-\r\nIf-Range: 1\r\nIf-None-Match: 1\r\n"
+      + "If-Modified-Since: Wed, 06 Jan 2027 15:10:00 GMT\r\n"
+    is_page = options == "--live" and accept == "text/html"
+    sent = if is_page { "Accept-Encoding: identity\r\n" } else { copy shortcuts }
+    expect exchange("tab", "{start}{shortcuts}\r\n")
+      .ends_with("{start}{sent}Connection: close\r\n\r\n")
+  })
+}

@@ -8,7 +8,7 @@ import ./heads { Request, Response }
 import ./pages { Page }
 import ./wire { Wire }
 
-pub data Options { server_port: net.Port, hold: Duration }
+pub data Options { server_port: net.Port, hold: Duration, is_live: Bool }
 
 // Browsers open connections ahead of need, so one may be silent for a long time.
 const head_timeout = 5m
@@ -83,9 +83,8 @@ fn answer(client: net.Conn, edit input: Wire, request: Request, options: Options
 
   visit = Visit { ticket: Gate.arrive() }
   match park(visit.ticket, options.hold) {
-    some(:forward) => while_server_lasts(() => {
-      forward(client, edit input, request, visit.ticket, options.server_port)
-    })
+    some(:forward) =>
+      while_server_lasts(() => { forward(client, edit input, request, visit.ticket, options) })
     some(:explain(problem)) => send_page(client, request, pages.explain(problem))
     some(:shutting_down) => send_page(client, request, pages.shutting_down())
     none => send_page(client, request, pages.timed_out(options.hold))
@@ -126,21 +125,27 @@ fn park(ticket: Ticket, hold: Duration) -> Verdict? {
   })
 }
 
-fn forward(client: net.Conn, edit input: Wire, request: Request, ticket: Ticket, port: net.Port) {
+fn forward(client: net.Conn, edit input: Wire, request: Request, ticket: Ticket, options: Options) {
   // While it's being forwarded, only a stream stops counting as active.
   claim before Gate.leave(left) { left == ticket and last Response.is_stream returned true }
 
-  server = until_server_is_gone(() => net.connect("localhost", port)) catch _ {
+  server = until_server_is_gone(() => net.connect("localhost", options.server_port)) catch _ {
     return send_page(client, request, pages.no_response())
+  }
+
+  to_send = if options.is_live and request.wants_page() {
+    request.without_shortcuts()
+  } else {
+    copy request
   }
 
   // The two directions run at once, since a server may respond before it has read the body.
   var output = Wire.new(server.id())
   is_websocket = tasks.cancel_when_with(
     edit input,
-    () => relay_response(edit output, client, request, ticket),
+    () => relay_response(edit output, client, request, ticket, options.is_live),
     (edit from_client) => {
-      relay_request(edit from_client, server, request)
+      relay_request(edit from_client, server, to_send)
       _ = tasks.sleep(forever)
     },
   )
@@ -175,14 +180,21 @@ fn relay_request(edit input: Wire, server: net.Conn, request: Request) {
 }
 
 // Returns whether the connection has become a WebSocket.
-fn relay_response(edit output: Wire, client: net.Conn, request: Request, ticket: Ticket) -> Bool {
-  response = until_server_is_gone(() => {
+fn relay_response(
+  edit output: Wire,
+  client: net.Conn,
+  request: Request,
+  ticket: Ticket,
+  is_live: Bool,
+) -> Bool {
+  var response = until_server_is_gone(() => {
     output.read_response(request, interim => client.add(interim.encode()))
   }) catch _ {
     send_page(client, request, pages.no_response())
     return false
   }
 
+  if is_live { response.forbid_storing() }
   send_response(client, response.encode())
   if response.is_stream() { Gate.leave(ticket) }
   is_whole = {
