@@ -4,6 +4,7 @@
 // a server that includes every change. So a slip in the order of its work can't serve old code.
 import tasks
 import ./patterns { Need }
+import ./reloads { Mark, Tally }
 
 // Version n of the source includes the first n changes that were noticed.
 pub type Version = Size
@@ -33,6 +34,9 @@ pub type State {
   // which means that the watch has been read to its end since it arrived. These ones have been.
   checked_up_to: Ticket = 0,
   turns_taken: Size = 0,
+  pub readonly tally: Tally = Tally.new(),
+  // The version that last had a problem.
+  last_failed: Version? = none,
 }
   // Only a server that started after the latest change, on a build that has it, gets requests.
   claim if @stance is :serving(version) { version == @latest and @unbuilt is none }
@@ -58,6 +62,8 @@ pub shared port Gate = State {
   is_drained,
   newest_unchecked,
   is_waiting_for_check,
+  current_tally,
+  should_reload,
   notice,
   record_check,
   record_build,
@@ -104,13 +110,27 @@ fn State.is_waiting_for_check(self, ticket: Ticket) -> Bool uses nothing {
   ticket > @checked_up_to and @stance is :serving(_) | :failed(_)
 }
 
+fn State.current_tally(self) -> Tally uses nothing { @tally }
+
+// At shutdown, a reload would only put the browser's own error in the page's place.
+fn State.should_reload(self, page: Mark) -> Bool uses nothing {
+  @stance is not :closed and @tally.outdates(page)
+}
+
 fn State.notice(edit self, need: Need) {
   claim if need is :nothing { identical(self, old self) }
   claim if need is not :nothing { @latest == old @latest + 1 and @stance is :holding | :closed }
   claim @unbuilt == if need is :build { @latest } else { old @unbuilt }
-  claim identical(self, State { ..old self, latest: @latest, unbuilt: @unbuilt, stance: @stance })
+  claim identical(self, State {
+    ..old self,
+    latest: @latest,
+    unbuilt: @unbuilt,
+    stance: @stance,
+    tally: @tally,
+  })
 
   if need is :nothing { return }
+  @tally.count_save()
   @latest += 1
   if need is :build { @unbuilt = @latest }
   if @stance is not :closed { @stance = :holding }
@@ -141,11 +161,17 @@ fn State.open(edit self, version: Version) {
     (@stance is :serving(_)) == (version == @latest and not @needs_build())
   }
 
-  claim identical(self, State { ..old self, stance: @stance, turns_taken: @turns_taken })
+  claim identical(self, State {
+    ..old self,
+    stance: @stance,
+    turns_taken: @turns_taken,
+    tally: @tally,
+  })
 
   if @stance is :closed or version != @latest or @unbuilt is not none { return }
   @stance = :serving(version)
   @turns_taken = 0
+  @tally.count_outcome()
   stance_changed.wake_all()
 }
 
@@ -158,11 +184,29 @@ fn State.report(edit self, version: Version, take problem: Problem) {
       old @stance
     }
 
-  claim identical(self, State { ..old self, stance: @stance })
+  claim identical(self, State {
+    ..old self,
+    stance: @stance,
+    tally: @tally,
+    last_failed: @last_failed,
+  })
 
   if @stance is :closed or version != @latest { return }
+  if @stance is :holding and not @is_failing_again(problem) { @tally.count_outcome() }
   @stance = :failed(problem)
+  @last_failed = version
   stance_changed.wake_all()
+}
+
+// Whether this ends another try that a request asked for, and the next request would ask again.
+// That's no new outcome, or each reload would lead to another.
+fn State.is_failing_again(self, problem: Problem) -> Bool {
+  match problem {
+    :build_failed(_, _) => false
+    :server_ended(_, _) | :port_taken(_) => @last_failed == @latest
+    // That try is one build, whose own writes count as one change.
+    :builds_never_end(_) => @last_failed is some(version) and version + 1 == @latest
+  }
 }
 
 fn State.close(edit self) {

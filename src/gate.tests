@@ -104,3 +104,49 @@ test "turns start again each time that the gate opens" {
   state.open(1)
   expect state.take_turn() == 0
 }
+
+fn State.page(self) -> Mark { :has_saves(@tally.saves) }
+fn State.timeout_page(self) -> Mark { :missed_outcomes(@tally.outcomes) }
+
+const crash = Problem.server_ended("exit code 1", "oops")
+
+test "a page reloads once a save that it lacks has an outcome, unless the gate has closed" {
+  var state = serving()
+  page = state.page()
+  state.notice(:restart)
+  state.notice(:restart)
+  state.open(1)
+  state.report(1, crash)
+  expect not state.should_reload(page)
+  if each(false, true) { state.open(2) } else { state.report(2, crash) }
+  expect state.should_reload(page) and not state.should_reload(state.page())
+  state.close()
+  expect not state.should_reload(page)
+}
+
+test "with no save, only a 504 page reloads, and only when a server that ended is ready again" {
+  var state = serving()
+  (page, timeout_page) = (state.page(), state.timeout_page())
+  for problem in [crash, crash, Problem.port_taken(3000)] {
+    state.report(0, problem)
+    _ = state.arrive()
+    expect not state.should_reload(page) and not state.should_reload(timeout_page)
+  }
+
+  state.open(0)
+  expect not state.should_reload(page) and state.should_reload(timeout_page)
+}
+
+test "builds that never end are an outcome after a save, and not after another try" {
+  var state = State.new(has_build: true)
+  state.notice(:build)
+  state.report(1, :builds_never_end(["stamp.c"]))
+  expect state.should_reload(:has_saves(0))
+  page = state.page()
+  has_saved = each(false, true)
+  _ = state.arrive()
+  if has_saved { state.notice(:build) }
+  state.notice(:build)
+  state.report(state.latest, :builds_never_end(["stamp.c"]))
+  expect state.should_reload(page) == has_saved
+}
