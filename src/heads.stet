@@ -54,6 +54,18 @@ pub fn Request.parse(bytes: [u8]) -> Request {
 
 pub fn Request.wants_websocket(self) -> Bool { @body.is_complete() and @head.names_websocket() }
 
+pub fn Request.websocket_key(self) -> [u8]? {
+  if @wants_websocket() { @head.last_value("sec-websocket-key") } else { none }
+}
+
+// Returns the path and the query, even if the request gives a whole URL.
+pub fn Request.target(self) -> [u8] {
+  target = @head.first_line.split(' ').get(1) else panic("a request's first line has three parts")
+  if target.starts_with("/") { return target }
+  after_scheme = target.cut_bytes("://").1 else return target
+  after_scheme[after_scheme.find_or_end('/')..]
+}
+
 // Whether a browser will show the answer as a tab's page, and can safely ask for it again.
 pub fn Request.wants_page(self) -> Bool {
   @head.first_line.starts_with("GET ")
@@ -124,6 +136,11 @@ fn Head.items(self, name: Str) -> List<List<u8>> {
   @headers
     .filter(header => header.name.equals_no_case_ascii(name))
     .flat_map(header => header.value.split(',').map(item => item.trim().lower_ascii()))
+}
+
+fn Head.last_value(self, name: Str) -> [u8]? {
+  header = try @headers.last_where(header => header.name.equals_no_case_ascii(name))
+  header.value[..]
 }
 
 fn without_parameters(value: [u8]) -> [u8] { value.cut(';').0.trim() }

@@ -7,6 +7,7 @@ import system
 import tasks
 import ./contents
 import ./gate { Gate }
+import ./live
 import ./patterns { Patterns }
 import ./proxy
 import ./shell
@@ -72,12 +73,13 @@ fn serve(options: Rebuild, watched: Patterns) {
   for pattern in options.build_on + options.restart_on { warn_of_link(pattern) }
   Rebuild { run, build, port, server_port, probe, hold, drain, .. } = options
   commands = supervisor.Options { build, run, server_port, probe_path: probe, drain }
+  live_run = if options.live { live.new_run() } else { none }
   listener = net.listen("127.0.0.1", port)
   Log.line("rebuild: listening on http://127.0.0.1:{port}")
   with Gate = gate.State.new(has_build: build is not none) {
     _ = tasks.all(
       () => supervisor.run(commands, watched),
-      () => proxy.serve(listener, proxy.Options { server_port, hold, is_live: options.live }),
+      () => proxy.serve(listener, proxy.Options { server_port, hold, live_run }),
       () => {
         // A signal ends this wait, and so does a failure of the supervisor.
         _ = tasks.sleep(forever)

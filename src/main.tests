@@ -1160,3 +1160,26 @@ test "only with --live, and only for a page, the server is asked for a whole, un
       .ends_with("{start}{sent}Connection: close\r\n\r\n")
   })
 }
+
+test "only with --live, a path under /.rebuild/ is neither parked nor passed on" {
+  in_project(() => {
+    (options, status) = each(("", "200"), ("--live", "404"))
+    _ = launch(options)
+    expect statuses("tab", "/.rebuild/x") == [status]
+    expect count_lines("starts.log") == if status == "200" { 1 } else { 0 }
+  })
+}
+
+test "a page from an earlier run is told to reload at the first outcome" {
+  in_project(() => {
+    write_file("main.c", each("v1", "a mistake", "crash"))
+    _ = launch("--live")
+    path = "/.rebuild/wait?0-saves-5"
+    expect get("/.rebuild/reload.js?0-saves-5").contains("\"{path}\"")
+    expect get(path).body == "wait"
+    socket = anonymous().socket(path)
+    expect socket.read_for(1500ms).is_empty()
+    expect socket.next(2s).body == "reload" and get(path).body == "reload"
+    _ = socket.wait_for_close(1s)
+  })
+}

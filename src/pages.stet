@@ -64,6 +64,14 @@ pub fn bad_request() -> Page {
   }
 }
 
+pub fn not_found() -> Page {
+  Page {
+    status: "404 Not Found",
+    title: "Not found",
+    advice: "The paths under /.rebuild/ are rebuild's own.",
+  }
+}
+
 // Returns the page's gist, for the terminal.
 pub fn Page.summary(self) -> Text { "{@title}. {@advice}" }
 
@@ -82,14 +90,18 @@ pub fn Page.encode(self, has_body: Bool) -> Text {
     <pre>{without_colors(@output)}</pre>
 
     """
+  respond(@status, "text/html", html.text(), has_body)
+}
+
+pub fn respond(status: Str, media_type: Str, body: Str, has_body: Bool) -> Text {
   head = [
-    "HTTP/1.1 {@status}",
-    "Content-Type: text/html; charset=utf-8",
-    "Content-Length: {html.text().size}",
+    "HTTP/1.1 {status}",
+    "Content-Type: {media_type}; charset=utf-8",
+    "Content-Length: {body.size}",
     "Cache-Control: no-store",
     "Connection: close",
   ]
-  "{head.join("\r\n")}\r\n\r\n{if has_body { html.text() } else { "" }}"
+  "{head.join("\r\n")}\r\n\r\n{if has_body { body } else { "" }}"
 }
 
 const color_parameters = ascii_set("0123456789;:?")

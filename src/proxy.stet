@@ -5,10 +5,11 @@ import serving
 import tasks
 import ./gate { Gate, Ticket, Verdict }
 import ./heads { Request, Response }
+import ./live
 import ./pages { Page }
 import ./wire { Wire }
 
-pub data Options { server_port: net.Port, hold: Duration, is_live: Bool }
+pub data Options { server_port: net.Port, hold: Duration, live_run: live.Run? }
 
 // Browsers open connections ahead of need, so one may be silent for a long time.
 const head_timeout = 5m
@@ -56,6 +57,11 @@ fn serve_client(client: net.Conn, options: Options) {
     }
 
     return
+  }
+
+  if live.route(request, options.live_run) is some(route) {
+    live.answer(client, request, route) catch _ { return }
+    return hang_up(client)
   }
 
   // At shutdown the gate is closed, which releases a parked request without cutting off its page.
@@ -133,7 +139,7 @@ fn forward(client: net.Conn, edit input: Wire, request: Request, ticket: Ticket,
     return send_page(client, request, pages.no_response())
   }
 
-  to_send = if options.is_live and request.wants_page() {
+  to_send = if options.live_run is not none and request.wants_page() {
     request.without_shortcuts()
   } else {
     copy request
@@ -143,7 +149,7 @@ fn forward(client: net.Conn, edit input: Wire, request: Request, ticket: Ticket,
   var output = Wire.new(server.id())
   is_websocket = tasks.cancel_when_with(
     edit input,
-    () => relay_response(edit output, client, request, ticket, options.is_live),
+    () => relay_response(edit output, client, request, ticket, options.live_run is not none),
     (edit from_client) => {
       relay_request(edit from_client, server, to_send)
       _ = tasks.sleep(forever)

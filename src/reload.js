@@ -1,0 +1,34 @@
+// rebuild --live added this, to reload the page when it's out of date.
+(() => {
+  const address = location.protocol + "//" + location.host + "WAIT_PATH";
+
+  // A browser puts off a WebSocket for up to a minute after others have failed. So one is only
+  // opened once the command has answered. If it's blocked, this asking takes its place.
+  async function ask() {
+    try {
+      const response = await fetch(address);
+      const answer = await response.text();
+      if (answer === "reload") return location.reload();
+      if (answer === "wait") return listen();
+    } catch {
+      // The command is stopped.
+    }
+    askSoon();
+  }
+
+  function askSoon() {
+    setTimeout(ask, 500);
+  }
+
+  // A WebSocket isn't one of the six connections that all the tabs share.
+  function listen() {
+    const socket = new WebSocket(address.replace("http", "ws"));
+    socket.onclose = askSoon;
+    socket.onmessage = () => {
+      socket.onclose = null;
+      location.reload();
+    };
+  }
+
+  ask();
+})();
