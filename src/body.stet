@@ -52,6 +52,44 @@ pub fn Body.advance(edit self, bytes: [u8]) -> Size {
   at
 }
 
+// Moves past the bytes, and returns those that can be passed on. Any that may belong to the last
+// chunk are kept in `ending`, so that another chunk can still go before them.
+pub fn Body.hold_back_ending(edit self, bytes: [u8], edit ending: List<u8>) -> List<u8> {
+  var passed = List<u8>(), at: Size = 0
+  while at < bytes.size {
+    was_in_ending = @may_be_in_ending()
+    count = match self {
+      :chunked(:data(left)) => min(left, bytes.size - at)
+      :chunked(_) => 1
+      :sized(_) | :until_close => bytes.size - at
+    }
+
+    _ = @advance(bytes[at..at + count])
+    ending.extend(bytes[at..at + count])
+    at += count
+    if not (was_in_ending and (@may_be_in_ending() or @is_complete())) {
+      passed.extend(ending)
+      ending.clear()
+    }
+  }
+
+  passed
+}
+
+// A size may have leading zeros, so any chunk could be the last until it has another digit.
+fn Body.may_be_in_ending(self) -> Bool {
+  self is :chunked(
+    :first_digit | :digits(0) | :rest_of_size_line(0) | :start_of_trailer | :rest_of_trailer
+  )
+}
+
+// Returns the bytes that add this content to a body of this kind.
+pub fn Body.frame(self, content: Str) -> Text {
+  require not content.is_empty()
+
+  if self is :chunked(_) { "{content.size.hex(1)}\r\n{content}\r\n" } else { copy content }
+}
+
 // Returns the place after a byte that isn't data, or none if that byte ends the body.
 fn after_framing(place: Chunked, byte: u8) -> Chunked? {
   require place is not :data(_)

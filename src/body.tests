@@ -36,3 +36,27 @@ test "a body ends in the same place however it's split, and whatever follows it"
   for piece in (encoded + following).chunks(Int(piece_size) + 1) { total += body.advance(piece) }
   expect total == encoded.size and body.is_complete()
 }
+
+// Returns what's passed on and what's held back, if a chunked body arrives in pieces of this size.
+fn split_off_ending(bytes: [u8], piece_size: Int) -> (List<u8>, List<u8>) {
+  var body = Body.chunked(:first_digit), passed = List<u8>(), ending = List<u8>()
+  for piece in bytes.chunks(piece_size) { passed += body.hold_back_ending(piece, edit ending) }
+  (passed, ending)
+}
+
+test "only the last chunk and the trailers are held back, however a body is split" (
+  chunks: List<List<u8>>,
+  piece_size: u8,
+) {
+  zeros = each("", "00")
+  extension = each("", ";name=0")
+  var encoded = List<u8>()
+  for chunk in chunks.filter(chunk => not chunk.is_empty()) {
+    start = concat([encoded, "{zeros}{chunk.size.hex(1)}{extension}\r\n", chunk[..1]])
+    expect split_off_ending(start, Int(piece_size) + 1) == (start, [])
+    encoded = concat([start, chunk[1..], "\r\n"])
+  }
+
+  ending = concat(["{zeros}0{extension}\r\n", each("", "Sum: 1\r\n"), "\r\n"])
+  expect split_off_ending(encoded + ending, Int(piece_size) + 1) == (encoded, ending)
+}

@@ -130,6 +130,7 @@ fn respond(client: net.Conn, content: Str) {
       "/time" => client.add(ok("{Clock.now().ms()}"))
       "/half" => return client.add(ok("whole").trim_suffix("le"))
       "/hang-up" => return
+      "/canned-start" => client.add(io.read("canned"))
       "/canned" => return client.add(io.read("canned"))
       "/large" => client.add(ok("x".repeat(large_size)))
       "/large-events" => {

@@ -107,6 +107,29 @@ pub fn Response.is_stream(self) -> Bool {
     or @head.items("content-type").any(item => item.starts_with("text/event-stream"))
 }
 
+// Whether a browser that asked for a page will show this as one, whatever its status.
+pub fn Response.is_page(self) -> Bool {
+  media_type = without_parameters(@head.last_value("content-type") else "")
+  disposition = without_parameters(@head.last_value("content-disposition") else "")
+
+  // A browser takes any other kind for an attachment. A bare filename="…" names no kind.
+  is_inline =
+    disposition.is_empty() or disposition.equals_no_case_ascii("inline") or disposition.has('=')
+  media_type.equals_no_case_ascii("text/html")
+    and is_inline
+    and @status is not 101 | 204 | 205 | 304
+}
+
+pub fn Response.is_compressed(self) -> Bool {
+  codings = @head.items("content-encoding") + @head.items("transfer-encoding")
+  codings.any(coding => not (coding.is_empty() or coding == "identity" or coding == "chunked"))
+}
+
+// Has the head promise more bytes than the server will send. `body` still describes the server's.
+pub fn Response.make_room(edit self, extra_bytes: Size) {
+  if @body is :sized(size) { @head.set("Content-Length", "{size + extra_bytes}") }
+}
+
 pub fn Response.forbid_storing(edit self) {
   if @status >= 200 { @head.set("Cache-Control", "no-store") }
 }

@@ -104,3 +104,33 @@ test wants_page {
   "POST", "Accept: text/html"                            => false
   "HEAD", "Accept: text/html"                            => false
 }
+
+fn response_to_get(head: Str) -> Response {
+  Response.parse("HTTP/1.1 {head}\r\n\r\n", Request.parse("GET / HTTP/1.1\r\n\r\n"))
+}
+
+fn is_page(status: Int, content_type: Str, disposition: Str?) -> Bool {
+  more = if disposition is some(value) { "\r\nContent-Disposition: {value}" } else { "" }
+  response_to_get("{status}\r\nContent-Type: {content_type}{more}").is_page()
+}
+
+test is_page {
+  200, "text/html", none                               => true
+  500, "Text/HTML ; charset=utf-8", none               => true
+  205, "text/html", none                               => false
+  200, "application/xhtml+xml", none                   => false
+  200, `text/plain; note="a,text/html;"`, none         => false
+  200, "text/html", `Inline; filename="a, attachment"` => true
+  200, "text/html", "filename=a.html"                  => true
+  200, "text/html", "ATTACHMENT; filename=a.html"      => false
+  200, "text/html", "form-data"                        => false
+}
+
+fn is_compressed(header: Str) -> Bool { response_to_get("200 OK\r\n{header}").is_compressed() }
+
+test is_compressed {
+  "Content-Encoding: br"             => true
+  "Content-Encoding: Identity"       => false
+  "Transfer-Encoding: gzip, chunked" => true
+  "Transfer-Encoding: chunked"       => false
+}

@@ -40,6 +40,11 @@ fn Stamp.mark_in(self, run: Run) -> Mark {
 
 fn Stamp.script(self) -> Text { script.replace("WAIT_PATH", "{own_folder}wait?{@query()}") }
 
+// For the server's pages, whose security policy may forbid a script that's written in them.
+pub fn Stamp.linked_script(self) -> Text {
+  "<script src=\"{own_folder}reload.js?{@query()}\" async></script>"
+}
+
 pub type Route = script(Stamp) | wait(Mark) | not_found
 
 // Returns none if the request is for the server. There's no `run` without --live.

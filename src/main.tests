@@ -1183,3 +1183,139 @@ test "a page from an earlier run is told to reload at the first outcome" {
     _ = socket.wait_for_close(1s)
   })
 }
+
+const html_headers = "Content-Type: text/html; charset=utf-8\r\nCache-Control: max-age=600\r\n"
+
+type Framing = length | chunks | close
+
+fn framed(framing: Framing, pieces: [Text]) -> Text {
+  body = pieces.join("")
+  match framing {
+    :length => "Content-Length: {body.size}\r\n\r\n{body}"
+    :chunks => {
+      chunks = pieces.map(piece => "{piece.size.hex(1)}\r\n{piece}\r\n")
+      "Transfer-Encoding: chunked\r\n\r\n{chunks.join("")}0\r\nSum: 1\r\n\r\n"
+    }
+    :close => "\r\n{body}"
+  }
+}
+
+fn body_of(reply: Str) -> Text {
+  reply.cut_text("\r\n\r\n").1 else panic("it has no blank line")
+}
+
+fn header_of(reply: Str, name: Str) -> List<Text> {
+  reply.cut_text("\r\n\r\n").0.lines().filter_map(line => copy try line.strip_prefix("{name}: "))
+}
+
+// Returns the last script element in a reply.
+fn script_in(reply: Str) -> Text {
+  start = reply.split_text("<script").list().last() else panic("a split has a part")
+  (inside, some(_)) = start.cut_text("</script>") else panic("there's no script in {reply}")
+  "<script{inside}</script>"
+}
+
+fn expect_whole_page(status: Int, framing: Framing, pieces: [Text]) {
+  reply = relayed("HTTP/1.1 {status} Any\r\n{html_headers}{framed(framing, pieces)}")
+  expected = framed(framing, pieces + [script_in(reply)])
+  expect reply.starts_with("HTTP/1.1 {status} Any\r\n")
+  expect body_of(reply) == body_of("\r\n{expected}")
+  for name in ["Content-Length", "Transfer-Encoding"] {
+    expect header_of(reply, name) == header_of("\r\n{expected}", name)
+  }
+
+  expect header_of(reply, "Cache-Control") == ["no-store"]
+}
+
+test "a page gets one script after its last byte, whatever its status and however it's framed" {
+  in_project(() => {
+    _ = launch("--live")
+    for status in [200, 404] {
+      for framing in Framing.all { expect_whole_page(status, framing, ["<p>é</p>"]) }
+    }
+  })
+}
+
+test "a page keeps its bytes, whatever they are" (pieces: List<Text>, framing: Framing) {
+  set_time_limit(120s)
+  in_project(() => {
+    _ = launch("--live")
+    expect_whole_page(200, framing, pieces.filter(piece => not piece.is_empty()))
+  })
+}
+
+test "no other body is changed" {
+  in_project(() => {
+    _ = launch("--live")
+    accept = "Accept: text/html,*/*;q=0.8"
+    (method, asking, answering) = each(
+      ("GET", "Accept: */*", html_headers),
+      ("GET", "{accept}\r\nSec-Fetch-Dest: empty", html_headers),
+      ("POST", accept, html_headers),
+      ("GET", accept, "{html_headers}Content-Disposition: attachment\r\n"),
+      ("GET", accept, "Content-Type: application/json\r\n"),
+      ("GET", accept, ""),
+    )
+    for framing in Framing.all {
+      canned = "HTTP/1.1 200 OK\r\n{answering}{framed(framing, ["<p>é</p>"])}"
+      reply = relayed(canned, "{method} /canned HTTP/1.1\r\n{asking}\r\n\r\n")
+      expect body_of(reply) == body_of(canned)
+      expect header_of(reply, "Content-Length") == header_of(canned, "Content-Length")
+      expect header_of(reply, "Cache-Control") == ["no-store"]
+    }
+  })
+}
+
+test "without --live, a page stays as it is" {
+  in_project(() => {
+    _ = launch()
+    reply = relayed("HTTP/1.1 200 OK\r\n{html_headers}{framed(:length, ["<p>é</p>"])}")
+    expect body_of(reply) == "<p>é</p>" and header_of(reply, "Cache-Control") == ["max-age=600"]
+  })
+}
+
+test "a HEAD, a 204 and a 304 get no body" {
+  in_project(() => {
+    _ = launch("--live")
+    (method, status) = each(("HEAD", 200), ("GET", 204), ("GET", 304))
+    canned = "HTTP/1.1 {status} Any\r\n{html_headers}Content-Length: 9\r\n\r\n"
+    reply = relayed(canned, page_request.replace("GET", method))
+    expect body_of(reply) == "" and header_of(reply, "Content-Length") == ["9"]
+  })
+}
+
+test "a page that the server breaks off gets no script, and can't pass for whole" {
+  in_project(() => {
+    _ = launch("--live")
+    start = "HTTP/1.1 200 OK\r\n{html_headers}"
+    reply = relayed("{start}Content-Length: 100\r\n\r\n{"x".repeat(50)}")
+    expect body_of(reply) == "x".repeat(50)
+    expect header_of(reply, "Content-Length")[0].to_int() is some(length) and length > 100
+    for ending in ["", "0", "0\r\n", "0\r\nSum: 1\r\n"] {
+      chunk = "2\r\nhi\r\n"
+      expect body_of(relayed("{start}Transfer-Encoding: chunked\r\n\r\n{chunk}{ending}")) == chunk
+    }
+  })
+}
+
+test "a page arrives piece by piece, and gets no script if its server is stopped" {
+  in_project(() => {
+    _ = launch_until_ready("--live --drain 1s")
+    framing = each("Content-Length: 7\r\n\r\n", "Transfer-Encoding: chunked\r\n\r\n7\r\n", "\r\n")
+    write_file("canned", "HTTP/1.1 200 OK\r\n{html_headers}{framing}one ")
+    expect say("tab", page_request.replace("canned", "canned-start")).ends_with("one ")
+    save("main.c", "v2")
+    expect exchange("tab", "") == ""
+  })
+}
+
+test "a page that's compressed anyway gets no script, and the terminal says so once" {
+  in_project(() => {
+    process = launch("--live")
+    canned = "HTTP/1.1 200 OK\r\n{html_headers}Content-Encoding: gzip\r\n{framed(:length, ["zip"])}"
+    expect body_of(relayed(canned, "GET /canned HTTP/1.1\r\n\r\n")) == "zip"
+    expect process.stderr().count("compressed") == 0
+    for _ in 0..2 { expect body_of(relayed(canned)) == "zip" }
+    expect process.stderr().count("compressed") == 1
+  })
+}

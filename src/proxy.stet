@@ -3,10 +3,12 @@
 import net
 import serving
 import tasks
+import ./body { Body }
 import ./gate { Gate, Ticket, Verdict }
 import ./heads { Request, Response }
-import ./live
+import ./live { Stamp }
 import ./pages { Page }
+import ./reloads { Mark }
 import ./wire { Wire }
 
 pub data Options { server_port: net.Port, hold: Duration, live_run: live.Run? }
@@ -28,6 +30,15 @@ const release_interval = 2ms
 // However a request's task ends, the supervisor doesn't go on waiting for it.
 unique type Visit { ticket: Ticket } cleanup Gate.leave(ticket)
 
+type Warnings { has_warned_of_compression: Bool = false }
+
+shared port Warn = Warnings { warn_of_compression }
+
+fn Warnings.warn_of_compression(edit self) {
+  if replace(edit @has_warned_of_compression, true) { return }
+  Log.line("rebuild: a page won't reload itself, because your server compressed it unasked")
+}
+
 // Serves until the task is canceled, and then until each request has had its response.
 pub fn serve(listener: net.Conn, options: Options) {
   // The claims on `answer` cover every contact with the server, and every request's leaving.
@@ -43,7 +54,9 @@ pub fn serve(listener: net.Conn, options: Options) {
   // Otherwise a log line that nobody reads would block every task. This belongs in the proxy's own
   // task, since in main's it would also take the user's variables away from the commands.
   _serving = serving.begin()
-  tasks.workers(() => listener.next_client(), client => serve_client(client, options))
+  with Warn = Warnings {} {
+    tasks.workers(() => listener.next_client(), client => serve_client(client, options))
+  }
 }
 
 fn serve_client(client: net.Conn, options: Options) {
@@ -88,9 +101,15 @@ fn answer(client: net.Conn, edit input: Wire, request: Request, options: Options
   claim before forward { Gate.leave never called }
 
   visit = Visit { ticket: Gate.arrive() }
-  match park(visit.ticket, options.hold) {
-    some(:forward) =>
-      while_server_lasts(() => { forward(client, edit input, request, visit.ticket, options) })
+  verdict = park(visit.ticket, options.hold)
+
+  // No wait may come before this, since a save in that time would seem to be in the page.
+  page = Mark.has_saves(Gate.current_tally().saves)
+  stamp = options.live_run.map(run => Stamp { run, page })
+  match verdict {
+    some(:forward) => while_server_lasts(() => {
+      forward(client, edit input, request, visit.ticket, options.server_port, stamp)
+    })
     some(:explain(problem)) => send_page(client, request, pages.explain(problem))
     some(:shutting_down) => send_page(client, request, pages.shutting_down())
     none => send_page(client, request, pages.timed_out(options.hold))
@@ -131,15 +150,23 @@ fn park(ticket: Ticket, hold: Duration) -> Verdict? {
   })
 }
 
-fn forward(client: net.Conn, edit input: Wire, request: Request, ticket: Ticket, options: Options) {
+// There's only a `stamp` with --live.
+fn forward(
+  client: net.Conn,
+  edit input: Wire,
+  request: Request,
+  ticket: Ticket,
+  port: net.Port,
+  stamp: Stamp?,
+) {
   // While it's being forwarded, only a stream stops counting as active.
   claim before Gate.leave(left) { left == ticket and last Response.is_stream returned true }
 
-  server = until_server_is_gone(() => net.connect("localhost", options.server_port)) catch _ {
+  server = until_server_is_gone(() => net.connect("localhost", port)) catch _ {
     return send_page(client, request, pages.no_response())
   }
 
-  to_send = if options.live_run is not none and request.wants_page() {
+  to_send = if stamp is not none and request.wants_page() {
     request.without_shortcuts()
   } else {
     copy request
@@ -149,7 +176,7 @@ fn forward(client: net.Conn, edit input: Wire, request: Request, ticket: Ticket,
   var output = Wire.new(server.id())
   is_websocket = tasks.cancel_when_with(
     edit input,
-    () => relay_response(edit output, client, request, ticket, options.live_run is not none),
+    () => relay_response(edit output, client, request, ticket, stamp),
     (edit from_client) => {
       relay_request(edit from_client, server, to_send)
       _ = tasks.sleep(forever)
@@ -191,7 +218,7 @@ fn relay_response(
   client: net.Conn,
   request: Request,
   ticket: Ticket,
-  is_live: Bool,
+  stamp: Stamp?,
 ) -> Bool {
   var response = until_server_is_gone(() => {
     output.read_response(request, interim => client.add(interim.encode()))
@@ -200,11 +227,16 @@ fn relay_response(
     return false
   }
 
-  if is_live { response.forbid_storing() }
+  if stamp is not none { response.forbid_storing() }
+  script = script_for(request, response, stamp)
+  if script is some(element) { response.make_room(element.size) }
   send_response(client, response.encode())
   if response.is_stream() { Gate.leave(ticket) }
   is_whole = {
-    output.copy_body(response.body, client)
+    match script {
+      some(element) => relay_page(edit output, client, response.body, element, ticket)
+      none => output.copy_body(response.body, client)
+    }
 
     // A server that's stopped closes its connections just as if it had finished.
     response.is_stream() or Gate.is_active(ticket)
@@ -215,6 +247,25 @@ fn relay_response(
   // A reset may lose what has been sent, so it's only for a body whose part would look whole.
   if not is_whole and response.body is :until_close { net.reset(client) }
   response.opens_websocket()
+}
+
+// Returns none if the body has to stay as it is.
+fn script_for(request: Request, response: Response, stamp: Stamp?) -> Text? {
+  known = try stamp
+  if not (request.wants_page() and response.is_page()) { return none }
+  if response.is_compressed() {
+    Warn.warn_of_compression()
+    return none
+  }
+
+  known.linked_script()
+}
+
+// Passes on a page as it arrives, and adds the script once it's known to be whole.
+fn relay_page(edit output: Wire, client: net.Conn, body: Body, script: Str, ticket: Ticket) {
+  ending = output.copy_all_but_ending(body, client)
+  if body is :until_close and not Gate.is_active(ticket) { fail wire.CutOff {} }
+  client.add(concat([body.frame(script), ending]))
 }
 
 fn send_page(client: net.Conn, request: Request, page: Page) {

@@ -44,11 +44,18 @@ pub fn Wire.copy_body(edit self, body: Body, to: net.Conn) {
   @read_body(body, piece => to.add(piece))
 }
 
+// Passes on a body as it arrives, but returns its last chunk and trailers, if it has them.
+pub fn Wire.copy_all_but_ending(edit self, body: Body, to: net.Conn) -> List<u8> {
+  var left = copy body, ending = List<u8>()
+  @read_body(body, piece => to.add(left.hold_back_ending(piece, edit ending)))
+  ending
+}
+
 pub fn Wire.skip_body(edit self, body: Body) {
   @read_body(body, _ => {})
 }
 
-fn Wire.read_body(edit self, body: Body, on_piece: fn([u8]) fails error.Error) {
+fn Wire.read_body<E>(edit self, body: Body, on_piece: fn([u8]) fails E) {
   var left = copy body
   while not left.is_complete() {
     if @unread.is_empty() {
