@@ -45,6 +45,9 @@ pub fn Stamp.linked_script(self) -> Text {
   "<script src=\"{own_folder}reload.js?{@query()}\" async></script>"
 }
 
+// For the command's own pages, which may be the last thing that it sends before it exits.
+pub fn Stamp.inline_script(self) -> Text { "<script>{@script()}</script>" }
+
 pub type Route = script(Stamp) | wait(Mark) | not_found
 
 // Returns none if the request is for the server. There's no `run` without --live.

@@ -1319,3 +1319,31 @@ test "a page that's compressed anyway gets no script, and the terminal says so o
     expect process.stderr().count("compressed") == 1
   })
 }
+
+test "the command's own errors are pages too, with a script that needs no further request" {
+  in_project(() => {
+    (status, source, path, options) = each(
+      (500, "a mistake", "/", ""),
+      (502, "crash", "/", ""),
+      (502, "v1", "/hang-up", ""),
+      (503, "endless", "/", ""),
+      (504, "endless", "/", "--hold 1s"),
+    )
+    (live, accept) = each(("--live", "text/html"), ("--live", "*/*"), ("", "text/html"))
+    write_file("main.c", source)
+    process = launch("{live} {options}")
+    (reply, _) = tasks.all(
+      () => exchange("tab", "GET {path} HTTP/1.1\r\nAccept: {accept}\r\n\r\n"),
+      () => after(10s, () => process.signal(:int)),
+    )
+    body = body_of(reply)
+    expect reply.starts_with("HTTP/1.1 {status} ")
+    expect header_of(reply, "Content-Length") == ["{body.size}"]
+    if live == "--live" and accept == "text/html" {
+      expect body.count("<script") == 1 and body.ends_with("</pre>\n{script_in(body)}")
+      expect script_in(body).starts_with("<script>") and body.contains("/.rebuild/wait?")
+    } else {
+      expect body.ends_with("</pre>\n") and not body.contains("<link")
+    }
+  })
+}

@@ -77,20 +77,25 @@ pub fn Page.summary(self) -> Text { "{@title}. {@advice}" }
 
 const style: Html = embed "style.html"
 
+// Without this, a browser follows each reload with a request for an icon, and so asks for yet
+// another try at a server that has stopped.
+const no_icon: Html = `<link rel="icon" href="data:,">`
+
 // Returns the whole response. One to a HEAD request has no body.
-pub fn Page.encode(self, has_body: Bool) -> Text {
+pub fn Page.encode(self, has_body: Bool, script: Text? = none) -> Text {
+  icon: Html = if script is none { "" } else { no_icon }
   html: Html = """
     <!doctype html>
     <meta charset="utf-8">
     <meta name="viewport" content="width=device-width">
-    <title>{@title}</title>
+    <title>{@title}</title>{icon}
     {style}
     <h1>{@title}</h1>
     <p>{@advice}</p>
     <pre>{without_colors(@output)}</pre>
 
     """
-  respond(@status, "text/html", html.text(), has_body)
+  respond(@status, "text/html", html.text() + (script else ""), has_body)
 }
 
 pub fn respond(status: Str, media_type: Str, body: Str, has_body: Bool) -> Text {

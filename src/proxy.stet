@@ -101,18 +101,24 @@ fn answer(client: net.Conn, edit input: Wire, request: Request, options: Options
   claim before forward { Gate.leave never called }
 
   visit = Visit { ticket: Gate.arrive() }
+  earlier_outcomes = Gate.current_tally().outcomes
   verdict = park(visit.ticket, options.hold)
 
   // No wait may come before this, since a save in that time would seem to be in the page.
-  page = Mark.has_saves(Gate.current_tally().saves)
+  page: Mark = if verdict is none {
+    :missed_outcomes(earlier_outcomes)
+  } else {
+    :has_saves(Gate.current_tally().saves)
+  }
+
   stamp = options.live_run.map(run => Stamp { run, page })
   match verdict {
     some(:forward) => while_server_lasts(() => {
       forward(client, edit input, request, visit.ticket, options.server_port, stamp)
     })
-    some(:explain(problem)) => send_page(client, request, pages.explain(problem))
-    some(:shutting_down) => send_page(client, request, pages.shutting_down())
-    none => send_page(client, request, pages.timed_out(options.hold))
+    some(:explain(problem)) => send_page(client, request, pages.explain(problem), stamp)
+    some(:shutting_down) => send_page(client, request, pages.shutting_down(), stamp)
+    none => send_page(client, request, pages.timed_out(options.hold), stamp)
   }
 }
 
@@ -163,7 +169,7 @@ fn forward(
   claim before Gate.leave(left) { left == ticket and last Response.is_stream returned true }
 
   server = until_server_is_gone(() => net.connect("localhost", port)) catch _ {
-    return send_page(client, request, pages.no_response())
+    return send_page(client, request, pages.no_response(), stamp)
   }
 
   to_send = if stamp is not none and request.wants_page() {
@@ -223,7 +229,7 @@ fn relay_response(
   var response = until_server_is_gone(() => {
     output.read_response(request, interim => client.add(interim.encode()))
   }) catch _ {
-    send_page(client, request, pages.no_response())
+    send_page(client, request, pages.no_response(), stamp)
     return false
   }
 
@@ -268,8 +274,9 @@ fn relay_page(edit output: Wire, client: net.Conn, body: Body, script: Str, tick
   client.add(concat([body.frame(script), ending]))
 }
 
-fn send_page(client: net.Conn, request: Request, page: Page) {
-  send_response(client, page.encode(has_body: not request.is_head))
+fn send_page(client: net.Conn, request: Request, page: Page, stamp: Stamp?) {
+  script = if request.wants_page() { stamp.map(known => known.inline_script()) } else { none }
+  send_response(client, page.encode(has_body: not request.is_head, script))
 }
 
 // Begins the one response that a request gets. If the client has gone, there's nobody to tell.
