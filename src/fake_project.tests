@@ -86,6 +86,7 @@ pub const not_ready = "HTTP/1.1 503 Starting\r\nContent-Length: 0\r\n\r\n"
 fn serve() -> u8 {
   io.append_lines("starts.log", "start\n")
   content = "{io.read_text("app")} {io.read_text("page.html")}"
+  if content.contains("slow crash") { _ = tasks.sleep(build_time) }
   if content.contains("crash") { return io.report(3, "no such table in {content}") }
   early_reply = io.read_text("early-reply") catch io.Error { reason: :missing, .. } { not_ready }
   listener = net.listen("127.0.0.1", 3000)
@@ -107,6 +108,7 @@ fn serve() -> u8 {
 fn respond(client: net.Conn, content: Str) {
   while client.next() is some(bytes) {
     request = bytes.utf8_lossy()
+    headers = if request.contains("text/html") { "Content-Type: text/html\r\n" } else { "" }
     match request.words().get(1) else "" {
       "/echo" => {
         client.add("HTTP/1.1 100 Continue\r\n\r\n")
@@ -119,7 +121,7 @@ fn respond(client: net.Conn, content: Str) {
       }
       "/slow" => {
         _ = tasks.sleep(slow_request_time)
-        client.add(ok(content))
+        client.add(ok(content, headers))
       }
       "/events" =>
         client.add("HTTP/1.1 200 OK\r\nContent-Type: text/event-stream\r\n\r\ndata: 1\n\n")
@@ -138,11 +140,11 @@ fn respond(client: net.Conn, content: Str) {
         client.add("x".repeat(large_size))
       }
       "/unfinished" => client.add(ok("whole").trim_suffix("le"))
-      else => client.add(ok(content))
+      else => client.add(ok(content, headers))
     }
   }
 }
 
-fn ok(body: Str) -> Text {
-  "HTTP/1.1 200 OK\r\nContent-Length: {body.size}\r\n\r\n{body}"
+fn ok(body: Str, headers: Str = "") -> Text {
+  "HTTP/1.1 200 OK\r\n{headers}Content-Length: {body.size}\r\n\r\n{body}"
 }
