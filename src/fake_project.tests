@@ -47,6 +47,7 @@ fn compile() -> u8 {
   if source.contains("clean") { io.remove("table.c") }
   _ = tasks.sleep(if source == "endless" { 24h } else { build_time })
   if source.contains("clean") { io.save("table.c", "always the same") }
+  if source.contains("styled") { io.save("out.css", "{Clock.now()}") }
   if source.contains("stamp") { io.save("stamp.html", "{Clock.now()}") }
   if source.contains("mistake") {
     return io.report(1, "main.c:1: expected <expression> in {source}")

@@ -65,6 +65,7 @@ pub shared port Gate = State {
   current_tally,
   should_reload,
   notice,
+  record_stillness,
   record_check,
   record_build,
   open,
@@ -78,6 +79,7 @@ pub shared port Gate = State {
 }
 
 pub const stance_changed = tasks.Notify.new()
+pub const tally_changed = tasks.Notify.new()
 pub const request_arrived = tasks.Notify.new()
 pub const may_be_drained = tasks.Notify.new()
 pub const server_gone = tasks.Notify.new()
@@ -119,7 +121,11 @@ fn State.should_reload(self, page: Mark) -> Bool uses nothing {
 
 fn State.notice(edit self, need: Need) {
   claim if need is :nothing { identical(self, old self) }
-  claim if need is not :nothing { @latest == old @latest + 1 and @stance is :holding | :closed }
+  claim if need is :reload { identical(self, State { ..old self, tally: @tally }) }
+  claim if need is :restart | :build {
+    @latest == old @latest + 1 and @stance is :holding | :closed
+  }
+
   claim @unbuilt == if need is :build { @latest } else { old @unbuilt }
   claim identical(self, State {
     ..old self,
@@ -131,10 +137,21 @@ fn State.notice(edit self, need: Need) {
 
   if need is :nothing { return }
   @tally.count_save()
+  tally_changed.wake_all()
+  if need is :reload { return }
   @latest += 1
   if need is :build { @unbuilt = @latest }
   if @stance is not :closed { @stance = :holding }
   stance_changed.wake_all()
+}
+
+// Records that the files are still. Unless the server is ready, their saves wait for an outcome.
+fn State.record_stillness(edit self) {
+  claim identical(self, State { ..old self, tally: @tally })
+
+  if @stance is not :serving(_) { return }
+  @tally.count_outcome()
+  tally_changed.wake_all()
 }
 
 // Records that every save from before this request arrived has been noticed.
@@ -173,6 +190,7 @@ fn State.open(edit self, version: Version) {
   @turns_taken = 0
   @tally.count_outcome()
   stance_changed.wake_all()
+  tally_changed.wake_all()
 }
 
 // Has requests answered with the problem, unless a later change may have mended it.
@@ -196,6 +214,7 @@ fn State.report(edit self, version: Version, take problem: Problem) {
   @stance = :failed(problem)
   @last_failed = version
   stance_changed.wake_all()
+  tally_changed.wake_all()
 }
 
 // Whether this ends another try that a request asked for, and the next request would ask again.

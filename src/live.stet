@@ -87,7 +87,7 @@ pub fn answer(client: net.Conn, request: Request, route: Route) {
 
 fn tell_when_outdated(socket: net.Conn, page: Mark) {
   is_outdated = tasks.cancel_when(
-    () => gate.stance_changed.wait_until(() => Gate.should_reload(page)),
+    () => gate.tally_changed.wait_until(() => Gate.should_reload(page)),
     // The script sends nothing, so any input means that its page is closing.
     () => {
       _ = socket.next() catch _ { none }

@@ -32,6 +32,7 @@ data Rebuild {
   build: Text?,            // the shell command that builds it
   build_on: List<Text>,    // files that need a build and a restart, such as '*.go'
   restart_on: List<Text>,  // files that only need a restart
+  reload_on: List<Text>,   // files that only need a reload, such as '*.css', with --live
   ignore: List<Text>,      // files that need nothing, such as those that the build writes
   live: Bool,              // have open pages reload themselves
   port: net.Port = 8080,   // the port to point your browser at (8080 by default)
@@ -41,8 +42,9 @@ data Rebuild {
   hold: Limit = 2m,      // how long a request may stay parked
   drain: Limit = 10s,    // how long active requests get to finish
 }
-  where not (build_on.is_empty() and restart_on.is_empty()),
-    "say what to watch, with --build-on or --restart-on",
+  where not (build_on.is_empty() and restart_on.is_empty() and reload_on.is_empty()),
+    "say what to watch, with --build-on, --restart-on or --reload-on",
+    live or reload_on.is_empty(), "--reload-on needs --live",
     build is not none or build_on.is_empty(), "--build-on needs --build",
     port != server_port, "--port and --server-port have to differ",
     port.number() != 0 and server_port.number() != 0, "a port can't be 0"
@@ -52,6 +54,7 @@ Rebuild is cli.Cli {
   build as "--build COMMAND"
   build_on as "--build-on PATTERN"
   restart_on as "--restart-on PATTERN"
+  reload_on as "--reload-on PATTERN"
   ignore as "--ignore PATTERN"
   probe as "--probe PATH"
 }
@@ -70,7 +73,7 @@ fn warn_of_link(pattern: Str) {
 }
 
 fn serve(options: Rebuild, watched: Patterns) {
-  for pattern in options.build_on + options.restart_on { warn_of_link(pattern) }
+  for pattern in options.build_on + options.restart_on + options.reload_on { warn_of_link(pattern) }
   Rebuild { run, build, port, server_port, probe, hold, drain, .. } = options
   commands = supervisor.Options { build, run, server_port, probe_path: probe, drain }
   live_run = if options.live { live.new_run() } else { none }
@@ -91,7 +94,9 @@ fn serve(options: Rebuild, watched: Patterns) {
 
 fn main() -> u8 {
   options = cli.read<Rebuild>("rebuild") catch e { return cli.report(e) }
-  watched = Patterns.read(options.build_on, options.restart_on, options.ignore) catch e {
+  watched = Patterns.read(
+    options.build_on, options.restart_on, options.ignore, options.reload_on,
+  ) catch e {
     return cli.report(cli.invalid("rebuild", system.unquoted_line(e.explain())))
   }
 

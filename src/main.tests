@@ -384,6 +384,8 @@ test "a command line that makes no sense is refused" {
   in_project(() => {
     (arguments, message) = each(
       ("--run serve", "say what to watch"),
+      ("--run ./app --live --ignore *.log", "--reload-on"),
+      ("--run ./app --restart-on *.py --reload-on *.css", "--reload-on needs --live"),
       ("--run serve --build-on *.c", "--build-on needs --build"),
       ("--run serve --restart-on !x", "!x"),
       ("--run serve --restart-on *.py --port 3000", "have to differ"),
@@ -407,6 +409,11 @@ test "a pattern that isn't a plain path in the working folder is refused before 
       ("--build make --build-on *.c --build-on ~", `"~": it begins with ~`),
       (`--build make --build-on {src,~/lib}`, `"{src,~/lib}" expands to "~/lib": it begins with ~`),
       ("--restart-on ./~ --ignore *~ --ignore ~/.cache/", `"~/.cache/": it begins with ~`),
+      ("--live --reload-on ../static", `"../static": it has .. as a part`),
+      (
+        `--live --reload-on *.css --reload-on {img,~/theme}`,
+        `"{img,~/theme}" expands to "~/theme"`,
+      ),
     )
     process = start_command("--run ./app {options}")
     expect process.wait_for_exit(1s) == 2 and process.stdout() == ""
@@ -508,6 +515,7 @@ type Depth = Int where 1 <= it <= 3
 table Option | flag: Str {
   build_on   | "--build-on"
   restart_on | "--restart-on"
+  reload_on  | "--live --reload-on"
   ignore     | "--ignore"
 }
 
@@ -1498,5 +1506,103 @@ test "an open page doesn't start the server of a later run that has no --live" {
     })
 
     expect tabs[0].size == 1 and count_lines("starts.log") == 2
+  })
+}
+
+const style_options = "--live --reload-on *.css --ignore vendor/"
+
+test "a save gets one reload, and only the work that its path says" {
+  in_project(() => {
+    (path, more_options, reloads, builds, starts) = each(
+      ("a.css", "", 1, 0, 0),
+      ("vendor/b.css", "", 0, 0, 0),
+      ("notes.txt", "", 0, 0, 0),
+      ("a.c", "", 1, 1, 1),
+      ("a.css", "--restart-on . --ignore \{app,*.log}", 1, 0, 1),
+    )
+    write_file("main.c", "styled")
+    _ = launch("{style_options} {more_options}")
+    expect page() == "styled p1"
+    tabs = with_tabs(2, scene: () => { expect work_after_saving(path) == (builds, starts) })
+    expect tabs.all(loads => loads.size == 1 + reloads)
+  })
+}
+
+test "a burst of stylesheets gets one reload once it's over, whatever request is active" {
+  in_project(() => {
+    _ = launch_until_ready(style_options)
+    (tabs, active) = tasks.all(
+      () => with_tabs(1, scene: () => for n in 0..10 { save("{n}.css", "new") }),
+      () => get("/slow").body,
+    )
+    expect tabs[0] is [_, reload] and 1200ms < reload.asked < reload.answered < 1400ms
+    expect active == "v1 p1"
+  })
+}
+
+test "a stylesheet that's never still gets reloads, and slows no build or restart" {
+  set_time_limit(120s)
+  in_project(() => {
+    _ = launch_until_ready(style_options)
+    path = each("main.c", "page.html")
+    usual = wait_after_saving(path, none)
+    expect wait_after_saving(path, "a.css") <= usual + 100ms
+    tabs = with_tabs(1, 4s, () => for _ in 0..150 { save("a.css", "more") })
+    expect tabs[0] is [_, reload] and 3s < reload.asked < 3200ms
+  })
+}
+
+test "a page that already has a stylesheet's save doesn't reload for it" {
+  in_project(() => {
+    _ = launch_until_ready(style_options)
+    write_file("a.css", "new")
+    expect keep_open("tab", 1m).size == 1
+  })
+}
+
+test "a stylesheet that's saved during a build or a restart shares its outcome" {
+  in_project(() => {
+    _ = launch_until_ready(style_options)
+    tabs = with_tabs(1, scene: () => {
+      save("main.c", "v2")
+      after(each(0s, 1s, 2500ms), () => save("a.css", "new"))
+    })
+
+    expect shown(tabs[0]) == ["v1 p1", "v2 p1"] and tabs[0][1].asked > 4s
+  })
+}
+
+test "a stylesheet does nothing while there's an error to show" {
+  in_project(() => {
+    (source, status) = each(("a mistake", 500), ("crash", 502))
+    write_file("main.c", source)
+    _ = launch(style_options)
+    tabs = with_tabs(1, 2m, () => {
+      expect after(10s, () => work_after_saving("a.css")) == (0, 0)
+      expect get("/").status() == status
+    })
+
+    expect statuses_of(tabs[0]) == [status]
+  })
+}
+
+test "moving a folder away reloads, if it held a stylesheet that's newer than the server" {
+  in_project(() => {
+    _ = launch_until_ready(style_options)
+    tabs = with_tabs(1, scene: () => {
+      save("theme/a.css", "new")
+      on_disk(() => io.make_folders("vendor"))
+      after(5s, () => on_disk(() => io.rename("theme", "vendor/theme")))
+    })
+
+    expect tabs[0].size == 3
+  })
+}
+
+test "--reload-on is enough to watch, and a link that it names gets one warning" {
+  in_project(() => {
+    write_file("theme/a.css", "")
+    make_link("static", "theme")
+    expect link_warnings("--live --reload-on static") == [warning("static", "static")]
   })
 }

@@ -1,7 +1,7 @@
 // Decides from a file's path what a change to it needs.
 import glob
 
-pub type Need = nothing | restart | build
+pub type Need = nothing | reload | restart | build
 
 // What's wrong with the way a path is spelled.
 pub table Fault | message: Str {
@@ -31,6 +31,7 @@ pub data Pattern { names: glob.Pattern, only_folders: Bool }
 pub type Patterns {
   pub readonly build: List<Pattern>,
   pub readonly restart: List<Pattern>,
+  pub readonly reload: List<Pattern>,
   pub readonly ignore: List<Pattern>,
   pub readonly editor_files: List<Pattern>,
 }
@@ -40,10 +41,16 @@ const version_control: List<Text> = [".git", ".hg"]
 // Editors' backup, lock and swap files. These never cover a folder, since posts/4913 is the user's.
 const editor_files: List<Text> = ["*~", ".#*", "#*#", ".*.sw?", "4913"]
 
-pub fn Patterns.read(build: [Text], restart: [Text], ignore: [Text]) -> Patterns {
+pub fn Patterns.read(
+  build: [Text],
+  restart: [Text],
+  ignore: [Text],
+  reload: [Text] = [],
+) -> Patterns {
   Patterns {
     build: read_all(build),
     restart: read_all(restart),
+    reload: read_all(reload),
     ignore: read_all(version_control) + read_all(ignore),
     editor_files: read_all(editor_files),
   }
@@ -113,13 +120,19 @@ pub fn Patterns.need(self, file: Str) -> Need {
     == (is_covered(file, false, @restart)
       and not is_covered(file, false, @build)
       and not is_left_out(file, self))
+  claim (result is :reload)
+    == (is_covered(file, false, @reload)
+      and not is_covered(file, false, @restart)
+      and not is_covered(file, false, @build)
+      and not is_left_out(file, self))
 
   if @ignores(file, is_folder: false) or @editor_files.any(pattern => pattern.names.matches(file)) {
     return :nothing
   }
 
   if covers(@build, file, is_folder: false) { return :build }
-  if covers(@restart, file, is_folder: false) { :restart } else { :nothing }
+  if covers(@restart, file, is_folder: false) { return :restart }
+  if covers(@reload, file, is_folder: false) { :reload } else { :nothing }
 }
 
 pub fn Patterns.ignores(self, path: Str, is_folder: Bool) -> Bool {
@@ -184,6 +197,10 @@ pub proof fn a_folder_stands_for_all_below_it(patterns: Patterns, folder: Str, f
   }
 
   claim if is_covered(folder, true, patterns.restart) {
+    patterns.need(file) is :restart | :build or is_left_out(file, patterns)
+  }
+
+  claim if is_covered(folder, true, patterns.reload) {
     patterns.need(file) is not :nothing or is_left_out(file, patterns)
   }
 }

@@ -90,7 +90,7 @@ test plain_paths {
   `src/a\/b`      => ["src"]
 }
 
-type Option = build_on | restart_on | ignore
+type Option = build_on | restart_on | reload_on | ignore
 type Spelling = plain | escaped_dots | escaped_slashes | among_choices | last_part_among_choices
 
 table Part    | text: Str {
@@ -138,6 +138,7 @@ fn is_obeyed(option: Option, pattern: Text, file: Str) -> Bool? {
     match option {
       :build_on => Patterns.read([pattern], [], []).need(file) is :build
       :restart_on => Patterns.read([], [pattern], []).need(file) is :restart
+      :reload_on => Patterns.read([], [], [], [pattern]).need(file) is :reload
       :ignore => Patterns.read(["*"], [], [pattern]).need(file) is :nothing
     }
   } catch _ {
@@ -234,11 +235,18 @@ fn every_file(depth: Int) -> List<List<Name>> {
   files
 }
 
-fn compare_with_model(build: [Sketch], restart: [Sketch], ignore: [Sketch], depth: Int) {
+fn compare_with_model(
+  build: [Sketch],
+  restart: [Sketch],
+  ignore: [Sketch],
+  reload: [Sketch],
+  depth: Int,
+) {
   patterns = Patterns.read(
     build.map(sketch => sketch.spell()),
     restart.map(sketch => sketch.spell()),
     ignore.map(sketch => sketch.spell()),
+    reload.map(sketch => sketch.spell()),
   )
   for file in every_file(depth) {
     expected: Need = if ignore.any(sketch => sketch.applies_to(file)) {
@@ -247,6 +255,8 @@ fn compare_with_model(build: [Sketch], restart: [Sketch], ignore: [Sketch], dept
       :build
     } else if restart.any(sketch => sketch.applies_to(file)) {
       :restart
+    } else if reload.any(sketch => sketch.applies_to(file)) {
+      :reload
     } else {
       :nothing
     }
@@ -258,14 +268,15 @@ fn compare_with_model(build: [Sketch], restart: [Sketch], ignore: [Sketch], dept
 
 test "a pattern covers the files that a plain model says" (sketch: Sketch) {
   set_time_limit(120s)
-  compare_with_model([sketch], [], [], depth: 4)
+  compare_with_model([sketch], [], [], [], depth: 4)
 }
 
 test "several patterns together need what a plain model says" (
   build: Sketches,
   restart: Sketches,
   ignore: Sketches,
+  reload: Sketches,
 ) {
   set_time_limit(120s)
-  compare_with_model(build, restart, ignore, depth: 3)
+  compare_with_model(build, restart, ignore, reload, depth: 3)
 }

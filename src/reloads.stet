@@ -26,6 +26,8 @@ pub fn Tally.count_outcome(edit self) {
   @outcomes += 1
 }
 
+pub fn Tally.has_unsettled_save(self) -> Bool { @settled < @saves }
+
 pub fn Tally.outdates(self, page: Mark) -> Bool {
   match page {
     :has_saves(count) => count < @settled

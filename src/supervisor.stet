@@ -226,7 +226,7 @@ fn Supervisor.watch_server(edit self, edit server: Job, version: Version) {
         () => running.follow(),
         () => {
           open_when_ready(version, options.server_port, options.probe_path)
-          _ = tasks.sleep(forever)
+          settle_reloads()
         },
       )
     },
@@ -239,6 +239,18 @@ fn open_when_ready(version: Version, port: net.Port, probe_path: Str) {
   if not probe.wait_for_answer(port, probe_path) { return }
   Gate.open(version)
   if Gate.current_stance() is :serving(_) { Log.line("rebuild: ready") }
+}
+
+// Has pages reload after each burst of saves that need nothing more, until the task is canceled.
+fn settle_reloads() {
+  while gate.tally_changed.wait_until(() => Gate.current_tally().has_unsettled_save()) {
+    tasks.limit_waits(tree.max_settling_time, () => {
+      while gate.tally_changed.wait(tree.quiet_time) is :woke {}
+    })
+
+    if tasks.is_canceled() { return }
+    Gate.record_stillness()
+  }
 }
 
 // Gives the active requests up to `limit` to finish, even at shutdown, and then stops the server.

@@ -14,7 +14,7 @@ import ./times
 pub const quiet_time = 50ms
 
 // Files that are never still don't hold up the work for longer than this.
-const max_settling_time = 2s
+pub const max_settling_time = 2s
 
 // How long a file has to stay as it is during a build for those contents to count. Steps that
 // follow each other more quickly, such as generating a file and then formatting it, count as one.
@@ -70,8 +70,8 @@ fn is_ignored(patterns: Patterns, name: [u8], is_folder: Bool) -> Bool {
   patterns.ignores(system.decode_file_name(name), is_folder)
 }
 
-// Waits for a change that matters, and returns its path, or none if the task is canceled. The gate
-// has been told by then. Meanwhile, this checks each request that arrives.
+// Waits for a change that needs a build or a restart, and returns its path, or none if the task is
+// canceled. The gate has been told by then. Meanwhile, this checks each request that arrives.
 pub fn Tree.wait_for_change(edit self) -> Text? {
   // A check only counts for the requests that had arrived before it began to read.
   claim before Gate.record_check(ticket) {
@@ -91,8 +91,8 @@ pub fn Tree.wait_for_change(edit self) -> Text? {
   none
 }
 
-// Reads the events that are already queued, and returns files that matter. If there are none, it
-// tells the gate that no save came before this request.
+// Reads the events that are already queued, and returns files that need a build or a restart. If
+// there are none, it tells the gate that each save before this request has been noticed.
 fn Tree.check(edit self, ticket: Ticket) -> List<Text> {
   with Watch = OnlyQueued {} {
     for _ in 0..max_queued_reads {
@@ -120,7 +120,8 @@ OnlyQueued is Watch {
   }
 }
 
-// Waits for events, tells the gate about the files that matter, and returns them.
+// Waits for events, tells the gate about the files that matter, and returns those that need a
+// build or a restart.
 fn Tree.notice_next(edit self) -> List<Text>? {
   claim after Tree.read_events returned some(paths) { were_noticed(paths, @patterns) }
 
@@ -131,12 +132,18 @@ fn Tree.notice_next(edit self) -> List<Text>? {
     Gate.notice(@patterns.need(path))
   }
 
-  paths
+  // Nothing else will look at these, and `known` has to have them in case their folder is moved.
+  for path in paths {
+    if @patterns.need(path) is :reload { _ = @look_at(path) }
+  }
+
+  paths.filter(path => @patterns.need(path) is not :reload)
 }
 
 spec fn were_noticed(paths: [Text], patterns: Patterns) -> Bool {
   (paths.all(path => patterns.need(path) is not :build) or Gate.notice(:build) called)
     and (paths.all(path => patterns.need(path) is not :restart) or Gate.notice(:restart) called)
+    and (paths.all(path => patterns.need(path) is not :reload) or Gate.notice(:reload) called)
 }
 
 // Waits for a burst of changes to end.
@@ -229,7 +236,7 @@ fn Tree.absorb_events(edit self, renewed: [Text]) {
   @compare(@touched.keys())
 }
 
-// A change that only needs a restart is left out, since the server starts after the build anyway.
+// A change that needs no build is left out, since a restart and a reload follow the build anyway.
 fn Tree.compare(edit self, paths: [Text]) {
   for path in paths {
     if @look_at(path) and @patterns.need(path) is :build { @changed_in_build.add(path) }
