@@ -1606,3 +1606,38 @@ test "--reload-on is enough to watch, and a link that it names gets one warning"
     expect link_warnings("--live --reload-on static") == [warning("static", "static")]
   })
 }
+
+type StyleTime = Int where 0 <= it <= 20_000
+type StyleTimes = List<StyleTime> where it.size <= 4
+
+test "through any mishaps, an open page ends up with the last save, and has no needless reload" (
+  story: Story,
+  style_times: StyleTimes,
+) {
+  set_time_limit(120s)
+  play_with_tabs(Story { ..story, stop_gap: none }, style_times.map(ms => Duration.from_ms(ms)))
+}
+
+fn play_with_tabs(story: Story, style_saves: [Duration]) {
+  in_project(() => {
+    write_file("main.c", "source#0")
+    write_file("page.html", "page#0")
+    if story.ignores_sigterm { write_file("stubborn", "") }
+    _ = launch("{style_options} --hold {story.hold.hold} --drain {story.drain.drain}")
+    began = Clock.monotonic()
+    (tabs, _, _) = tasks.all(
+      () => tasks.map(["/", "/slow"], path => keep_open("open {path}", 3m, path)),
+      () => tasks.map(style_saves, time => after(time, () => write_file("a.css", "{time}"))),
+      () => {
+        tasks.each_index(story.steps.size, step => {
+          wait(story.time_of(step))
+          play_step(story, step, began)
+        })
+
+        after(1m, () => visit("last tab", "/", began)).check_when_quiet()
+      },
+    )
+    saved = "{read_file("main.c") else ""} {read_file("page.html") else ""}"
+    for loads in tabs { story.check_page(loads, saved, style_saves) }
+  })
+}

@@ -1,6 +1,7 @@
 // Stories of saves, requests and mishaps for main.tests to play, and what a request may get in one.
 // This follows NOTES.md, and uses none of the program's code.
 import unix
+import ./fake_browser { Load }
 import ./fake_project
 
 pub type Event =
@@ -103,6 +104,31 @@ fn Story.retirements(self) -> List<Duration> {
   var times = @times_of([:save_source, :save_mistake, :save_page, :save_crashing_page])
   if @stop_time() is some(stop) { times.push(stop) }
   times
+}
+
+// Checks each loading of a page that stayed open until all was quiet, when the files held `saved`.
+pub fn Story.check_page(self, loads: [Load], saved: Text, style_saves: [Duration]) {
+  saves = @retirements() + style_saves
+  timeouts = loads.count(load => load.status() == 504)
+  expect loads.size <= 1 + saves.size + timeouts
+
+  // A page from the server is only loaded again for something that it lacks.
+  for at in 1..loads.size {
+    (earlier, later) = (loads[at - 1], loads[at])
+    if earlier.status() == 200 and earlier.shown() == later.shown() {
+      expect style_saves.any(time => earlier.asked - slack <= time <= later.asked)
+    }
+  }
+
+  last = loads[loads.size - 1]
+  visit = Visit { saved, sent: last.asked, answered: last.answered, reply: last.reply }
+  if last.status() == 200 { expect style_saves.all(time => time <= last.answered) }
+  if @times_of([:kill_server]).any(time => last.asked - slack <= time <= last.answered) {
+    // Its request may have met the server's end, and only a later save would reload it.
+    expect @retirements().all(time => time <= last.answered)
+  } else {
+    visit.check_when_quiet()
+  }
 }
 
 // Once all is quiet, there's only one right answer, whatever went wrong before.
