@@ -55,8 +55,13 @@ pub fn Body.advance(edit self, bytes: [u8]) -> Size {
 // Moves past the bytes, and returns those that can be passed on. Any that may belong to the last
 // chunk are kept in `ending`, so that another chunk can still go before them.
 pub fn Body.hold_back_ending(edit self, bytes: [u8], edit ending: List<u8>) -> List<u8> {
+  // No byte is lost, added or moved.
+  claim if succeeds { result + ending == old ending + bytes }
+
   var passed = List<u8>(), at: Size = 0
   while at < bytes.size {
+    invariant at <= bytes.size and passed + ending == old ending + bytes[..at]
+
     was_in_ending = @may_be_in_ending()
     count = match self {
       :chunked(:data(left)) => min(left, bytes.size - at)

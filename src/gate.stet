@@ -52,6 +52,16 @@ pub type State {
     if old @stance is :closed { @stance is :closed }
   }
   claim every method { @latest >= old @latest }
+  // While requests are parked, nothing makes a page reload.
+  claim every method {
+    if @stance is :holding {
+      @tally.settled == old @tally.settled and @tally.outcomes == old @tally.outcomes
+    }
+  }
+  // A save is never forgotten, and nor is its outcome.
+  claim every method {
+    @tally.saves >= old @tally.saves and @tally.settled >= old @tally.settled
+  }
 
 pub shared port Gate = State {
   latest_version,
@@ -116,6 +126,14 @@ fn State.current_tally(self) -> Tally uses nothing { @tally }
 
 // At shutdown, a reload would only put the browser's own error in the page's place.
 fn State.should_reload(self, page: Mark) -> Bool uses nothing {
+  claim if @stance is :closed { not result }
+  claim if page is :has_saves(count) and @stance is not :closed {
+    result == (count < @tally.settled)
+  }
+
+  // The page that a reload brings has every save so far, so it takes another to reload that one.
+  claim if page is :has_saves(count) and count >= @tally.saves { not result }
+
   @stance is not :closed and @tally.outdates(page)
 }
 
@@ -126,6 +144,8 @@ fn State.notice(edit self, need: Need) {
     @latest == old @latest + 1 and @stance is :holding | :closed
   }
 
+  claim if need is not :nothing { @tally.saves == old @tally.saves + 1 }
+  claim @tally.settled == old @tally.settled
   claim @unbuilt == if need is :build { @latest } else { old @unbuilt }
   claim identical(self, State {
     ..old self,
@@ -147,6 +167,7 @@ fn State.notice(edit self, need: Need) {
 
 // Records that the files are still. Unless the server is ready, their saves wait for an outcome.
 fn State.record_stillness(edit self) {
+  claim if @stance is :serving(_) { is_outcome(old @tally, @tally) } else { @tally == old @tally }
   claim identical(self, State { ..old self, tally: @tally })
 
   if @stance is not :serving(_) { return }
@@ -176,6 +197,7 @@ fn State.record_build(edit self, version: Version) {
 fn State.open(edit self, version: Version) {
   claim if old @stance is :holding {
     (@stance is :serving(_)) == (version == @latest and not @needs_build())
+      and if @stance is :serving(_) { is_outcome(old @tally, @tally) } else { true }
   }
 
   claim identical(self, State {
@@ -202,6 +224,19 @@ fn State.report(edit self, version: Version, take problem: Problem) {
       old @stance
     }
 
+  // A failed build is an outcome, and so is a version's first failure to start. A second isn't.
+  claim if version == @latest and old @stance is :holding {
+    match old problem {
+      :build_failed(_, _) => is_outcome(old @tally, @tally)
+      :server_ended(_, _) | :port_taken(_) => if old @last_failed == version {
+        @tally == old @tally
+      } else {
+        is_outcome(old @tally, @tally)
+      }
+      :builds_never_end(_) => true
+    }
+  }
+
   claim identical(self, State {
     ..old self,
     stance: @stance,
@@ -215,6 +250,12 @@ fn State.report(edit self, version: Version, take problem: Problem) {
   @last_failed = version
   stance_changed.wake_all()
   tally_changed.wake_all()
+}
+
+spec fn is_outcome(before: Tally, after: Tally) -> Bool {
+  after.settled == before.saves
+    and after.saves == before.saves
+    and after.outcomes == before.outcomes + 1
 }
 
 // Whether this ends another try that a request asked for, and the next request would ask again.

@@ -70,6 +70,11 @@ pub fn route(request: Request, run: Run?) -> Route? {
 
 // Nothing waits for this, so a shutdown just cancels it.
 pub fn answer(client: net.Conn, request: Request, route: Route) {
+  // A page that's waiting isn't a parked or active request, and changes nothing at the gate.
+  claim never uses Gate except [Gate.should_reload]
+  claim never uses Net.connect
+  claim never uses programs
+
   has_body = not request.is_head
   match route {
     :script(stamp) =>

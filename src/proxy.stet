@@ -50,6 +50,8 @@ pub fn serve(listener: net.Conn, options: Options) {
   claim never uses Gate.record_build
   claim never uses Gate.record_check
   claim never uses Gate.cut_off
+  claim never uses Gate.record_stillness
+  claim never uses Gate.notice
 
   // Otherwise a log line that nobody reads would block every task. This belongs in the proxy's own
   // task, since in main's it would also take the user's variables away from the commands.
@@ -60,7 +62,10 @@ pub fn serve(listener: net.Conn, options: Options) {
 }
 
 fn serve_client(client: net.Conn, options: Options) {
-  claim send_response.calls.size <= 1
+  claim send_response.calls.size + live.answer.calls.size <= 1
+
+  // A request for one of the command's own paths never comes to the gate, and so to the server.
+  claim before Gate.arrive { live.route returned none }
 
   var input = Wire.new(client.id())
   request = Request.parse(tasks.limit_waits(head_timeout, () => input.read_head())) catch e {
@@ -226,6 +231,9 @@ fn relay_response(
   ticket: Ticket,
   stamp: Stamp?,
 ) -> Bool {
+  // Any other body is just copied.
+  claim before relay_page { script_for returned some(_) }
+
   var response = until_server_is_gone(() => {
     output.read_response(request, interim => client.add(interim.encode()))
   }) catch _ {
@@ -257,6 +265,12 @@ fn relay_response(
 
 // Returns none if the body has to stay as it is.
 fn script_for(request: Request, response: Response, stamp: Stamp?) -> Text? {
+  claim (result is not none)
+    == (stamp is not none
+      and request.wants_page()
+      and response.is_page()
+      and not response.is_compressed())
+
   known = try stamp
   if not (request.wants_page() and response.is_page()) { return none }
   if response.is_compressed() {
@@ -269,6 +283,11 @@ fn script_for(request: Request, response: Response, stamp: Stamp?) -> Text? {
 
 // Passes on a page as it arrives, and adds the script once it's known to be whole.
 fn relay_page(edit output: Wire, client: net.Conn, body: Body, script: Str, ticket: Ticket) {
+  claim before Body.frame {
+    Wire.copy_all_but_ending returned _
+      and (body is not :until_close or last Gate.is_active(ticket) returned true)
+  }
+
   ending = output.copy_all_but_ending(body, client)
   if body is :until_close and not Gate.is_active(ticket) { fail wire.CutOff {} }
   client.add(concat([body.frame(script), ending]))
