@@ -23,11 +23,14 @@
   // A WebSocket isn't one of the six connections that all the tabs share.
   function listen() {
     const socket = new WebSocket(address.replace("http", "ws"));
-    socket.onclose = askSoon;
-    socket.onmessage = () => {
-      socket.onclose = null;
-      location.reload();
+    const endWith = (next) => () => {
+      socket.onmessage = socket.onerror = socket.onclose = null;
+      next();
     };
+    socket.onmessage = endWith(() => location.reload());
+
+    // A failure may give an error, a close or both.
+    socket.onerror = socket.onclose = endWith(askSoon);
   }
 
   ask();
