@@ -104,7 +104,8 @@
   one has had an outcome, even if another build has begun by the time that its script runs.
 - A 504 page reloads at the first outcome after its request arrived.
 - A server that ends with no save, or that's started again by a request, reloads no page that has
-  every save. Nor is it an outcome if such a try fails again, unless it's by a failed build.
+  every save. Nor is it an outcome if such a try fails again, unless it's by a failed build. So
+  a save during one more try at builds that never end, which looks like the build's own, reloads nothing.
 - A `--reload-on` save reloads once such files have been still for 50 ms, or after 2 s if they never
   are. One that's made while there's an error shows at the next outcome.
 - A page only tries to reload once. If I cancel that, it stays until I reload it myself.
