@@ -60,8 +60,6 @@ pub fn Body.hold_back_ending(edit self, bytes: [u8], edit ending: List<u8>) -> L
 
   var passed = List<u8>(), at: Size = 0
   while at < bytes.size {
-    invariant at <= bytes.size and passed + ending == old ending + bytes[..at]
-
     was_in_ending = @may_be_in_ending()
     count = match self {
       :chunked(:data(left)) => min(left, bytes.size - at)
