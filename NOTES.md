@@ -1,11 +1,11 @@
 # Notes
 
 ## Open questions
-1. **Should a 504 page reload when another try at a broken server fails too?** It doesn't. Each reload
-   asks for one more try, so if failing takes longer than `--hold`, the page would get 504 again, and
-   start the server for ever, against rule 12. It does reload if the try succeeds, or after a save.
-2. **May a run without `--live` turn away the pages that an earlier run left open?** It does, for rule
-   12: their `/.rebuild/wait?…` gets 404, and never reaches the server. Nothing else changes.
+1. **How long may a save that changes nothing leave its file half written?** For 2 s, or until a request
+   has waited 400 ms for it. Then it counts as a change, despite rule 13. It can't be told from a real
+   save whose file is never closed, and rules 1 and 10 need that one to be noticed.
+2. **Is the half second that a request may wait for each file, or for all that are saved together?** A
+   request waits until all of them have been read, for rule 1. So gigabytes at once take longer.
 
 ## Rules that always hold
 1. Once my save is noticed, no new request reaches the old server. On Linux, a save that has
@@ -33,6 +33,8 @@
     outcome. An outcome is that the new server is ready, or that there's an error to show.
 11. A page keeps every byte that my server sent, and no other body is changed.
 12. A page that's only waiting never starts, stops or holds up anything.
+13. With `--skip-unchanged`, when nothing else is going on, saving a file as it was costs no build,
+    restart or reload.
 
 ## Other rules
 - `--ignore` wins over `--build-on`, which wins over `--restart-on`, which wins over `--reload-on`. A
@@ -48,8 +50,8 @@
 - Links aren't followed, so a change behind one isn't noticed. One to a file whose path is too long for
   the system, at about 4,096 bytes on Linux, may not be either.
 - A pattern's link gets its warning even if it leads nowhere, or is ignored.
-- Between builds, any event on a file counts, even `touch`. During a build only new contents count,
-  and not if they're undone within 100 ms, or before the file is closed.
+- Between builds, any event on a file counts, even `touch`, unless `--skip-unchanged` skips it. During a
+  build only new contents count, and not if they're undone within 100 ms, or before the file is closed.
 - A new time isn't a save, and costs no build or restart. New contents at that moment count as saved
   during the build. A time that's already in the future is kept. A symbolic link gets a new time of
   its own, and what it leads to doesn't. Hard links are one file, and share their time.
@@ -81,6 +83,8 @@
   gets no response.
 - WebSockets and event streams don't delay a restart, and end with the old server. A WebSocket also
   ends as soon as either side closes its half.
+- A run without `--live` turns away the pages that an earlier run left open, for rule 12. Their
+  `/.rebuild/wait?…` gets 404, and never reaches the server. Any other path does reach it.
 - Each connection carries one HTTP/1.x request. A head of over about 256 KiB gets 400.
 - A command gets no input. It's stopped by SIGTERM, and by SIGKILL 3 s later. Whatever it leaves in
   the background, such as a build daemon, is killed when it ends.
@@ -102,7 +106,8 @@
   isn't parked, and gets 404 unless it's one of the script's.
 - A page has the saves that had been noticed when its request left the gate. It reloads once a later
   one has had an outcome, even if another build has begun by the time that its script runs.
-- A 504 page reloads at the first outcome after its request arrived.
+- A 504 page reloads at the first outcome after its request arrived. It doesn't when another try at a
+  broken server fails too, since each reload would ask for one more try, against rule 12.
 - A server that ends with no save, or that's started again by a request, reloads no page that has
   every save. Nor is it an outcome if such a try fails again, unless it's by a failed build. So
   a save during one more try at builds that never end, which looks like the build's own, reloads nothing.
@@ -111,3 +116,17 @@
 - A page only tries to reload once. If I cancel that, it stays until I reload it myself.
 - A waiting page keeps one WebSocket open, which counts among the proxy's connections. While it can't,
   as when the command is stopped, it asks twice a second.
+
+## Other rules, with `--skip-unchanged`
+- A save is only skipped while the server is ready. During a build or a restart, and while there's an
+  error to show, it counts as it does without the option.
+- A file is as it was if it has the same bytes and mode, and a link if it has the same target. Times,
+  owners and ACLs don't matter. A pipe, a device or a file that can't be read always counts as changed.
+- Files are saved together until all that patterns cover have been still for 50 ms, with none half
+  written. Only those that differ by then decide what's needed. So a file that's moved aside and
+  written again at once is as it was, and a temporary file that has come and gone needs nothing.
+- If they're never still, a file counts once it has differed for 2 s, or a request has waited 400 ms.
+  So a `--reload-on` file that's never still can delay a build that long, and reload at each request.
+- A request waits for the files that are being saved together, or for 50 ms if none of them differs.
+- Files that are saved together give one line, `rebuild: PATH is unchanged`, or none if one of them
+  changed. It never names a file that has come and gone.
