@@ -6,7 +6,7 @@ import xxh
 
 pub type Contents =
   | missing
-  | bytes(hash: u64)
+  | bytes(hash: u64, size: Int, mode: Int)
   | link(target: List<u8>)
   // A pipe or a device, or a file that wasn't read. It's compared by its size and time.
   | unread(io.Stat)
@@ -16,7 +16,7 @@ pub fn read(path: Str) -> Contents {
   stat = find(file) else return :missing
   {
     match stat.kind {
-      :file => :bytes(hash_of(file))
+      :file => sum_up(io.open(file))
       :link => :link(file_details.link_target(file))
       else => :unread(stat)
     }
@@ -29,6 +29,21 @@ pub fn read(path: Str) -> Contents {
 pub fn glance_at(path: Str) -> Contents {
   stat = find(locate(path)) else return :missing
   :unread(stat)
+}
+
+// Returns whether the file has the bytes and permissions that it had, or a link the same target.
+pub fn is_as_it_was(path: Str, before: Contents) -> Bool {
+  match before {
+    :missing => glance_at(path) is :missing
+    :bytes(_, size, _) => find(locate(path))?.size == size and read(path) == before
+    :link(_) => read(path) == before
+    :unread(_) => false
+  }
+}
+
+pub fn Contents.equals_but_for_mode(self, other: Contents) -> Bool {
+  if (self, other) is (:bytes(hash, _, _), :bytes(other_hash, _, _)) { return hash == other_hash }
+  self == other
 }
 
 pub fn is_empty_file(path: Str) -> Bool {
@@ -50,8 +65,9 @@ fn find(file: Path) -> io.Stat? {
   }
 }
 
-fn hash_of(file: Path) -> u64 {
+fn sum_up(file: io.File) -> Contents {
+  metadata = file_details.metadata_of(file)
   var hash = xxh.Xxh64.new()
-  io.open(file).read_with(chunk => hash.add(chunk))
-  hash.digest()
+  file.read_with(chunk => hash.add(chunk))
+  :bytes(hash.digest(), metadata.size, metadata.mode)
 }

@@ -640,6 +640,14 @@ test "a save that's undone after 160 ms counts, even if the build writes a file 
   })
 }
 
+test "new permissions during a build aren't a save" {
+  in_project(() => {
+    _ = launch()
+    after(500ms, () => on_disk(() => file_details.chmod("main.c", 0o755)))
+    expect page() == "v1 p1" and after(1m, () => count_lines("builds.log")) == 1
+  })
+}
+
 type Way = write | symlink | hard_link
 
 // Makes config.c stand for another file. A link is replaced as git does it, by removing it first.

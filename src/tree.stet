@@ -300,7 +300,7 @@ fn Tree.list_files(self) -> List<Text> {
     .map(entry => copy entry.name)
 }
 
-// Records what the file holds now, and returns whether that's different from before.
+// Records what the file holds now, and returns whether that has changed, apart from its mode.
 fn Tree.look_at(edit self, path: Str) -> Bool {
   // Reading takes time, and only a build's sources are ever judged by their contents.
   claim before contents.read { (old @patterns).need(path) is :build }
@@ -312,5 +312,5 @@ fn Tree.look_at(edit self, path: Str) -> Bool {
   before = @known.swap_remove(path) else :missing
   if now is not :missing { @known[path] = now }
   @touched.swap_remove(path)
-  now != before
+  not now.equals_but_for_mode(before)
 }
