@@ -35,6 +35,7 @@ data Rebuild {
   reload_on: List<Text>,   // files that only need a reload, such as '*.css', with --live
   ignore: List<Text>,      // files that need nothing, such as those that the build writes
   live: Bool,              // have open pages reload themselves
+  skip_unchanged: Bool,    // do nothing for a save that leaves a file as it was
   port: net.Port = 8080,   // the port to point your browser at (8080 by default)
   // the port for your server, which gets it as $PORT (3000 by default)
   server_port: net.Port = 3000,
@@ -74,8 +75,16 @@ fn warn_of_link(pattern: Str) {
 
 fn serve(options: Rebuild, watched: Patterns) {
   for pattern in options.build_on + options.restart_on + options.reload_on { warn_of_link(pattern) }
-  Rebuild { run, build, port, server_port, probe, hold, drain, .. } = options
-  commands = supervisor.Options { build, run, server_port, probe_path: probe, drain }
+  Rebuild { run, build, port, server_port, probe, hold, drain, skip_unchanged, .. } = options
+  commands = supervisor.Options {
+    build,
+    run,
+    server_port,
+    probe_path: probe,
+    drain,
+    skip_unchanged,
+  }
+
   live_run = if options.live { live.new_run() } else { none }
   listener = net.listen("127.0.0.1", port)
   Log.line("rebuild: listening on http://127.0.0.1:{port}")

@@ -387,6 +387,9 @@ test "a command line that makes no sense is refused" {
       ("--run ./app --live --ignore *.log", "--reload-on"),
       ("--run ./app --restart-on *.py --reload-on *.css", "--reload-on needs --live"),
       ("--run serve --build-on *.c", "--build-on needs --build"),
+      ("--run ./app --skip-unchanged", "--restart-on"),
+      ("--run ./app --skip-unchanged --reload-on *.css", "--reload-on needs --live"),
+      ("--run ./app --skip-unchanged --build-on *.c", "--build-on needs --build"),
       ("--run serve --restart-on !x", "!x"),
       ("--run serve --restart-on *.py --port 3000", "have to differ"),
       ("--run serve --restart-on *.py --port 0", "can't be 0"),
@@ -409,6 +412,10 @@ test "a pattern that isn't a plain path in the working folder is refused before 
       ("--build make --build-on *.c --build-on ~", `"~": it begins with ~`),
       (`--build make --build-on {src,~/lib}`, `"{src,~/lib}" expands to "~/lib": it begins with ~`),
       ("--restart-on ./~ --ignore *~ --ignore ~/.cache/", `"~/.cache/": it begins with ~`),
+      (
+        "--skip-unchanged --restart-on *.ini --restart-on ../conf",
+        `"../conf": it has .. as a part`,
+      ),
       ("--live --reload-on ../static", `"../static": it has .. as a part`),
       (
         `--live --reload-on *.css --reload-on {img,~/theme}`,
@@ -1647,5 +1654,142 @@ fn play_with_tabs(story: Story, style_saves: [Duration]) {
     )
     saved = "{read_file("main.c") else ""} {read_file("page.html") else ""}"
     for loads in tabs { story.check_page(loads, saved, style_saves) }
+  })
+}
+
+// What some saves led to. `skips` counts the terminal's lines about unchanged files.
+data Cost { builds: Int = 0, starts: Int = 0, reloads: Int = 0, skips: Int = 0 }
+
+const a_skip = Cost { skips: 1 }
+const a_reload = Cost { reloads: 1 }
+const a_restart = Cost { starts: 1, reloads: 1 }
+const a_build = Cost { builds: 1, starts: 1, reloads: 1 }
+
+// Plays a scene once the server is ready, with a file of each kind.
+fn while_skipping(options: Str = "--skip-unchanged", scene: fn(HostProcess)) {
+  in_project(() => {
+    for path in ["conf.ini", "a.css"] { write_file(path, "v1") }
+    scene(launch_until_ready("--live --restart-on *.ini --reload-on *.css {options}"))
+  })
+}
+
+// Makes the saves while a page is open, and waits until all is quiet.
+fn cost_of(process: HostProcess, saves: fn()) -> Cost {
+  (builds, starts) = (count_lines("builds.log"), count_lines("starts.log"))
+  skips = process.stderr().count("is unchanged")
+  (_, loads) = tasks.all(() => after(1s, saves), () => keep_open("tab {Clock.now()}", 20s))
+  Cost {
+    builds: count_lines("builds.log") - builds,
+    starts: count_lines("starts.log") - starts,
+    reloads: loads.size - 1,
+    skips: process.stderr().count("is unchanged") - skips,
+  }
+}
+
+fn touch(path: Str) {
+  now = system.FileTime.of(Clock.now())
+  on_disk(() => file_details.set_times("./{path}", now, now))
+}
+
+// Empties the file, and writes it after the pause.
+fn write_in_place(path: Str, text: Str, pause: Duration = 0s) {
+  on_disk(() => {
+    file = io.open_to_write("./{path}", durable: false)
+    file.resize(0)
+    _ = tasks.sleep(pause)
+    file.write_at(0, text)
+
+    // The simulated disk is late to report the close of a file that's only dropped.
+    file.close()
+  })
+}
+
+fn write_by_rename(path: Str, text: Str) {
+  write_in_place("copy of {path}", text)
+  after(10ms, () => on_disk(() => io.rename("./copy of {path}", "./{path}")))
+}
+
+test "a file that's written as it was, replaced by a copy or touched only costs a line" {
+  while_skipping(scene: process => {
+    earlier = process.stderr()
+    var lines = ""
+    cost = cost_of(
+      process,
+      () => for path in ["main.c", "conf.ini", "a.css"] {
+        for step in 0..3 {
+          match step {
+            0 => write_in_place(path, "v1")
+            1 => write_by_rename(path, "v1")
+            else => touch(path)
+          }
+
+          lines += "rebuild: {path} is unchanged\n"
+          expect page() == "v1 p1" and process.stderr() == earlier + lines
+        }
+      },
+    )
+
+    expect cost == Cost { skips: 9 }
+  })
+}
+
+test "without --skip-unchanged, touching a file counts" {
+  while_skipping("", process => {
+    for (path, cost) in [("main.c", a_build), ("conf.ini", a_restart), ("a.css", a_reload)] {
+      expect cost_of(process, () => touch(path)) == cost
+    }
+  })
+}
+
+test "new bytes, new permissions, and creating, renaming or removing a file aren't skipped" {
+  while_skipping(scene: process => {
+    for (path, cost) in [("main.c", a_build), ("conf.ini", a_restart), ("a.css", a_reload)] {
+      expect cost_of(process, () => write_in_place(path, "v2")) == cost
+      expect cost_of(process, () => write_in_place(path, "v2")) == a_skip
+      expect cost_of(process, () => write_in_place(path, "v1")) == cost
+      expect cost_of(process, () => on_disk(() => file_details.chmod("./{path}", 0o755))) == cost
+      expect cost_of(process, () => touch(path)) == a_skip
+    }
+
+    expect cost_of(process, () => write_in_place("b.css", "")) == a_reload
+    expect cost_of(process, () => on_disk(() => io.rename("b.css", "c.css"))) == a_reload
+    expect cost_of(process, () => on_disk(() => io.remove("c.css"))) == a_reload
+  })
+}
+
+test "of files that are saved together, only those that changed decide what's needed" {
+  while_skipping(scene: process => {
+    (same, changed, cost) = each(("main.c", "conf.ini", a_restart), ("conf.ini", "a.css", a_reload))
+    var saves = [(same, "v1"), (changed, "v2")]
+    if each(false, true) { saves.reverse() }
+    gap = each(0s, 40ms)
+    expect cost_of(
+      process,
+      () => for (path, text) in saves { after(gap, () => write_in_place(path, text)) },
+    ) == cost
+  })
+}
+
+test "touching 200 sources together gives one line" {
+  set_time_limit(120s)
+  while_skipping(scene: process => {
+    expect cost_of(process, () => for n in 0..200 { write_file("{n}.c", "") }) == a_build
+    gap = each(0s, 20ms)
+    expect cost_of(process, () => for n in 0..200 { after(gap, () => touch("{n}.c")) }) == a_skip
+  })
+}
+
+test "while there's an error to show, touching a file tries again" {
+  while_skipping(scene: process => {
+    (path, text, status, cost) = each(
+      ("main.c", "a mistake", 500, Cost { builds: 1, reloads: 1 }),
+      // The page's own request and its reload each ask for a try too.
+      ("page.html", "crash", 502, Cost { starts: 3, reloads: 1 }),
+    )
+    good = read_file(path) else ""
+    expect statuses_of(with_tabs(1, 20s, () => write_file(path, text))[0]) == [200, status]
+    expect cost_of(process, () => touch(path)) == cost
+    expect cost_of(process, () => write_file(path, good)).reloads == 1 and page() == "v1 p1"
+    expect cost_of(process, () => touch(path)) == a_skip
   })
 }

@@ -18,6 +18,7 @@ pub data Options {
   server_port: net.Port,
   probe_path: Text,
   drain: Duration,
+  skip_unchanged: Bool,
 }
 
 // A port may be released a little after the command that held it has ended, as a container's is.
@@ -39,21 +40,26 @@ pub fn run(options: Options, patterns: Patterns) {
   // These functions claim when each report may be made, so nothing else may make it.
   claim never uses Gate.open except [open_when_ready]
   claim never uses Gate.record_build except [Supervisor.build]
-  claim never uses Gate.record_check except [Tree.wait_for_change]
+  claim never uses Gate.record_check except [Tree.wait_for_change, Tree.wait_for_real_change]
   claim never uses Gate.cut_off except [Supervisor.serve]
 
   // Only a request knows when it's over.
   claim never uses Gate.leave
 
-  // Outside a build, events are only read by the function that's proved to report them.
-  claim never uses Watch.read except [Tree.notice_next, Tree.watch_build, Tree.finish_build]
+  // Outside a build, events are only read by the functions that are proved to report them.
+  claim never uses Watch.read except [
+    Tree.notice_next,
+    Tree.wait_for_real_change,
+    Tree.watch_build,
+    Tree.finish_build,
+  ]
 
   // A file's time is only set at the end of a build.
   claim never uses times.renew except [Tree.renew_times]
   claim never uses Tree.renew_times except [Tree.finish_build]
   claim never uses Tree.finish_build except [Supervisor.build]
 
-  var supervisor = Supervisor { options, tree: Tree.open(patterns) }
+  var supervisor = Supervisor { options, tree: Tree.open(patterns, options.skip_unchanged) }
   while not tasks.is_canceled() { supervisor.step() }
 }
 
@@ -82,7 +88,7 @@ fn Supervisor.wait_after_problem(edit self) {
 }
 
 fn Supervisor.wait_for_save(edit self) {
-  path = @tree.wait_for_change() else return
+  path = @tree.wait_for_save() else return
   Log.line("rebuild: {path} changed")
   @outdated_builds = 0
 }

@@ -5,6 +5,7 @@ import io
 import system
 import tasks
 import unix { Watch }
+import ./bursts { Burst }
 import ./contents { Contents }
 import ./gate { Gate, Ticket }
 import ./patterns { Patterns }
@@ -40,6 +41,7 @@ fn Touch.due(self) -> MonotonicTime? {
 
 pub type Tree {
   patterns: Patterns,
+  skips_unchanged: Bool,
   watch: file_watch.TreeWatch,
   // The files that matter, as they were last seen.
   known: Map<Text, Contents> = Map(),
@@ -54,14 +56,14 @@ pub type Tree {
   // So a file that's ignored, or that no --build-on pattern covers, can't outdate a build.
   claim every path in @changed_in_build { @patterns.need(path) is :build }
 
-pub fn Tree.open(patterns: Patterns) -> Tree {
+pub fn Tree.open(patterns: Patterns, skips_unchanged: Bool) -> Tree {
   // The watch begins before the listing, so that no change can fall between the two.
   watch = file_watch.watch_tree_filtered(
     ".",
     [],
     (name, is_folder) => is_ignored(patterns, name, is_folder),
   )
-  var tree = Tree { patterns, watch }
+  var tree = Tree { patterns, skips_unchanged, watch }
   for path in tree.list_files() { _ = tree.look_at(path) }
   tree
 }
@@ -72,7 +74,23 @@ fn is_ignored(patterns: Patterns, name: [u8], is_folder: Bool) -> Bool {
 
 // Waits for a change that needs a build or a restart, and returns its path, or none if the task is
 // canceled. The gate has been told by then. Meanwhile, this checks each request that arrives.
-pub fn Tree.wait_for_change(edit self) -> Text? {
+pub fn Tree.wait_for_save(edit self) -> Text? {
+  if not @skips_unchanged { return @wait_for_change() }
+  early = tasks.cancel_when(
+    () => @wait_for_change(),
+    () => {
+      _ = gate.stance_changed.wait_until(() => Gate.current_stance() is :serving(_))
+    },
+  )
+  if early is not none or tasks.is_canceled() { return early }
+
+  // These saves may be from while the server was starting, so it may have read any of them.
+  if @notice_queued().first() is some(path) { return copy path }
+  @wait_for_real_change()
+}
+
+// Here any event on a file counts as a change.
+fn Tree.wait_for_change(edit self) -> Text? {
   // A check only counts for the requests that had arrived before it began to read.
   claim before Gate.record_check(ticket) {
     last Gate.newest_unchecked returned some(ticket)
@@ -94,6 +112,13 @@ pub fn Tree.wait_for_change(edit self) -> Text? {
 // Reads the events that are already queued, and returns files that need a build or a restart. If
 // there are none, it tells the gate that each save before this request has been noticed.
 fn Tree.check(edit self, ticket: Ticket) -> List<Text> {
+  paths = @notice_queued()
+  if paths.is_empty() and not tasks.is_canceled() { Gate.record_check(ticket) }
+  paths
+}
+
+// Stops at the first files that need a build or a restart, and returns them.
+fn Tree.notice_queued(edit self) -> List<Text> {
   with Watch = OnlyQueued {} {
     for _ in 0..max_queued_reads {
       paths = @notice_next() else break
@@ -101,7 +126,6 @@ fn Tree.check(edit self, ticket: Ticket) -> List<Text> {
     }
   }
 
-  if not tasks.is_canceled() { Gate.record_check(ticket) }
   []
 }
 
@@ -120,12 +144,16 @@ OnlyQueued is Watch {
   }
 }
 
-// Waits for events, tells the gate about the files that matter, and returns those that need a
-// build or a restart.
+// Waits for events, and notices each file that matters.
 fn Tree.notice_next(edit self) -> List<Text>? {
   claim after Tree.read_events returned some(paths) { were_noticed(paths, @patterns) }
 
   paths = try @read_events()
+  @notice(paths)
+}
+
+// Tells the gate that these files have changed, and returns those that need a build or a restart.
+fn Tree.notice(edit self, paths: [Text]) -> List<Text> {
   for at, path in paths {
     invariant were_noticed(paths[..at], @patterns)
 
@@ -144,6 +172,75 @@ spec fn were_noticed(paths: [Text], patterns: Patterns) -> Bool {
   (paths.all(path => patterns.need(path) is not :build) or Gate.notice(:build) called)
     and (paths.all(path => patterns.need(path) is not :restart) or Gate.notice(:restart) called)
     and (paths.all(path => patterns.need(path) is not :reload) or Gate.notice(:reload) called)
+}
+
+// While the server is ready, this waits as `wait_for_change` does, but skips each save that leaves
+// its file as it was. No request is checked until that's known of every file that has had an event.
+fn Tree.wait_for_real_change(edit self) -> Text? {
+  var burst = Burst.new()
+  loop {
+    first_paths = @wait_during(burst)
+    ticket = Gate.newest_unchecked()
+    paths = first_paths + @read_queued_events()
+    now = Clock.monotonic()
+    if ticket is not none { burst.record_request(now) }
+    @sift(edit burst, Set.of(paths).keys(), now)
+
+    changed = @judge(edit burst, burst.overdue(now))
+    if not changed.is_empty() or tasks.is_canceled() {
+      // This server's time is over, so no file can be left in doubt.
+      others = @judge(edit burst, burst.doubts.keys())
+      return copy try (changed + others).first()
+    }
+
+    if burst.finish(now) is some(path) {
+      Log.line("rebuild: {system.unquoted_line(path)} is unchanged")
+    }
+
+    if ticket is some(newest) and burst.release_requests(now) { Gate.record_check(newest) }
+  }
+}
+
+// Waits for events, a request or the burst's next deadline, and returns the files with events.
+fn Tree.wait_during(edit self, burst: Burst) -> List<Text> {
+  if Gate.newest_unchecked() is not none and not burst.has_request() { return [] }
+  tasks.limit_waits(
+    time_until(burst.next_deadline()),
+    () => tasks.cancel_on_wake(gate.request_arrived, () => @read_events()),
+  ) else []
+}
+
+fn time_until(deadline: MonotonicTime?) -> Duration {
+  deadline.map(due => due - Clock.monotonic()) else forever
+}
+
+// Puts these files in doubt after their events, unless they're already back to what they were.
+fn Tree.sift(edit self, edit burst: Burst, paths: [Text], now: MonotonicTime) {
+  for path in paths {
+    touch = @touched.get(path) else panic("an event is kept until its file has been looked at")
+    burst.record_event(path, touch.is_mid_write, now)
+    if not touch.is_mid_write { _ = @skip_if_unchanged(edit burst, path) }
+  }
+}
+
+// Skips or notices each of these files, and returns those that need a build or a restart.
+fn Tree.judge(edit self, edit burst: Burst, paths: [Text]) -> List<Text> {
+  var changed = List<Text>()
+  for path in paths {
+    if @skip_if_unchanged(edit burst, path) { continue }
+    burst.record_changed(path)
+    changed.push(path)
+  }
+
+  @notice(changed)
+}
+
+fn Tree.skip_if_unchanged(edit self, edit burst: Burst, path: Str) -> Bool {
+  before = @known.get(path) else :missing
+  if not tasks.uncanceled(forever, () => contents.is_as_it_was(path, before)) { return false }
+  burst.record_unchanged(path, exists: before is not :missing)
+  @touched.swap_remove(path)
+  true
 }
 
 // Waits for a burst of changes to end.
@@ -170,10 +267,7 @@ pub fn Tree.watch_build(edit self) {
     }))
 
     next_due = @touched.filter_map((_, touch) => touch.due()).min()
-    _ = tasks.limit_waits(
-      next_due.map(due => due - Clock.monotonic()) else forever,
-      () => @read_events(),
-    )
+    _ = tasks.limit_waits(time_until(next_due), () => @read_events())
   }
 }
 
@@ -191,7 +285,7 @@ pub fn Tree.finish_build(edit self) -> List<Text> {
   // The build's last events mustn't be taken for saves that came after it.
   {
     tasks.limit_waits(reporting_time, () => @watch_build())
-    @read_queued_events()
+    _ = @read_queued_events()
   } catch e {
     _ = @renew_times()
     fail e
@@ -205,12 +299,16 @@ pub fn Tree.finish_build(edit self) -> List<Text> {
 }
 
 // This doesn't wait for quiet, which a busy log would never give.
-fn Tree.read_queued_events(edit self) {
+fn Tree.read_queued_events(edit self) -> List<Text> {
+  var paths = List<Text>()
   with Watch = OnlyQueued {} {
     for _ in 0..max_queued_reads {
-      if @read_events() is none { break }
+      more = @read_events() else break
+      paths += more
     }
   }
+
+  paths
 }
 
 // The build may have read a file before it was saved, and written its output after. One that
@@ -232,7 +330,7 @@ fn Tree.absorb_events(edit self, renewed: [Text]) {
     while not renewed.all(path => @touched.has(path)) and @read_events() is not none {}
   })
 
-  @read_queued_events()
+  _ = @read_queued_events()
   @compare(@touched.keys())
 }
 
@@ -302,11 +400,12 @@ fn Tree.list_files(self) -> List<Text> {
 
 // Records what the file holds now, and returns whether that has changed, apart from its mode.
 fn Tree.look_at(edit self, path: Str) -> Bool {
-  // Reading takes time, and only a build's sources are ever judged by their contents.
-  claim before contents.read { (old @patterns).need(path) is :build }
+  // Reading takes time, and without --skip-unchanged only a build's sources are judged by contents.
+  claim before contents.read { old @skips_unchanged or (old @patterns).need(path) is :build }
 
+  is_judged = @skips_unchanged or @patterns.need(path) is :build
   now = tasks.uncanceled(forever, () => {
-    if @patterns.need(path) is :build { contents.read(path) } else { contents.glance_at(path) }
+    if is_judged { contents.read(path) } else { contents.glance_at(path) }
   })
 
   before = @known.swap_remove(path) else :missing
