@@ -197,7 +197,7 @@ test "a request that overtakes the news of a save still includes it" {
   set_time_limit(120s)
   in_project(() => {
     write_file("main.c", each("v1", "a mistake"))
-    _ = launch()
+    _ = launch(each("", "--skip-unchanged"))
     _ = page()
     _ = say("open tab", "GET / HTTP/1.1\r\n")
     reply = simulate(only: [], () => {
@@ -1009,7 +1009,7 @@ fn play(story: Story) {
     write_file("main.c", "source#0")
     write_file("page.html", "page#0")
     if story.ignores_sigterm { write_file("stubborn", "") }
-    process = launch("--hold {story.hold.hold} --drain {story.drain.drain}")
+    process = launch(story.options())
     began = Clock.monotonic()
     _ = tasks.all(
       () => tasks.each_index(story.steps.size, step => {
@@ -1638,7 +1638,7 @@ fn play_with_tabs(story: Story, style_saves: [Duration]) {
     write_file("main.c", "source#0")
     write_file("page.html", "page#0")
     if story.ignores_sigterm { write_file("stubborn", "") }
-    _ = launch("{style_options} --hold {story.hold.hold} --drain {story.drain.drain}")
+    _ = launch("{style_options} {story.options()}")
     began = Clock.monotonic()
     (tabs, _, _) = tasks.all(
       () => tasks.map(["/", "/slow"], path => keep_open("open {path}", 3m, path)),
@@ -1791,5 +1791,161 @@ test "while there's an error to show, touching a file tries again" {
     expect cost_of(process, () => touch(path)) == cost
     expect cost_of(process, () => write_file(path, good)).reloads == 1 and page() == "v1 p1"
     expect cost_of(process, () => touch(path)) == a_skip
+  })
+}
+
+test "during a build or a restart, touching a file counts as it does without the option" {
+  set_time_limit(120s)
+  while_skipping(each("", "--skip-unchanged"), process => {
+    // The build takes 2 s, and then the server takes 1 s to start.
+    (delay, path, expected) = each(
+      (1s, "main.c", a_build),
+      (1s, "conf.ini", a_build),
+      (2500ms, "main.c", Cost { builds: 2, starts: 2, reloads: 1 }),
+      (2500ms, "conf.ini", Cost { builds: 1, starts: 2, reloads: 1 }),
+      (2500ms, "a.css", a_build),
+    )
+    cost = cost_of(process, () => {
+      write_file("main.c", "v2")
+      after(delay, () => touch(path))
+    })
+
+    expect cost == expected
+  })
+}
+
+test "a save is compared with the latest one, even if that came during a build or an error" {
+  set_time_limit(120s)
+  while_skipping(scene: process => {
+    (path, cost) = each(("conf.ini", a_restart), ("a.css", a_reload))
+    delay = each(1s, 5s)
+    _ = cost_of(process, () => {
+      write_file("main.c", "a mistake")
+      after(delay, () => write_file(path, "v2"))
+      after(5s, () => write_file("main.c", "v1"))
+    })
+
+    expect cost_of(process, () => touch(path)) == a_skip
+    expect cost_of(process, () => write_file(path, "v1")) == cost
+  })
+}
+
+test "a link is as it was if it has the same target" {
+  while_skipping(scene: process => {
+    expect cost_of(process, () => make_link("config.c", "conf.ini")) == a_build
+    expect cost_of(process, () => configure(:symlink, "conf.ini")) == a_skip
+
+    // This file has the same bytes.
+    expect cost_of(process, () => configure(:symlink, "a.css")) == a_build
+  })
+}
+
+test "a file that's never closed counts after 2 s, or once a request has waited 400 ms" {
+  while_skipping(scene: _ => {
+    (has_request, noticed) = each((false, 2s), (true, 500ms))
+    _ = tasks.all(
+      () => write_in_place("main.c", "v2", pause: 10s),
+      () => if has_request { expect after(100ms, page) == " p1" },
+      () => {
+        expect after(noticed - 20ms, () => count_lines("builds.log")) == 1
+        expect after(200ms, () => count_lines("builds.log")) == 2
+      },
+    )
+    expect page() == "v2 p1"
+  })
+}
+
+test "a save that's still in doubt isn't lost when the server ends" {
+  while_skipping(scene: _ => {
+    write_file("main.c", "v2")
+    after(10ms, () => running_commands()[0].signal(:kill))
+    expect after(10s, () => count_lines("builds.log")) == 2 and page() == "v2 p1"
+  })
+}
+
+type Manner = touch | in_place | slowly | by_rename | after_moving_aside | after_removing
+
+fn write_in_manner(manner: Manner, path: Str, text: Str) {
+  match manner {
+    :touch => if read_file(path) == text { touch(path) } else { write_file(path, text) }
+    :in_place => write_in_place(path, text)
+    :slowly => write_in_place(path, text, pause: 300ms)
+    :by_rename => write_by_rename(path, text)
+    :after_moving_aside => {
+      on_disk(() => io.rename("./{path}", "./{path}~"))
+      after(20ms, () => write_in_place(path, text))
+    }
+    :after_removing => {
+      on_disk(() => io.remove("./{path}"))
+      after(20ms, () => write_in_place(path, text))
+    }
+  }
+}
+
+table Watched | path: Str   | cost: Cost {
+  style       | "a.css"     | a_reload
+  page        | "page.html" | a_restart
+  source      | "main.c"    | a_build
+}
+
+data Save { file: Watched, manner: Manner, is_change: Bool }
+type Together = List<Save> where 1 <= it.size <= 4
+type Rounds = List<Together> where it.size <= 3
+
+test "however files are saved together, they cost just what the greatest change needs" (
+  rounds: Rounds,
+) {
+  set_time_limit(120s)
+  while_skipping(scene: process => {
+    first = Watched.all.map(file => read_file(file.path) else "")
+    var texts = copy first
+    for saves in rounds {
+      before = copy texts
+      cost = cost_of(process, () => {
+        for save in saves {
+          // A second change puts the file back.
+          edit text = texts[Int(save.file)]
+          if save.is_change {
+            text = if text == "v2" { first[Int(save.file)] } else { "v2" }
+          }
+
+          write_in_manner(save.manner, save.file.path, text)
+        }
+
+        expect page() == "{texts[2]} {texts[1]}"
+      })
+
+      changed = Watched.all.last_where(file => texts[Int(file)] != before[Int(file)])
+      expect cost == (changed?.cost else a_skip)
+    }
+  })
+}
+
+type RequestTime = Int where 0 <= it <= 3000
+type RequestTimes = List<RequestTime> where it.size <= 6
+type Rewrites = List<(Watched, Manner)> where 1 <= it.size <= 4
+
+test "while files are saved as they were without a break, no request waits for half a second" (
+  rewrites: Rewrites,
+  request_times: RequestTimes,
+) {
+  set_time_limit(120s)
+  while_skipping(scene: process => {
+    cost = cost_of(process, () => {
+      end = Clock.monotonic() + 3s
+      _ = tasks.all(
+        () => while Clock.monotonic() < end {
+          for (file, manner) in rewrites {
+            after(10ms, () => write_in_manner(manner, file.path, read_file(file.path) else ""))
+          }
+        },
+        () => tasks.map(request_times, time => {
+          sent = after(Duration.from_ms(time), () => Clock.monotonic())
+          expect page() == "v1 p1" and Clock.monotonic() - sent < 500ms
+        }),
+      )
+    })
+
+    expect cost == a_skip
   })
 }

@@ -34,9 +34,15 @@ pub data Story {
   hold: Patience = :long,
   drain: Patience = :long,
   ignores_sigterm: Bool = false,
+  skips_unchanged: Bool = false,
   stop: Stop = :ctrl_c,
   // When the signal comes, after the last step. With none, it waits until all is quiet.
   stop_gap: Gap? = none,
+}
+
+pub fn Story.options(self) -> Text {
+  skipping = if @skips_unchanged { " --skip-unchanged" } else { "" }
+  "--hold {@hold.hold} --drain {@drain.drain}{skipping}"
 }
 
 pub fn Story.time_of(self, step: Int) -> Duration {
