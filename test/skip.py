@@ -1,0 +1,151 @@
+#!/usr/bin/env python3
+"""Tests --skip-unchanged in the built program, $PROGRAM, with real files and real ways of saving."""
+import os
+import re
+import signal
+import subprocess
+import time
+from concurrent.futures import ThreadPoolExecutor
+from pathlib import Path
+
+from harness import builds, fetch, project, run_tests, wait_until
+
+FILES = ["src/main.c", "conf.ini", "a b.css"]
+
+
+def skipping_project(*options, files={}, **settings):
+    options = ["--skip-unchanged", "--live", "--restart-on", "*.ini", "--reload-on", "*.css", *options]
+    return project(*options, files={name: "0" for name in FILES} | files, **settings)
+
+
+def own_lines():
+    return re.findall("^rebuild: (.*)", Path("output.log").read_text(), re.MULTILINE)
+
+
+def lines_after(action):
+    """Returns what the command says about a save, by the time that a request has been answered."""
+    count = len(own_lines())
+    subprocess.run(action, shell=True, check=True) if isinstance(action, str) else action()
+    assert fetch()[0] == 200
+    wait_until(lambda: own_lines()[count:])
+    return own_lines()[count:]
+
+
+def wait_until_ready():
+    assert fetch() == (200, "0")
+    wait_until(lambda: own_lines()[-1] == "ready")
+
+
+def timed_fetch():
+    began = time.monotonic()
+    assert fetch() == (200, "0")
+    return time.monotonic() - began
+
+
+def test_every_way_of_saving_a_file_as_it_was():
+    def move_aside_and_write(name):
+        os.rename(name, f"{name}~")
+        Path(name).write_text("0")
+
+    ways = [
+        "printf 0 > '{0}'",
+        "printf 0 1<> '{0}'",
+        "(sleep 0.2; printf 0) > '{0}'",
+        "(printf 0; sleep 0.2) > '{0}'",
+        "cp '{0}' copy~; mv copy~ '{0}'",
+        "sed -i s/x/y/ '{0}'",
+        "touch '{0}'",
+        "touch -c -m -d 2001-01-01 '{0}'",
+        "chmod u+r '{0}'",
+    ]
+    # That also covers the temporary files that sed makes in src.
+    with skipping_project("--build-on", "src"):
+        wait_until_ready()
+        for name in FILES:
+            for way in [way.format(name) for way in ways] + [lambda: move_aside_and_write(name)]:
+                assert lines_after(way) == [f"{name} is unchanged"], (way, own_lines())
+        assert builds() == 1
+
+
+def test_changes_that_are_easy_to_miss():
+    changes = [
+        "cp -p conf.ini old~; printf 1 > conf.ini; touch -r old~ conf.ini",
+        "chmod +x conf.ini",
+        "cat conf.ini > copy~; mv copy~ conf.ini",
+        lambda: os.truncate("conf.ini", 0),
+        "mv conf.ini other.ini",
+        "ln -s other.ini conf.ini",
+        "ln -sfn ./other.ini conf.ini",
+        "mkfifo pipe.ini",
+        "touch -c pipe.ini",
+    ]
+    with skipping_project():
+        wait_until_ready()
+        for change in changes:
+            lines = lines_after(change)
+            assert lines[0].endswith(".ini changed") and lines[1] == "starting the server", (change, lines)
+            wait_until_ready()
+        assert builds() == 1
+
+
+def test_a_save_from_before_the_server_was_ready_counts_even_if_it_is_read_later():
+    with skipping_project("--probe", "/slow") as process:
+        wait_until(Path("slow.began").exists)
+        process.send_signal(signal.SIGSTOP)
+        # These events hold up the save's, until the probe has had its answer.
+        for n in range(15_000):
+            Path(f"{n % 2}{'x' * 250}").touch()
+        Path("src/main.c").touch()
+        time.sleep(1.2)
+        process.send_signal(signal.SIGCONT)
+        assert fetch() == (200, "0") and builds() == 2
+
+
+def test_files_of_10_mb_delay_a_request_by_half_a_second_at_most():
+    files = {f"large.{kind}": os.urandom(5 << 20).hex() for kind in ["c", "ini", "css"]}
+    with skipping_project(files=files):
+        wait_until_ready()
+        for name, text in files.items():
+            Path(name).write_text(text)
+            assert timed_fetch() < 0.5
+            wait_until(lambda: own_lines()[-1] == f"{name} is unchanged")
+        lines = lines_after(lambda: Path("large.ini").write_text(files["large.ini"][:-1] + "x"))
+        assert lines[0] == "large.ini changed" and builds() == 1
+
+
+def test_a_formatter_that_rewrites_files_for_three_seconds_among_requests():
+    def longest_wait():
+        waits = []
+        while time.monotonic() < end:
+            waits.append(timed_fetch())
+        return max(waits)
+
+    with skipping_project(extra_files=200), ThreadPoolExecutor(4) as pool:
+        wait_until_ready()
+        count, end = len(own_lines()), time.monotonic() + 3
+        clients = [pool.submit(longest_wait) for _ in range(4)]
+        while time.monotonic() < end:
+            for path in Path("lib").glob("*/*.c"):
+                path.write_text(path.read_text())
+        assert max(client.result() for client in clients) < 0.5
+        wait_until(lambda: own_lines()[count:])
+        assert all(line.endswith(" is unchanged") for line in own_lines()[count:])
+
+
+def test_more_saves_than_the_watch_can_queue():
+    def touch_all_and_save(text):
+        process.send_signal(signal.SIGSTOP)
+        for path in Path("lib").glob("*/*.c"):
+            path.touch()
+        Path("conf.ini").write_text(text)
+        process.send_signal(signal.SIGCONT)
+
+    with skipping_project(extra_files=20_000) as process:
+        wait_until_ready()
+        [line] = lines_after(lambda: touch_all_and_save("0"))
+        assert line.endswith(" is unchanged")
+        assert lines_after(lambda: touch_all_and_save("1"))[0] == "conf.ini changed"
+        assert builds() == 1
+
+
+run_tests(globals())
