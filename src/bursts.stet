@@ -62,6 +62,8 @@ pub fn Burst.finish(edit self, now: MonotonicTime) -> Text? {
 // Returns whether the waiting requests may go on. They wait for a short burst to end, so that the
 // saves before and after a request each get their line.
 pub fn Burst.release_requests(edit self, now: MonotonicTime) -> Bool {
+  claim if result { @doubts.is_empty() }
+
   is_free = @doubts.is_empty() and (@last_event is none or has_come(@release_at(), now))
   if is_free { @request_seen = none }
   is_free

@@ -54,6 +54,9 @@ pub fn run(options: Options, patterns: Patterns) {
     Tree.finish_build,
   ]
 
+  // That function claims when saves may be skipped.
+  claim never uses Tree.wait_for_real_change except [Tree.wait_for_save]
+
   // A file's time is only set at the end of a build.
   claim never uses times.renew except [Tree.renew_times]
   claim never uses Tree.renew_times except [Tree.finish_build]

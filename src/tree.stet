@@ -8,7 +8,7 @@ import unix { Watch }
 import ./bursts { Burst }
 import ./contents { Contents }
 import ./gate { Gate, Ticket }
-import ./patterns { Patterns }
+import ./patterns { Need, Patterns }
 import ./times
 
 // A save is often several writes, so work begins when the files have been still for this long.
@@ -75,6 +75,10 @@ fn is_ignored(patterns: Patterns, name: [u8], is_folder: Bool) -> Bool {
 // Waits for a change that needs a build or a restart, and returns its path, or none if the task is
 // canceled. The gate has been told by then. Meanwhile, this checks each request that arrives.
 pub fn Tree.wait_for_save(edit self) -> Text? {
+  claim before Tree.wait_for_real_change {
+    old @skips_unchanged and Gate.current_stance returned :serving(_)
+  }
+
   if not @skips_unchanged { return @wait_for_change() }
   early = tasks.cancel_when(
     () => @wait_for_change(),
@@ -82,7 +86,7 @@ pub fn Tree.wait_for_save(edit self) -> Text? {
       _ = gate.stance_changed.wait_until(() => Gate.current_stance() is :serving(_))
     },
   )
-  if early is not none or tasks.is_canceled() { return early }
+  if early is not none or Gate.current_stance() is not :serving(_) { return early }
 
   // These saves may be from while the server was starting, so it may have read any of them.
   if @notice_queued().first() is some(path) { return copy path }
@@ -154,6 +158,8 @@ fn Tree.notice_next(edit self) -> List<Text>? {
 
 // Tells the gate that these files have changed, and returns those that need a build or a restart.
 fn Tree.notice(edit self, paths: [Text]) -> List<Text> {
+  claim were_noticed(paths, @patterns)
+
   for at, path in paths {
     invariant were_noticed(paths[..at], @patterns)
 
@@ -177,16 +183,39 @@ spec fn were_noticed(paths: [Text], patterns: Patterns) -> Bool {
 // While the server is ready, this waits as `wait_for_change` does, but skips each save that leaves
 // its file as it was. No request is checked until that's known of every file that has had an event.
 fn Tree.wait_for_real_change(edit self) -> Text? {
+  claim before Gate.record_check(ticket) {
+    last Gate.newest_unchecked returned some(ticket)
+      and after Gate.newest_unchecked returned some(ticket) { Tree.read_events called }
+  }
+
+  // No request goes on, and this doesn't return, until each save has been skipped or noticed.
+  claim before Gate.record_check(_) { were_all_judged(old @patterns) }
+  claim if succeeds { were_all_judged(@patterns) }
+
+  // That function claims that it only notices files which were found to differ.
+  claim never uses Gate.notice except [Tree.judge]
+
   var burst = Burst.new()
   loop {
+    invariant identical(@patterns, old @patterns)
+    invariant none_is_lost(burst.doubts, old @patterns)
+
     first_paths = @wait_during(burst)
     ticket = Gate.newest_unchecked()
     paths = first_paths + @read_queued_events()
+    prove after Tree.read_events returned some(read) {
+      every path in read {
+        paths.has(path) or burst.doubts.has(path) or was_judged(path, old @patterns)
+      }
+    }
+
     now = Clock.monotonic()
     if ticket is not none { burst.record_request(now) }
     @sift(edit burst, Set.of(paths).keys(), now)
+    prove none_is_lost(burst.doubts, old @patterns)
 
     changed = @judge(edit burst, burst.overdue(now))
+    prove none_is_lost(burst.doubts, old @patterns)
     if not changed.is_empty() or tasks.is_canceled() {
       // This server's time is over, so no file can be left in doubt.
       others = @judge(edit burst, burst.doubts.keys())
@@ -201,13 +230,51 @@ fn Tree.wait_for_real_change(edit self) -> Text? {
   }
 }
 
+spec fn none_is_lost(doubts: Map<Text, bursts.Doubt>, patterns: Patterns) -> Bool {
+  after Tree.read_events returned some(paths) {
+    every path in paths { doubts.has(path) or was_judged(path, patterns) }
+  }
+}
+
+spec fn were_all_judged(patterns: Patterns) -> Bool {
+  after Tree.read_events returned some(paths) {
+    every path in paths { was_judged(path, patterns) }
+  }
+}
+
+spec fn was_judged(path: Text, patterns: Patterns) -> Bool {
+  contents.is_as_it_was(path) returned true or was_noticed(patterns.need(path))
+}
+
+spec fn was_noticed(need: Need) -> Bool {
+  match need {
+    :nothing => true
+    :reload => Gate.notice(:reload) called
+    :restart => Gate.notice(:restart) called
+    :build => Gate.notice(:build) called
+  }
+}
+
 // Waits for events, a request or the burst's next deadline, and returns the files with events.
 fn Tree.wait_during(edit self, burst: Burst) -> List<Text> {
+  claim if succeeds { has_all_that_were_read(result) }
+  claim identical(@patterns, old @patterns)
+
   if Gate.newest_unchecked() is not none and not burst.has_request() { return [] }
   tasks.limit_waits(
     time_until(burst.next_deadline()),
     () => tasks.cancel_on_wake(gate.request_arrived, () => @read_events()),
   ) else []
+}
+
+spec fn has_all_that_were_read(found: [Text]) -> Bool {
+  every Tree.read_events returned read {
+    if read is some(paths) {
+      every path in paths { found.has(path) }
+    } else {
+      true
+    }
+  }
 }
 
 fn time_until(deadline: MonotonicTime?) -> Duration {
@@ -216,6 +283,14 @@ fn time_until(deadline: MonotonicTime?) -> Duration {
 
 // Puts these files in doubt after their events, unless they're already back to what they were.
 fn Tree.sift(edit self, edit burst: Burst, paths: [Text], now: MonotonicTime) {
+  claim if succeeds {
+    every path: Text {
+      not (paths.has(path) or (old burst).doubts.has(path))
+        or burst.doubts.has(path)
+        or contents.is_as_it_was(path) returned true
+    }
+  }
+
   for path in paths {
     touch = @touched.get(path) else panic("an event is kept until its file has been looked at")
     burst.record_event(path, touch.is_mid_write, now)
@@ -225,8 +300,21 @@ fn Tree.sift(edit self, edit burst: Burst, paths: [Text], now: MonotonicTime) {
 
 // Skips or notices each of these files, and returns those that need a build or a restart.
 fn Tree.judge(edit self, edit burst: Burst, paths: [Text]) -> List<Text> {
+  claim if succeeds {
+    every path in paths { was_judged(path, @patterns) }
+  }
+
+  claim every path, _ in (old burst).doubts { burst.doubts.has(path) or paths.has(path) }
+  claim before Tree.notice(_, changed) {
+    every path in changed { contents.is_as_it_was(path) returned false }
+  }
+
   var changed = List<Text>()
-  for path in paths {
+  for at, path in paths {
+    invariant every done in paths[..at] {
+      changed.has(done) or contents.is_as_it_was(done) returned true
+    }
+
     if @skip_if_unchanged(edit burst, path) { continue }
     burst.record_changed(path)
     changed.push(path)
@@ -236,6 +324,10 @@ fn Tree.judge(edit self, edit burst: Burst, paths: [Text]) -> List<Text> {
 }
 
 fn Tree.skip_if_unchanged(edit self, edit burst: Burst, path: Str) -> Bool {
+  claim if succeeds {
+    last contents.is_as_it_was(path) returned is_same and is_same == result
+  }
+
   before = @known.get(path) else :missing
   if not tasks.uncanceled(forever, () => contents.is_as_it_was(path, before)) { return false }
   burst.record_unchanged(path, exists: before is not :missing)
@@ -300,6 +392,9 @@ pub fn Tree.finish_build(edit self) -> List<Text> {
 
 // This doesn't wait for quiet, which a busy log would never give.
 fn Tree.read_queued_events(edit self) -> List<Text> {
+  claim Tree.read_events called
+  claim if succeeds { has_all_that_were_read(result) }
+
   var paths = List<Text>()
   with Watch = OnlyQueued {} {
     for _ in 0..max_queued_reads {
