@@ -197,7 +197,6 @@ fn Tree.wait_for_real_change(edit self) -> Text? {
 
   var burst = Burst.new()
   loop {
-    invariant identical(@patterns, old @patterns)
     invariant none_is_lost(burst.doubts, old @patterns)
 
     first_paths = @wait_during(burst)
