@@ -6,6 +6,9 @@
    save whose file is never closed, and rules 1 and 10 need that one to be noticed.
 2. **Is the half second that a request may wait for each file, or for all that are saved together?** A
    request waits until all of them have been read, for rule 1. So gigabytes at once take longer.
+3. **Should a page reload if one of its requests was active during a skipped save?** It doesn't. The
+   server could have read the file while it was half written, and the page would then stay wrong, despite
+   rule 10. But that can't be seen from here, and with a long poll open, every such save would reload.
 
 ## Rules that always hold
 1. Once my save is noticed, no new request reaches the old server. On Linux, a save that has
