@@ -1867,7 +1867,7 @@ type Manner = touch | in_place | slowly | by_rename | after_moving_aside | after
 
 fn write_in_manner(manner: Manner, path: Str, text: Str) {
   match manner {
-    :touch => if read_file(path) == text { touch(path) } else { write_file(path, text) }
+    :touch => if read_file(path) == text { touch(path) } else { write_in_place(path, text) }
     :in_place => write_in_place(path, text)
     :slowly => write_in_place(path, text, pause: 300ms)
     :by_rename => write_by_rename(path, text)
@@ -1918,6 +1918,14 @@ test "however files are saved together, they cost just what the greatest change 
       changed = Watched.all.last_where(file => texts[Int(file)] != before[Int(file)])
       expect cost == (changed?.cost else a_skip)
     }
+  })
+}
+
+test "a change that's followed at once by a slow save of the same file gets one build" {
+  while_skipping(scene: process => {
+    cost =
+      cost_of(process, () => for pause in [0s, 300ms] { write_in_place("main.c", "v2", pause) })
+    expect cost == a_build
   })
 }
 

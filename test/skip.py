@@ -67,6 +67,18 @@ def test_every_way_of_saving_a_file_as_it_was():
         assert builds() == 1
 
 
+def test_a_change_and_a_slow_save_that_are_read_together():
+    with skipping_project() as process:
+        wait_until_ready()
+        process.send_signal(signal.SIGSTOP)
+        Path("src/main.c").write_text("1")
+        with open("src/main.c", "w") as file:
+            process.send_signal(signal.SIGCONT)
+            time.sleep(0.3)
+            file.write("1")
+        assert fetch() == (200, "1") and builds() == 2
+
+
 def test_changes_that_are_easy_to_miss():
     changes = [
         "cp -p conf.ini old~; printf 1 > conf.ini; touch -r old~ conf.ini",
