@@ -421,6 +421,13 @@ test "a pattern that isn't a plain path in the working folder is refused before 
         `--live --reload-on *.css --reload-on {img,~/theme}`,
         `"{img,~/theme}" expands to "~/theme"`,
       ),
+      ("--restart-on app/[id]/../page.tsx", `"app/[id]/../page.tsx": it has .. as a part`),
+      ("--build make --build-on *.[ch] --build-on /app/[id]", `"/app/[id]": it begins with /`),
+      (
+        "--restart-on app/[[...slug]] --ignore app/[id]//cache",
+        `"app/[id]//cache": it has a doubled slash`,
+      ),
+      (`--live --reload-on {app/[id],~/[id]}`, `"{app/[id],~/[id]}" expands to "~/[id]"`),
     )
     process = start_command("--run ./app {options}")
     expect process.wait_for_exit(1s) == 2 and process.stdout() == ""
@@ -477,6 +484,30 @@ test "a pattern that ends in a slash covers what's in its folders, and no file o
     launch_watching(patterns)
     expect work_after_saving("scripts/build") == (0, for_file)
     for path in ["build/x", "src/build/x"] { expect work_after_saving(path) == (0, for_folder) }
+  })
+}
+
+// The fake project's program is called app, so here the folder is site.
+test "square brackets stand for a set of letters, and also match themselves" {
+  set_time_limit(120s)
+  in_project(() => {
+    (patterns, path, starts) = each(
+      ("site/[id]/page.tsx", "site/[id]/page.tsx", 1),
+      ("site/[id]", "site/[id]/page.tsx", 1),
+      ("site/[id]/*.tsx", "site/[id]/page.tsx", 1),
+      (`'site/\[id\]'`, "site/[id]/page.tsx", 1),
+      ("site/[[...slug]]", "site/[[...slug]]/page.tsx", 1),
+      (`pages/[user-id].{ts,tsx}`, "pages/[user-id].ts", 1),
+      ("site/[id]", "site/i/page.tsx", 1),
+      ("site/[id]", "site/id/page.tsx", 0),
+      ("*.[ch]", "a.c", 1),
+      ("*.[ch]", "a.h", 1),
+      ("*.[ch]", "a.o", 0),
+      ("site --ignore site/[id]", "site/[id]/page.tsx", 0),
+    )
+    write_file(path, "old")
+    launch_watching("--restart-on {patterns}")
+    expect work_after_saving(path) == (0, starts)
   })
 }
 
