@@ -88,6 +88,7 @@ test plain_paths {
   "src/*/web"     => ["src"]
   `src/{a/b,c}/d` => ["src"]
   `src/a\/b`      => ["src"]
+  "app/[id]/*.c"  => ["app", "app/[id]"]
 }
 
 type Option = build_on | restart_on | reload_on | ignore
@@ -279,4 +280,80 @@ test "several patterns together need what a plain model says" (
 ) {
   set_time_limit(120s)
   compare_with_model(build, restart, ignore, reload, depth: 3)
+}
+
+// Names have these in them, and to a pattern they're nothing special or else part of a set.
+table Scrap | text: Str {
+  letter    | "a"
+  capital   | "A"
+  accented  | "é"
+  dash      | "-"
+  dots      | "..."
+  bang      | "!"
+  colons    | ":digit:"
+  equals    | "="
+  opening   | "["
+  closing   | "]"
+  set       | "[id]"
+  slash     | "/"
+}
+
+test "a path with no wildcard, brace or backslash is refused, or covers the file that it names" (
+  scraps: List<Scrap>,
+) {
+  path = scraps.map(scrap => copy scrap.text).join("").trim_suffix("/")
+  option = each(Option.all)
+  expect is_obeyed(option, path, path) != false
+  expect is_obeyed(option, "./{path}/", "{path}/file") != false
+}
+
+// Each set has a letter that it stands for, and one that it doesn't.
+table Group | text: Str     | member: Str | other: Str {
+  letters   | "[id]"        | "i"         | "x"
+  range     | "[a-c]"       | "b"         | "-"
+  negated   | "[!x]"        | "y"         | "x"
+  class     | "[[:digit:]]" | "7"         | "d"
+  symbol    | "[[.a.]]"     | "a"         | "."
+  opening   | "[[a]"        | "["         | "x"
+  closing   | "[]a]"        | "]"         | "x"
+  wildcards | "[*?]"        | "?"         | "x"
+  choices   | `[{a,b}]`     | ","         | "x"
+}
+
+type Reading = as_written | member | other
+type Readings = List<(Group, Reading, Bool)> where 1 <= it.size <= 40
+
+test "each set matches its letters or itself, whatever the others do, and nothing else" (
+  readings: Readings,
+) {
+  var pattern = "", path = ""
+  for (set, reading, is_new_name) in readings {
+    start = if is_new_name { "/_" } else { "_" }
+    pattern += start + set.text
+    path += start + match reading {
+      :as_written => set.text
+      :member => set.member
+      :other => set.other
+    }
+  }
+
+  expected = readings.all(((_, reading, _)) => reading is not :other)
+  expect is_obeyed(each(Option.all), "a{pattern}", "a{path}") == expected
+}
+
+fn covers_file(pattern: Text, file: Text) -> Bool? { is_obeyed(:restart_on, pattern, file) }
+
+test covers_file {
+  "[id]", "src/[id]/a"                       => true
+  "./[id]", "src/[id]/a"                     => false
+  "[id]/a", "src/[id]/a"                     => false
+  `{[id],lib/a}`, "src/[id]"                 => true
+  "[id]/", "[id]"                            => false
+  "**/[id]/**/*.[ch]", "a/b/[id]/c/d.h"      => true
+  "[id].[jt]s", "[id].ts"                    => true
+  "[*]", "[id]"                              => false
+  `\[id]`, "i"                               => false
+  "?", "[id]"                                => false
+  "[a]".repeat(300), "[a]".repeat(300)       => true
+  "[a]".repeat(300), "[a]".repeat(299) + "b" => false
 }
