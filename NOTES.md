@@ -48,11 +48,14 @@
   the folders below src, so it doesn't cover a file that's directly in src.
 - A backslash doesn't hide a dot or a slash from those rules, and is refused in a leading `.` or `./`.
   `\~/src` and `~ann/src` name folders that are called `~` and `~ann`.
+- Each set in a pattern matches a letter or its own text, whatever the others do. So `[id].[jt]s` covers
+  [id].ts. What's inside is no wildcard, so `[*]` doesn't cover [id].
 - .git and .hg are always ignored. So are files, but not folders, with the names that editors use:
   `*~`, `.#*`, `#*#`, `.*.sw?` and `4913`. .gitignore isn't read.
 - Links aren't followed, so a change behind one isn't noticed. One to a file whose path is too long for
   the system, at about 4,096 bytes on Linux, may not be either.
-- A pattern's link gets its warning even if it leads nowhere, or is ignored.
+- A pattern's link gets its warning even if it leads nowhere, or is ignored. Brackets are taken as
+  written for that.
 - Between builds, any event on a file counts, even `touch`, unless `--skip-unchanged` skips it. During a
   build only new contents count, and not if they're undone within 100 ms, or before the file is closed.
 - A new time isn't a save, and costs no build or restart. New contents at that moment count as saved

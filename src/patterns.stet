@@ -1,5 +1,6 @@
 // Decides from a file's path what a change to it needs.
 import glob
+import ./brackets { Choice }
 
 pub type Need = nothing | reload | restart | build
 
@@ -26,7 +27,18 @@ pub fn BadPattern.explain(self) -> Text {
 }
 
 // One that ends in a slash only matches folders.
-pub data Pattern { names: glob.Pattern, only_folders: Bool }
+pub data Pattern { names: glob.Pattern, with_sets: List<Choice>, only_folders: Bool }
+
+fn Pattern.matches(self, path: Str) -> Bool {
+  claim result == is_match(self, path)
+
+  @names.matches(path) or brackets.match_as_written(@with_sets, path)
+}
+
+spec fn is_match(pattern: Pattern, path: [u8]) -> Bool {
+  opaque
+  pattern.names.matches_path(path) or brackets.match_as_written(pattern.with_sets, path)
+}
 
 pub type Patterns {
   pub readonly build: List<Pattern>,
@@ -61,7 +73,7 @@ fn read_all(patterns: [Text]) -> List<Pattern> { patterns.map(pattern => read_on
 fn read_one(pattern: Str) -> Pattern {
   if find_fault(pattern) is some(fault) { fail BadPattern { pattern, reason: :path(fault) } }
   options = glob.Options {}
-  as_written = glob.Pattern.read(pattern.trim_suffix("/"), options) catch error {
+  names = glob.Pattern.read(pattern.trim_suffix("/"), options) catch error {
     fail BadPattern { pattern, reason: :syntax(error) }
   }
 
@@ -77,10 +89,11 @@ fn read_one(pattern: Str) -> Pattern {
   // To glob, . is only a name, which no file has.
   if paths.any(path => path == "." or path == "./") {
     everything = glob.Pattern.read("**", options) catch _ { panic("** is a valid pattern") }
-    return Pattern { names: everything, only_folders: false }
+    return Pattern { names: everything, with_sets: [], only_folders: false }
   }
 
-  Pattern { names: as_written, only_folders: pattern.ends_with("/") }
+  with_sets = paths.filter_map(path => Choice.read(path.trim_suffix("/")))
+  Pattern { names, with_sets, only_folders: pattern.ends_with("/") }
 }
 
 fn find_fault(path: Str) -> Fault? {
@@ -97,7 +110,7 @@ fn find_fault(path: Str) -> Fault? {
   none
 }
 
-const special = ascii_set(`*?[{}\`)
+const special = ascii_set(`*?{}\`)
 
 // Returns each path on the way to a pattern's first part that isn't a plain name, from the top
 // down. The pattern has to be one that's accepted.
@@ -145,26 +158,21 @@ pub fn Patterns.ignores(self, path: Str, is_folder: Bool) -> Bool {
 fn covers(patterns: [Pattern], path: Str, is_folder: Bool) -> Bool {
   claim result == is_covered(path, is_folder, patterns)
 
-  is_or_is_below(path, place => {
-    is_file = place.size == path.size and not is_folder
-    patterns.any(pattern => not (is_file and pattern.only_folders) and pattern.names.matches(place))
-  })
-}
-
-// Returns whether `test` holds for the path, or for a folder above it.
-pub fn is_or_is_below(path: Str, test: fn(Str) -> Bool) -> Bool {
   var place: Str = path
-  while not test(place) {
+  loop {
     invariant ends_a_name(path, place.size) and place == path[..place.size]
-    invariant every end in place.size + 1..=path.size {
-      not (ends_a_name(path, end) and test(path[..end]))
+    invariant every size in place.size + 1..=path.size {
+      not is_covered_at(size, path, is_folder, patterns)
     }
 
+    is_file = place.size == path.size and not is_folder
+    is_found =
+      patterns.any(pattern => not (is_file and pattern.only_folders) and pattern.matches(place))
+    prove is_found == is_covered_at(place.size, path, is_folder, patterns)
+    if is_found { return true }
     (folder, some(_)) = place.cut_last('/') else return false
     place = folder
   }
-
-  true
 }
 
 // Whether the path's first `size` bytes are the whole of it, or a folder above it.
@@ -173,11 +181,13 @@ spec fn ends_a_name(path: [u8], size: Int) -> Bool {
 }
 
 spec fn is_covered(path: [u8], is_folder: Bool, patterns: [Pattern]) -> Bool {
-  any size in 0..=path.size {
-    ends_a_name(path, size) and any pattern in patterns {
-      pattern.names.matches_path(path[..size])
-        and if pattern.only_folders { size < path.size or is_folder } else { true }
-    }
+  any size in 0..=path.size { is_covered_at(size, path, is_folder, patterns) }
+}
+
+spec fn is_covered_at(size: Int, path: [u8], is_folder: Bool, patterns: [Pattern]) -> Bool {
+  ends_a_name(path, size) and any pattern in patterns {
+    is_match(pattern, path[..size])
+      and if pattern.only_folders { size < path.size or is_folder } else { true }
   }
 }
 

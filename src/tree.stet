@@ -456,8 +456,7 @@ fn Tree.read_events(edit self) -> List<Text>? {
 
   // One event stands for all the files that were in a folder.
   if not gone_folders.is_empty() {
-    paths += @known.keys()
-      .filter(path => patterns.is_or_is_below(path, place => gone_folders.has(place)))
+    paths += @known.keys().filter(path => is_in_any(gone_folders, path))
   }
 
   at = Clock.monotonic()
@@ -473,6 +472,16 @@ fn Tree.read_events(edit self) -> List<Text>? {
   }
 
   paths
+}
+
+fn is_in_any(folders: Set<Text>, path: Str) -> Bool {
+  var place: Str = path
+  while not folders.has(place) {
+    (folder, some(_)) = place.cut_last('/') else return false
+    place = folder
+  }
+
+  true
 }
 
 fn Tree.matters(self, path: Str) -> Bool { @patterns.need(path) is not :nothing }
