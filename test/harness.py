@@ -72,7 +72,7 @@ RUN = f"sleep 600 & echo $! >> pids; '{sys.executable}' server.py"
 
 
 @contextlib.contextmanager
-def project(*options, files={}, extra_files=0, build=BUILD, run=RUN, terminal=None):
+def project(*options, files={}, extra_files=0, build=BUILD, run=RUN, terminal=None, setup=":"):
     folder = tempfile.mkdtemp(dir=".")
     with contextlib.chdir(folder), open("output.log", "w") as log:
         os.mkdir("src")
@@ -81,7 +81,8 @@ def project(*options, files={}, extra_files=0, build=BUILD, run=RUN, terminal=No
         for name, text in files.items():
             Path(name).parent.mkdir(parents=True, exist_ok=True)
             Path(name).write_text(text)
-        command = [os.environ["PROGRAM"], "--port", str(PORT), "--server-port", str(PORT + 1)]
+        command = ["bash", "-c", f'{setup}; exec "$@"', "bash"]
+        command += [os.environ["PROGRAM"], "--port", str(PORT), "--server-port", str(PORT + 1)]
         command += ["--build", build, "--run", run, "--build-on", "*.c", "--ignore", "stamp.c"]
         process = subprocess.Popen([*command, *options], stdout=terminal or log, stderr=subprocess.STDOUT)
         try:

@@ -1,0 +1,38 @@
+#!/usr/bin/env python3
+"""Tests the built program, $PROGRAM, with more requests than it has file descriptors for."""
+import os
+import socket
+from collections import Counter
+from pathlib import Path
+
+from harness import PORT, fetch, project, run_tests, save, wait_until
+
+
+def send_during_a_build(count, seconds):
+    """The server takes that long for each request, and can answer them all at once."""
+    assert fetch() == (200, "0")
+    Path("paused").touch()
+    save("1")
+    wait_until(lambda: Path("app").read_text() == "1")
+    clients = [socket.create_connection(("127.0.0.1", PORT), 60) for _ in range(count)]
+    for client in clients:
+        client.sendall(f"GET /halves/length/{seconds} HTTP/1.1\r\n\r\n".encode())
+    os.remove("paused")
+    return clients
+
+
+def expect_the_servers_answers(clients):
+    answers = Counter()
+    for client in clients:
+        with client, client.makefile("rb") as stream:
+            received = stream.read()
+        answers[received[:12], received[-7:]] += 1
+    assert list(answers) == [(b"HTTP/1.1 200", b"one two")], answers
+
+
+def test_600_requests_with_1024_descriptors():
+    with project(setup="ulimit -n 1024"):
+        expect_the_servers_answers(send_during_a_build(600, seconds=2))
+
+
+run_tests(globals())
