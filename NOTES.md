@@ -38,6 +38,7 @@
 12. A page that's only waiting never starts, stops or holds up anything.
 13. With `--skip-unchanged`, when nothing else is going on, saving a file as it was costs no build,
     restart or reload.
+14. A request never gets 502 because the proxy took more connections than it could serve.
 
 ## Other rules
 - `--ignore` wins over `--build-on`, which wins over `--restart-on`, which wins over `--reload-on`. A
@@ -84,9 +85,9 @@
 - Each request is parked for a moment, while any saves before it are noticed. That counts toward
   `--hold`.
 - Parked requests are released 2 ms apart.
-- The proxy takes as many connections as its limits allow, such as 512 with 1,024 file descriptors.
+- The proxy takes as many connections as its limits allow, such as 496 with 1,024 file descriptors.
   Any more wait to be accepted, and aren't parked yet. At shutdown, a request that hasn't been read
-  gets no response.
+  gets no response. One that still finds no descriptor for the server waits for one, as an active request.
 - WebSockets and event streams don't delay a restart, and end with the old server. A WebSocket also
   ends as soon as either side closes its half.
 - A run without `--live` turns away the pages that an earlier run left open, for rule 12. Their

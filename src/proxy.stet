@@ -1,8 +1,10 @@
 // The HTTP proxy. Each connection carries one request, which waits at the gate, and then gets
 // either the server's response or a page.
 import net
+import runtime
 import serving
 import tasks
+import unix { Process }
 import ./body { Body }
 import ./gate { Gate, Ticket, Verdict }
 import ./heads { Request, Response }
@@ -26,6 +28,16 @@ const time_to_catch_up = 2s
 // Parked requests are released this far apart. A development server has a short queue for new
 // connections, and any that overflow it are stuck for seconds.
 const release_interval = 2ms
+
+// The command keeps about 14 file descriptors open, and needs a few more to look at files and to
+// start commands.
+const own_descriptors = 32
+
+// As for `tasks.as_many_as_fit`, each connection is allowed 64 KiB out of half of the memory.
+const memory_per_connection = 128 << 10
+
+// How long a request waits to try again, if there's no descriptor to reach the server with.
+const retry_interval = 20ms
 
 // However a request's task ends, the supervisor doesn't go on waiting for it.
 unique type Visit { ticket: Ticket } cleanup Gate.leave(ticket)
@@ -57,8 +69,19 @@ pub fn serve(listener: net.Conn, options: Options) {
   // task, since in main's it would also take the user's variables away from the commands.
   _serving = serving.begin()
   with Warn = Warnings {} {
-    tasks.workers(() => listener.next_client(), client => serve_client(client, options))
+    tasks.workers(
+      max_tasks: max_connections(),
+      () => listener.next_client(),
+      client => serve_client(client, options),
+    )
   }
+}
+
+// Each connection takes a descriptor, and another for the server. Any more wait to be accepted.
+fn max_connections() -> Int {
+  :ok(descriptors, _) = Process.resource_limit(:files) else return tasks.as_many_as_fit
+  memory = runtime.read(:memory_limit) else unix.unlimited
+  max(min((descriptors - own_descriptors) / 2, memory / memory_per_connection), 1)
 }
 
 fn serve_client(client: net.Conn, options: Options) {
@@ -173,7 +196,7 @@ fn forward(
   // While it's being forwarded, only a stream stops counting as active.
   claim before Gate.leave(left) { left == ticket and last Response.is_stream returned true }
 
-  server = until_server_is_gone(() => net.connect("localhost", port)) catch _ {
+  server = until_server_is_gone(() => connect(port)) catch _ {
     return send_page(client, request, pages.no_response(), stamp)
   }
 
@@ -200,6 +223,17 @@ fn forward(
       () => output.copy_body(:until_close, client) catch _ {},
       (edit from_client) => from_client.copy_body(:until_close, server) catch _ {},
     )
+  }
+}
+
+// Descriptors can still run out, as when the command has inherited many. That isn't the server's
+// fault, and the requests that end will free some.
+fn connect(port: net.Port) -> net.Conn {
+  loop {
+    return net.connect("localhost", port) catch e {
+      if e.cause is not :busy or tasks.sleep(retry_interval) is not :woke { fail e }
+      continue
+    }
   }
 }
 
