@@ -100,6 +100,27 @@ def test_changes_that_are_easy_to_miss():
         assert builds() == 1
 
 
+def test_a_change_is_served_whichever_name_of_a_file_it_comes_by():
+    with skipping_project(setup="mkdir lib; ln src/main.c lib/b.c; ln conf.ini lib/b.ini"):
+        wait_until_ready()
+        for name, text in [("src/main.c", "two"), ("lib/b.c", "0")]:
+            Path(name).write_text(text)
+            assert fetch() == (200, text)
+        for name, text in [("conf.ini", "two"), ("lib/b.ini", "0")]:
+            assert lines_after(f"printf {text} > {name}")[:2] == [f"{name} changed", "starting the server"]
+        assert lines_after("touch 'a b.css'") == ["a b.css is unchanged"]
+
+
+def test_a_change_is_served_if_the_other_name_is_outside_the_project():
+    with skipping_project(setup="ln -f src/main.c ../out"):
+        wait_until_ready()
+        Path("../out").write_text("two")
+        Path("other.c").touch()
+        assert fetch() == (200, "two")
+        Path("src/main.c").write_text("0")
+        assert fetch() == (200, "0")
+
+
 def test_a_save_from_before_the_server_was_ready_counts_even_if_it_is_read_later():
     with skipping_project("--probe", "/slow") as process:
         wait_until(Path("slow.began").exists)
