@@ -129,6 +129,8 @@
   error to show, it counts as it does without the option.
 - A file is as it was if it has the same bytes and mode, and a link if it has the same target. Times,
   owners and ACLs don't matter. A pipe, a device or a file that can't be read always counts as changed.
+- Before each build or restart, every file's time is looked at, which takes about 60 ms for 20,000. One
+  that has got a new time with no event, or another name, has its next save count.
 - Files are saved together until all that patterns cover have been still for 50 ms, with none half
   written. Only those that differ by then decide what's needed. So a file that's moved aside and
   written again at once is as it was, and a temporary file that has come and gone needs nothing.

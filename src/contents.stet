@@ -1,15 +1,20 @@
 // Sums up what a file holds, to tell a real change from a rewrite of the same bytes.
 import file_details
 import io
-import system
+import system { FileTime }
+import unix
 import xxh
 
 pub type Contents =
   | missing
-  | bytes(hash: u64, size: Int, mode: Int)
+  | bytes(Sum)
   | link(target: List<u8>)
   // A pipe or a device, or a file that wasn't read. It's compared by its size and time.
   | unread(io.Stat)
+
+// A write under another name gives no event for this one. So a file that `is_shared` may have held
+// something else since, and a build or a server may have read that.
+pub data Sum { hash: u64, size: Int, mode: Int, modified: FileTime, is_shared: Bool }
 
 pub fn read(path: Str) -> Contents {
   file = locate(path)
@@ -32,18 +37,41 @@ pub fn glance_at(path: Str) -> Contents {
 }
 
 // Returns whether the file has the bytes and permissions that it had, or a link the same target.
+// That's never known of one that is or was shared.
 pub fn is_as_it_was(path: Str, before: Contents) -> Bool {
   match before {
     :missing => glance_at(path) is :missing
-    :bytes(_, size, _) => find(locate(path))?.size == size and read(path) == before
+    :bytes(sum) => not sum.is_shared
+      and find(locate(path))?.size == sum.size
+      and read(path) is :bytes(now)
+      and Sum { ..now, modified: sum.modified } == sum
     :link(_) => read(path) == before
     :unread(_) => false
   }
 }
 
 pub fn Contents.equals_but_for_mode(self, other: Contents) -> Bool {
-  if (self, other) is (:bytes(hash, _, _), :bytes(other_hash, _, _)) { return hash == other_hash }
+  if (self, other) is (:bytes(sum), :bytes(other_sum)) { return sum.hash == other_sum.hash }
   self == other
+}
+
+pub fn Contents.is_shared(self) -> Bool { self is :bytes(sum) and sum.is_shared }
+
+pub fn Contents.mark_as_shared(edit self) {
+  if edit self is :bytes(sum) { sum.is_shared = true }
+}
+
+// Takes on the file's time, after a save that left it as it was.
+pub fn Contents.follow_time(edit self, path: Str) {
+  if edit self is :bytes(sum) and find(locate(path)) is some(stat) { sum.modified = stat.modified }
+}
+
+// Returns whether a file that was read has since got a new time, or its first other name.
+pub fn has_moved_on(path: Str, before: Contents) -> Bool {
+  :bytes(sum) = before else return false
+  now = (file_details.metadata(locate(path), follow: false) catch _ { return true })
+    else return false
+  now.modified != sum.modified or (now.links > 1 and not sum.is_shared)
 }
 
 pub fn is_empty_file(path: Str) -> Bool {
@@ -69,5 +97,6 @@ fn sum_up(file: io.File) -> Contents {
   metadata = file_details.metadata_of(file)
   var hash = xxh.Xxh64.new()
   file.read_with(chunk => hash.add(chunk))
-  :bytes(hash.digest(), metadata.size, metadata.mode)
+  unix.Metadata { size, mode, modified, links, .. } = metadata
+  :bytes(Sum { hash: hash.digest(), size, mode, modified, is_shared: links > 1 })
 }

@@ -43,3 +43,14 @@ test "a file that wasn't read is never known to be as it was" {
   put(:file("one", 0o644))
   expect not is_as_it_was("a.c", glance_at("a.c"))
 }
+
+test "a file that has or had another name is never known to be as it was" {
+  put(:file("one", 0o644))
+  alone = read("a.c")
+  file_details.make_hard_link("a.c", "other")
+  shared_file = read("a.c")
+  expect has_moved_on("a.c", alone) and not has_moved_on("a.c", shared_file)
+  expect not is_as_it_was("a.c", alone) and not is_as_it_was("a.c", shared_file)
+  io.remove("other")
+  expect not is_as_it_was("a.c", shared_file) and is_as_it_was("a.c", read("a.c"))
+}

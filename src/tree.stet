@@ -167,10 +167,9 @@ fn Tree.notice(edit self, paths: [Text]) -> List<Text> {
   }
 
   // Nothing else will look at these, and `known` has to have them in case their folder is moved.
-  for path in paths {
-    if @patterns.need(path) is :reload { _ = @look_at(path) }
-  }
-
+  reloaded = paths.filter(path => @patterns.need(path) is :reload)
+  for path in reloaded { _ = @look_at(path) }
+  if reloaded.any(path => @known.get(path)?.is_shared() == true) { @find_unseen_writes() }
   paths.filter(path => @patterns.need(path) is not :reload)
 }
 
@@ -330,6 +329,7 @@ fn Tree.skip_if_unchanged(edit self, edit burst: Burst, path: Str) -> Bool {
   before = @known.get(path) else :missing
   if not tasks.uncanceled(forever, () => contents.is_as_it_was(path, before)) { return false }
   burst.record_unchanged(path, exists: before is not :missing)
+  if edit @known.get(path) is some(same) { tasks.uncanceled(forever, () => same.follow_time(path)) }
   @touched.swap_remove(path)
   true
 }
@@ -344,6 +344,22 @@ pub fn Tree.settle(edit self) {
   for path in @touched.keys() {
     _ = @look_at(path)
     if @known.has(path) and @patterns.need(path) is :build { @saved_for_build.add(path) }
+  }
+
+  @find_unseen_writes()
+}
+
+// Catches up with the files that have been written under another name, before a build or a server
+// reads them. That name may be gone by their next save, which mustn't be taken for no change.
+fn Tree.find_unseen_writes(edit self) {
+  if not (@skips_unchanged or @known.any((_, held) => held.is_shared())) { return }
+  paths = tasks.uncanceled(forever, () => @known.filter_map((path, held) => {
+    if not @touched.has(path) and contents.has_moved_on(path, held) { copy path } else { none }
+  }))
+
+  for path in paths {
+    _ = @look_at(path)
+    if edit @known.get(path) is some(held) { held.mark_as_shared() }
   }
 }
 
@@ -385,7 +401,13 @@ pub fn Tree.finish_build(edit self) -> List<Text> {
   renewed = @renew_times()
   if not renewed.is_empty() { @absorb_events(renewed) }
   changed = replace(edit @changed_in_build, Set()).keys()
-  if changed.is_empty() { @saved_for_build = Set() } else { Gate.notice(:build) }
+  if changed.is_empty() {
+    @saved_for_build = Set()
+  } else {
+    Gate.notice(:build)
+    @find_unseen_writes()
+  }
+
   changed
 }
 
