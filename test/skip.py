@@ -1,5 +1,6 @@
 #!/usr/bin/env python3
 """Tests --skip-unchanged in the built program, $PROGRAM, with real files and real ways of saving."""
+import contextlib
 import os
 import re
 import signal
@@ -8,7 +9,7 @@ import time
 from concurrent.futures import ThreadPoolExecutor
 from pathlib import Path
 
-from harness import builds, fetch, project, run_tests, wait_until
+from harness import SERVER, builds, fetch, project, run_tests, wait_until
 
 FILES = ["src/main.c", "conf.ini", "a b.css"]
 
@@ -119,6 +120,62 @@ def test_a_change_is_served_if_the_other_name_is_outside_the_project():
         assert fetch() == (200, "two")
         Path("src/main.c").write_text("0")
         assert fetch() == (200, "0")
+
+
+# A request for /keep takes 0.5 s, and then reads conf.ini and keeps it. /events is a stream.
+KEEPING_SERVER = SERVER.replace('''        if self.path == "/slow":''', '''        global version
+        if self.path == "/events":
+            self.wfile.write(b"HTTP/1.1 200 OK\\r\\nContent-Type: text/event-stream\\r\\n\\r\\n")
+            time.sleep(600)
+        if self.path == "/keep":
+            open("keep.began", "w").close()
+            time.sleep(0.5)
+            version = open("conf.ini").read().encode()
+            open("keep.ended", "w").close()
+        if self.path == "/slow":''')
+
+
+@contextlib.contextmanager
+def active_request():
+    for name in ["keep.began", "keep.ended"]:
+        Path(name).unlink(missing_ok=True)
+    with ThreadPoolExecutor(1) as pool:
+        request = pool.submit(fetch, "/keep")
+        wait_until(Path("keep.began").exists)
+        yield
+        assert request.result()[0] == 200
+
+
+def empty_until_it_has_been_read(name):
+    with open(name, "w") as file:
+        wait_until(Path("keep.ended").exists)
+        file.write("0")
+
+
+def test_a_file_that_an_active_request_read_half_written_is_not_kept():
+    with skipping_project(files={"server.py": KEEPING_SERVER}):
+        wait_until_ready()
+        count = len(own_lines())
+        with active_request():
+            empty_until_it_has_been_read("conf.ini")
+        wait_until_ready()
+        assert own_lines()[count:] == ["conf.ini changed", "starting the server", "ready"]
+
+
+def test_a_touch_mends_a_build_that_read_a_file_half_written():
+    build = "echo >> builds.log; touch pids; until test -e go; do sleep 0.02; done; cat src/main.c > app"
+    with skipping_project(build=f"{build}; until test -e done; do sleep 0.02; done"):
+        wait_until(Path("builds.log").exists)
+        with open("src/main.c", "w") as file:
+            Path("go").touch()
+            wait_until(Path("app").exists)
+            time.sleep(0.3)
+            file.write("0")
+        Path("done").touch()
+        assert fetch() == (200, "")
+        assert lines_after("touch src/main.c")[0] == "src/main.c changed"
+        wait_until_ready()
+        assert lines_after("touch src/main.c") == ["src/main.c is unchanged"] and builds() == 2
 
 
 def test_a_save_from_before_the_server_was_ready_counts_even_if_it_is_read_later():
