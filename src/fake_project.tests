@@ -124,6 +124,11 @@ fn respond(client: net.Conn, content: Str) {
         _ = tasks.sleep(slow_request_time)
         client.add(ok(content, headers))
       }
+      "/slow-body" => {
+        client.add(ok("whole").trim_suffix("le"))
+        _ = tasks.sleep(slow_request_time)
+        client.add("le")
+      }
       "/events" =>
         client.add("HTTP/1.1 200 OK\r\nContent-Type: text/event-stream\r\n\r\ndata: 1\n\n")
       "/socket" => {

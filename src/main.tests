@@ -1960,6 +1960,106 @@ test "a change that's followed at once by a slow save of the same file gets one 
   })
 }
 
+fn Manner.leaves_gap(self) -> Bool { self is not :touch | :by_rename }
+
+fn save_as_it_was(file: Watched, manner: Manner) {
+  write_in_manner(manner, file.path, read_file(file.path) else "")
+}
+
+table Company | request: Str                      | is_work: Bool {
+  slow        | "GET /slow HTTP/1.1\r\n\r\n"      | true
+  slow_body   | "GET /slow-body HTTP/1.1\r\n\r\n" | true
+  events      | "GET /events HTTP/1.1\r\n\r\n"    | false
+  socket      | "GET /socket HTTP/1.1\r\nConnection: Upgrade\r\nUpgrade: websocket\r\n\r\n" | false
+}
+
+// The milliseconds from the end of a slow request to a save, which may take 300 ms.
+type Offset = Int where -500 <= it <= 200
+
+test "a save as it was counts exactly if it leaves a gap while the server works on a request" (
+  file: Watched,
+  manner: Manner,
+  company: Company,
+  offset: Offset,
+) {
+  set_time_limit(120s)
+  while_skipping(scene: process => {
+    cost = cost_of(process, () => {
+      _ = tasks.all(
+        () => write_bytes("company", company.request, 10s),
+        () => {
+          // The simulated machine takes a little time for each call, so this keeps clear of a tie.
+          margin = if offset < 0 { -20 } else { 20 }
+          wait(fake_project.slow_request_time + Duration.from_ms(offset + margin))
+          save_as_it_was(file, manner)
+        },
+      )
+    })
+
+    is_exposed = company.is_work and manner.leaves_gap() and offset < 0
+    expect cost == if is_exposed { file.cost } else { a_skip }
+  })
+}
+
+test "a save that follows a response at once is skipped, however that response ends" {
+  set_time_limit(120s)
+  while_skipping(scene: process => {
+    (framing, accept) = (each(Framing.all), each("text/html", "*/*"))
+    write_file("canned", "HTTP/1.1 200 OK\r\n{html_headers}{framed(framing, ["whole"])}")
+    cost = cost_of(process, () => {
+      request = "GET /canned HTTP/1.1\r\nAccept: {accept}\r\n\r\n"
+      _ = write_bytes_until("tab", request, 1m, sofar => match framing {
+        :length => sofar.bytes().ends_with(if accept == "*/*" { "whole" } else { "</script>" })
+        :chunks => sofar.bytes().ends_with("Sum: 1\r\n\r\n")
+        :close => sofar.is_closed()
+      })
+
+      write_in_place("conf.ini", "v1")
+    })
+
+    expect cost == a_skip
+  })
+}
+
+test "a file that's replaced and put back while the server works on a request counts" {
+  while_skipping(scene: process => {
+    cost = cost_of(process, () => {
+      _ = tasks.all(
+        () => get("/slow"),
+        () => after(1s, () => for text in ["", "v1"] { write_by_rename("conf.ini", text) }),
+      )
+    })
+
+    expect cost == a_restart
+  })
+}
+
+type BuildTime = Int where 200 <= it <= 1600
+
+test "if a source was written during the build that's served, its next save counts, and no other" (
+  during: Manner,
+  time: BuildTime,
+  next: Manner,
+  restarts_first: Bool,
+) {
+  set_time_limit(120s)
+  while_skipping(scene: process => {
+    expect a_build == cost_of(process, () => {
+      write_in_place("other.c", "new")
+      after(Duration.from_ms(time), () => save_as_it_was(:source, during))
+    })
+
+    if restarts_first {
+      expect cost_of(process, () => write_in_place("conf.ini", "v2")) == a_restart
+    }
+
+    expect cost_of(process, () => touch("other.c")) == a_skip
+    expect cost_of(process, () => save_as_it_was(:source, next))
+      == if during is :touch { a_skip } else { a_build }
+    expect cost_of(process, () => save_as_it_was(:source, next)) == a_skip
+  })
+}
+
 type RequestTime = Int where 0 <= it <= 3000
 type RequestTimes = List<RequestTime> where it.size <= 6
 type Rewrites = List<(Watched, Manner)> where 1 <= it.size <= 4
