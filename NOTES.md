@@ -6,9 +6,9 @@
    save whose file is never closed, and rules 1 and 10 need that one to be noticed.
 2. **Is the half second that a request may wait for each file, or for all that are saved together?** A
    request waits until all of them have been read, for rule 1. So gigabytes at once take longer.
-3. **Should a page reload if one of its requests was active during a skipped save?** It doesn't. The
-   server could have read the file while it was half written, and the page would then stay wrong, despite
-   rule 10. But that can't be seen from here, and with a long poll open, every such save would reload.
+3. **Should a source's next save still count after another build?** It doesn't, since that build is
+   then the one that's being served. But make may have kept what it made from the half-written file, and
+   then only a real change to that file mends it.
 
 ## Rules that always hold
 1. Once my save is noticed, no new request reaches the old server. On Linux, a save that has
@@ -37,7 +37,8 @@
 11. A page keeps every byte that my server sent, and no other body is changed.
 12. A page that's only waiting never starts, stops or holds up anything.
 13. With `--skip-unchanged`, when nothing else is going on, saving a file as it was costs no build,
-    restart or reload.
+    restart or reload. But a save isn't skipped if a build or a request may have read its file half
+    written, or it has changed under another name.
 14. A request never gets 502 because the proxy took more connections than it could serve.
 
 ## Other rules
@@ -139,3 +140,10 @@
 - A request waits for the files that are being saved together, or for 50 ms if none of them differs.
 - Files that are saved together give one line, `rebuild: PATH is unchanged`, or none if one of them
   changed. It never names a file that has come and gone.
+- The server is working on a request from when it's passed on until the proxy has read all of the
+  response, or a stream's head. The last bytes then wait for the watch to be read, for 50 ms at most.
+- A file that's found to differ, and is then put back by a rename, counts as half written meanwhile. So
+  does one that only gets a new modification time, as by `touch -m`, which the system reports as a write.
+  So does every file, if the system drops events.
+- A source that's replaced by a rename during a build counts as written in it, and a touched one doesn't.
+  If the system drops events during a build, every source does.

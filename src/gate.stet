@@ -90,7 +90,7 @@ pub shared port Gate = State {
 
 pub const stance_changed = tasks.Notify.new()
 pub const tally_changed = tasks.Notify.new()
-pub const request_arrived = tasks.Notify.new()
+pub const check_wanted = tasks.Notify.new()
 pub const may_be_drained = tasks.Notify.new()
 pub const server_gone = tasks.Notify.new()
 
@@ -293,7 +293,7 @@ fn State.arrive(edit self) -> Ticket {
   }
 
   @tickets_issued += 1
-  request_arrived.wake_all()
+  check_wanted.wake_all()
   @tickets_issued
 }
 

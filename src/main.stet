@@ -13,6 +13,7 @@ import ./proxy
 import ./shell
 import ./supervisor
 import ./times
+import ./work { Work }
 
 // Apart from running the user's commands, it never changes what a file holds, and never creates or
 // removes one.
@@ -88,7 +89,7 @@ fn serve(options: Rebuild, watched: Patterns) {
   live_run = if options.live { live.new_run() } else { none }
   listener = net.listen("127.0.0.1", port)
   Log.line("rebuild: listening on http://127.0.0.1:{port}")
-  with Gate = gate.State.new(has_build: build is not none) {
+  with Gate = gate.State.new(has_build: build is not none), Work = work.State.new(skip_unchanged) {
     _ = tasks.all(
       () => supervisor.run(commands, watched),
       () => proxy.serve(listener, proxy.Options { server_port, hold, live_run }),

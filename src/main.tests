@@ -2070,21 +2070,34 @@ test "while files are saved as they were without a break, no request waits for h
 ) {
   set_time_limit(120s)
   while_skipping(scene: process => {
+    var gaps = List<(Int, Int)>(), visits = List<(Int?, Duration)>()
     cost = cost_of(process, () => {
       end = Clock.monotonic() + 3s
-      _ = tasks.all(
-        () => while Clock.monotonic() < end {
-          for (file, manner) in rewrites {
-            after(10ms, () => write_in_manner(manner, file.path, read_file(file.path) else ""))
+      (gaps, visits) = tasks.all(
+        () => {
+          var spans = List<(Int, Int)>()
+          while Clock.monotonic() < end {
+            for (file, manner) in rewrites {
+              wait(10ms)
+              from = Clock.now().ms()
+              save_as_it_was(file, manner)
+              if manner.leaves_gap() { spans.push((from, Clock.now().ms())) }
+            }
           }
+
+          spans
         },
         () => tasks.map(request_times, time => {
           sent = after(Duration.from_ms(time), () => Clock.monotonic())
-          expect page() == "v1 p1" and Clock.monotonic() - sent < 500ms
+          (get("/time").body.to_int(), Clock.monotonic() - sent)
         }),
       )
     })
 
+    // The server takes up to 2 ms over a request, and a gap at that time is a change.
+    served = visits.filter_map(((time, _)) => time)
+    if served.any(time => gaps.any(((from, to)) => from - 3 <= time <= to + 3)) { return }
+    expect served.size == visits.size and visits.all(((_, waited)) => waited < 500ms)
     expect cost == a_skip
   })
 }

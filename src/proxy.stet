@@ -12,6 +12,7 @@ import ./live { Stamp }
 import ./pages { Page }
 import ./reloads { Mark }
 import ./wire { Wire }
+import ./work
 
 pub data Options { server_port: net.Port, hold: Duration, live_run: live.Run? }
 
@@ -196,6 +197,7 @@ fn forward(
   // While it's being forwarded, only a stream stops counting as active.
   claim before Gate.leave(left) { left == ticket and last Response.is_stream returned true }
 
+  _shift = work.begin(ticket)
   server = until_server_is_gone(() => connect(port)) catch _ {
     return send_page(client, request, pages.no_response(), stamp)
   }
@@ -278,12 +280,16 @@ fn relay_response(
   if stamp is not none { response.forbid_storing() }
   script = script_for(request, response, stamp)
   if script is some(element) { response.make_room(element.size) }
+  if response.is_stream() or response.body.is_complete() { work.finish(ticket) }
   send_response(client, response.encode())
   if response.is_stream() { Gate.leave(ticket) }
   is_whole = {
     match script {
       some(element) => relay_page(edit output, client, response.body, element, ticket)
-      none => output.copy_body(response.body, client)
+      none => output.read_body(response.body, (piece, is_last) => {
+        if is_last { work.finish(ticket) }
+        client.add(piece)
+      })
     }
 
     // A server that's stopped closes its connections just as if it had finished.
@@ -291,6 +297,8 @@ fn relay_response(
   } catch _ {
     false
   }
+
+  work.finish(ticket)
 
   // A reset may lose what has been sent, so it's only for a body whose part would look whole.
   if not is_whole and response.body is :until_close { net.reset(client) }
@@ -324,6 +332,7 @@ fn relay_page(edit output: Wire, client: net.Conn, body: Body, script: Str, tick
 
   ending = output.copy_all_but_ending(body, client)
   if body is :until_close and not Gate.is_active(ticket) { fail wire.CutOff {} }
+  work.finish(ticket)
   client.add(concat([body.frame(script), ending]))
 }
 

@@ -125,6 +125,7 @@ fn Supervisor.build(edit self) {
   command = @options.build else panic("nothing needs a build unless there's a command for it")
   version = Gate.latest_version()
   Log.line("rebuild: building")
+  @tree.begin_build()
   var job = shell.start(command, @options.server_port)
   tasks.cancel_when_with(
     edit job,

@@ -10,6 +10,7 @@ import ./contents { Contents }
 import ./gate { Gate, Ticket }
 import ./patterns { Need, Patterns }
 import ./times
+import ./work { Work }
 
 // A save is often several writes, so work begins when the files have been still for this long.
 pub const quiet_time = 50ms
@@ -31,8 +32,28 @@ const reporting_time = 5ms
 // How long it's given to report a new time, which is known to be coming.
 const max_echo_time = 1s
 
-// The latest event on a file.
-data Touch { at: MonotonicTime, is_mid_write: Bool }
+// What events may have done to a file. Of several, the one that's last here stands for all.
+table Effect | may_leave_gap: Bool {
+  touched    | false
+  replaced   | false
+  // It may have been half written, or missing.
+  written    | true
+  // The system dropped events.
+  unknown    | true
+}
+
+table effect_of(kind: unix.ChangeKind) -> Effect {
+  :metadata_changed or :closed_after_write => :touched
+  :moved_here                              => :replaced
+  else                                     => :written
+}
+
+fn Effect.and_also(self, other: Effect) -> Effect {
+  if Int(other) > Int(self) { other } else { self }
+}
+
+// The events on a file since it was last seen. The first came after `since`, and the latest `at`.
+data Touch { since: work.Point, at: MonotonicTime, is_mid_write: Bool, effect: Effect }
 
 // Returns when the file's contents count during a build, if it has no other event first.
 fn Touch.due(self) -> MonotonicTime? {
@@ -49,6 +70,8 @@ pub type Tree {
   touched: Map<Text, Touch> = Map(),
   // The files that need a build, and whose contents have changed since this build began.
   changed_in_build: Set<Text> = Set(),
+  // The files that need a build and were written during the latest one, even with the same bytes.
+  written_in_build: Set<Text> = Set(),
   // The files that need a build and were saved between builds, since the last one that wasn't
   // outdated. Unlike any that change during a build, these are known to be the user's.
   saved_for_build: Set<Text> = Set(),
@@ -104,7 +127,7 @@ fn Tree.wait_for_change(edit self) -> Text? {
   while not tasks.is_canceled() {
     paths = match Gate.newest_unchecked() {
       some(ticket) => @check(ticket)
-      none => tasks.cancel_on_wake(gate.request_arrived, () => @notice_next()) else []
+      none => tasks.cancel_on_wake(gate.check_wanted, () => @notice_next()) else []
     }
 
     if paths.first() is some(path) { return copy path }
@@ -191,16 +214,19 @@ fn Tree.wait_for_real_change(edit self) -> Text? {
   claim before Gate.record_check(_) { were_all_judged(old @patterns) }
   claim if succeeds { were_all_judged(@patterns) }
 
-  // That function claims that it only notices files which were found to differ.
+  // That function claims that it only notices files which can't be skipped.
   claim never uses Gate.notice except [Tree.judge]
 
   var burst = Burst.new()
   loop {
+    invariant identical(@patterns, old @patterns)
     invariant none_is_lost(burst.doubts, old @patterns)
 
     first_paths = @wait_during(burst)
     ticket = Gate.newest_unchecked()
+    point = Work.now()
     paths = first_paths + @read_queued_events()
+    Work.record_seen(point)
     prove after Tree.read_events returned some(read) {
       every path in read {
         paths.has(path) or burst.doubts.has(path) or was_judged(path, old @patterns)
@@ -212,7 +238,14 @@ fn Tree.wait_for_real_change(edit self) -> Text? {
     @sift(edit burst, Set.of(paths).keys(), now)
     prove none_is_lost(burst.doubts, old @patterns)
 
-    changed = @judge(edit burst, burst.overdue(now))
+    spec doubted = burst.doubts
+    overdue = burst.overdue(now)
+    changed = @judge(edit burst, overdue)
+    prove every path: Text {
+      not doubted.has(path) or burst.doubts.has(path) or was_judged(path, old @patterns)
+    }
+
+    prove none_is_lost(doubted, old @patterns)
     prove none_is_lost(burst.doubts, old @patterns)
     if not changed.is_empty() or tasks.is_canceled() {
       // This server's time is over, so no file can be left in doubt.
@@ -253,15 +286,17 @@ spec fn was_noticed(need: Need) -> Bool {
   }
 }
 
-// Waits for events, a request or the burst's next deadline, and returns the files with events.
+// Waits for events, a request's arrival or end, or the burst's next deadline, and returns the files
+// with events.
 fn Tree.wait_during(edit self, burst: Burst) -> List<Text> {
   claim if succeeds { has_all_that_were_read(result) }
   claim identical(@patterns, old @patterns)
 
   if Gate.newest_unchecked() is not none and not burst.has_request() { return [] }
+  if Work.last_seen() < Work.now() { return [] }
   tasks.limit_waits(
     time_until(burst.next_deadline()),
-    () => tasks.cancel_on_wake(gate.request_arrived, () => @read_events()),
+    () => tasks.cancel_on_wake(gate.check_wanted, () => @read_events()),
   ) else []
 }
 
@@ -304,7 +339,7 @@ fn Tree.judge(edit self, edit burst: Burst, paths: [Text]) -> List<Text> {
 
   claim every path, _ in (old burst).doubts { burst.doubts.has(path) or paths.has(path) }
   claim before Tree.notice(_, changed) {
-    every path in changed { contents.is_as_it_was(path) returned false }
+    every path in changed { was_refused(path) }
   }
 
   var changed = List<Text>()
@@ -321,17 +356,44 @@ fn Tree.judge(edit self, edit burst: Burst, paths: [Text]) -> List<Text> {
   @notice(changed)
 }
 
+spec fn was_refused(path: Text) -> Bool {
+  contents.is_as_it_was(path) returned false or Tree.may_have_misled(path: path) returned true
+}
+
 fn Tree.skip_if_unchanged(edit self, edit burst: Burst, path: Str) -> Bool {
   claim if succeeds {
-    last contents.is_as_it_was(path) returned is_same and is_same == result
+    if result { contents.is_as_it_was(path) returned true } else { was_refused(path) }
   }
 
+  // No save is skipped if a build or a request may have read its file half written.
+  claim if succeeds and result { last Tree.may_have_misled(path: path) returned false }
+
   before = @known.get(path) else :missing
-  if not tasks.uncanceled(forever, () => contents.is_as_it_was(path, before)) { return false }
+  if not tasks.uncanceled(forever, () => contents.is_as_it_was(path, before)) {
+    // If it's put back, even by a rename, the server could still have read it as it is now.
+    if edit @touched.get(path) is some(touch) { touch.effect = touch.effect.and_also(:written) }
+    return false
+  }
+
+  if tasks.uncanceled(forever, () => @may_have_misled(path)) { return false }
   burst.record_unchanged(path, exists: before is not :missing)
   if edit @known.get(path) is some(same) { tasks.uncanceled(forever, () => same.follow_time(path)) }
   @touched.swap_remove(path)
   true
+}
+
+// Returns whether a request or the build that's being served may have read this file half written,
+// though it's now as it was.
+fn Tree.may_have_misled(self, path: Str) -> Bool {
+  touch = @touched.get(path) else panic("an event is kept until its file has been looked at")
+
+  // Otherwise it's a temporary file that has come and gone.
+  held = @known.get(path) else return false
+  if touch.effect.may_leave_gap and Work.has_gone_on_since(touch.since) { return true }
+
+  // When events are dropped, only a file's time tells whether it has been saved at all.
+  @written_in_build.has(path)
+    and (touch.effect is not :unknown or contents.has_moved_on(path, held))
 }
 
 // Waits for a burst of changes to end.
@@ -362,6 +424,8 @@ fn Tree.find_unseen_writes(edit self) {
     if edit @known.get(path) is some(held) { held.mark_as_shared() }
   }
 }
+
+pub fn Tree.begin_build(edit self) { @written_in_build = Set() }
 
 // Watches during a build, until the task is canceled. An event doesn't say who caused it, so here a
 // file only counts as changed if its contents have. Files are compared as the build goes on, since
@@ -453,7 +517,11 @@ fn Tree.absorb_events(edit self, renewed: [Text]) {
 // A change that needs no build is left out, since a restart and a reload follow the build anyway.
 fn Tree.compare(edit self, paths: [Text]) {
   for path in paths {
-    if @look_at(path) and @patterns.need(path) is :build { @changed_in_build.add(path) }
+    is_written = @touched.get(path)?.effect != :touched
+    has_changed = @look_at(path)
+    if @patterns.need(path) is not :build { continue }
+    if is_written { @written_in_build.add(path) }
+    if has_changed { @changed_in_build.add(path) }
   }
 }
 
@@ -461,9 +529,11 @@ fn Tree.compare(edit self, paths: [Text]) {
 fn Tree.read_events(edit self) -> List<Text>? {
   events = try @watch.next_skipping((name, is_folder) => is_ignored(@patterns, name, is_folder))
   var paths = List<Text>(), gone_folders = Set<Text>(), last_kinds = Map<Text, unix.ChangeKind>()
+  var effects = Map<Text, Effect>()
   for event in events {
     path = system.decode_file_name(event.name)
     last_kinds[path] = event.kind
+    effects[path] = effect_of(event.kind).and_also(effects.get(path) else :touched)
     match event.kind {
       :watch_ended => fail error.other("the working folder was moved or removed")
       :events_lost => paths += @known.keys() + @list_files()
@@ -482,6 +552,7 @@ fn Tree.read_events(edit self) -> List<Text>? {
   }
 
   at = Clock.monotonic()
+  are_events_lost = events.any(event => event.kind is :events_lost)
   for path in paths {
     is_mid_write = match last_kinds.get(path) {
       some(:written) => true
@@ -490,7 +561,14 @@ fn Tree.read_events(edit self) -> List<Text>? {
       else => false
     }
 
-    @touched[path] = Touch { at, is_mid_write }
+    var effect = effects.get(path) else :touched, since = Work.last_seen()
+    if is_in_any(gone_folders, path) { effect = effect.and_also(:written) }
+    if are_events_lost { effect = :unknown }
+    if @touched.get(path) is some(earlier) {
+      (effect, since) = (effect.and_also(earlier.effect), earlier.since)
+    }
+
+    @touched[path] = Touch { since, at, is_mid_write, effect }
   }
 
   paths

@@ -41,21 +41,22 @@ pub fn Wire.read_response(
 
 // Passes on exactly one body as it arrives, and nothing that follows it.
 pub fn Wire.copy_body(edit self, body: Body, to: net.Conn) {
-  @read_body(body, piece => to.add(piece))
+  @read_body(body, (piece, _) => to.add(piece))
 }
 
 // Passes on a body as it arrives, but returns its last chunk and trailers, if it has them.
 pub fn Wire.copy_all_but_ending(edit self, body: Body, to: net.Conn) -> List<u8> {
   var left = copy body, ending = List<u8>()
-  @read_body(body, piece => to.add(left.hold_back_ending(piece, edit ending)))
+  @read_body(body, (piece, _) => to.add(left.hold_back_ending(piece, edit ending)))
   ending
 }
 
 pub fn Wire.skip_body(edit self, body: Body) {
-  @read_body(body, _ => {})
+  @read_body(body, (_, _) => {})
 }
 
-fn Wire.read_body<E>(edit self, body: Body, on_piece: fn([u8]) fails E) {
+// `on_piece` is also told whether the piece is known to be the last.
+pub fn Wire.read_body<E>(edit self, body: Body, on_piece: fn([u8], Bool) fails E) {
   var left = copy body
   while not left.is_complete() {
     if @unread.is_empty() {
@@ -66,7 +67,7 @@ fn Wire.read_body<E>(edit self, body: Body, on_piece: fn([u8]) fails E) {
     }
 
     size = left.advance(@unread)
-    on_piece(@unread[..size])
+    on_piece(@unread[..size], left.is_complete())
     @unread.remove_range(0, size)
   }
 }

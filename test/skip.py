@@ -4,12 +4,13 @@ import contextlib
 import os
 import re
 import signal
+import socket
 import subprocess
 import time
 from concurrent.futures import ThreadPoolExecutor
 from pathlib import Path
 
-from harness import SERVER, builds, fetch, project, run_tests, wait_until
+from harness import PORT, SERVER, builds, fetch, project, run_tests, wait_until
 
 FILES = ["src/main.c", "conf.ini", "a b.css"]
 
@@ -162,6 +163,30 @@ def test_a_file_that_an_active_request_read_half_written_is_not_kept():
         assert own_lines()[count:] == ["conf.ini changed", "starting the server", "ready"]
 
 
+def test_a_gap_counts_even_if_it_and_the_request_are_over_before_they_are_seen():
+    with skipping_project(files={"server.py": KEEPING_SERVER}) as process:
+        wait_until_ready()
+        for _ in range(5):
+            with active_request():
+                process.send_signal(signal.SIGSTOP)
+                empty_until_it_has_been_read("conf.ini")
+                time.sleep(0.1)
+                process.send_signal(signal.SIGCONT)
+            wait_until_ready()
+
+
+def test_what_is_still_skipped_beside_a_request_or_a_stream():
+    with skipping_project("--build-on", "src", files={"server.py": KEEPING_SERVER}):
+        wait_until_ready()
+        for way in ["touch {0}", "cp {0} copy~; mv copy~ {0}", "sed -i s/x/y/ {0}"]:
+            with active_request():
+                assert lines_after(way.format("src/main.c")) == ["src/main.c is unchanged"], way
+        with socket.create_connection(("127.0.0.1", PORT), 60) as stream:
+            stream.sendall(b"GET /events HTTP/1.1\r\n\r\n")
+            assert stream.recv(100).startswith(b"HTTP/1.1 200 ")
+            assert lines_after("(sleep 0.2; printf 0) > conf.ini") == ["conf.ini is unchanged"]
+
+
 def test_a_touch_mends_a_build_that_read_a_file_half_written():
     build = "echo >> builds.log; touch pids; until test -e go; do sleep 0.02; done; cat src/main.c > app"
     with skipping_project(build=f"{build}; until test -e done; do sleep 0.02; done"):
@@ -203,7 +228,7 @@ def test_files_of_10_mb_delay_a_request_by_half_a_second_at_most():
         assert lines[0] == "large.ini changed" and builds() == 1
 
 
-def test_a_formatter_that_rewrites_files_for_three_seconds_among_requests():
+def test_a_formatter_that_replaces_files_for_three_seconds_among_requests():
     def longest_wait():
         waits = []
         while time.monotonic() < end:
@@ -216,17 +241,19 @@ def test_a_formatter_that_rewrites_files_for_three_seconds_among_requests():
         clients = [pool.submit(longest_wait) for _ in range(4)]
         while time.monotonic() < end:
             for path in Path("lib").glob("*/*.c"):
-                path.write_text(path.read_text())
+                Path("copy~").write_text(path.read_text())
+                os.replace("copy~", path)
         assert max(client.result() for client in clients) < 0.5
         wait_until(lambda: own_lines()[count:])
         assert all(line.endswith(" is unchanged") for line in own_lines()[count:])
 
 
 def test_more_saves_than_the_watch_can_queue():
-    def touch_all_and_save(text):
+    def touch_all_and_save(text, also="lib/0/0.c"):
         process.send_signal(signal.SIGSTOP)
         for path in Path("lib").glob("*/*.c"):
             path.touch()
+        Path(also).touch()
         Path("conf.ini").write_text(text)
         process.send_signal(signal.SIGCONT)
 
@@ -236,6 +263,11 @@ def test_more_saves_than_the_watch_can_queue():
         assert line.endswith(" is unchanged")
         assert lines_after(lambda: touch_all_and_save("1"))[0] == "conf.ini changed"
         assert builds() == 1
+
+        # The build wrote this source, so its next save counts even if that event is dropped.
+        wait_until_ready()
+        lines = lines_after(lambda: touch_all_and_save("1", also="src/generated.c"))
+        assert lines[0] == "src/generated.c changed" and builds() == 2
 
 
 run_tests(globals())
