@@ -20,23 +20,56 @@ pub fn keep_open(
   time: Duration,
   path: Str = "/",
   script_delay: Duration = 0s,
+  is_frame: Bool = false,
 ) -> List<Load> {
   opened = Clock.monotonic()
   var tab = Tab { name, closes: opened + time }, loads = List<Load>()
+  destination = if is_frame { "Sec-Fetch-Dest: iframe\r\n" } else { "" }
   loop {
     asked = Clock.monotonic() - opened
-    reply = tab.get(path, "Accept: text/html,*/*;q=0.8\r\n")
+    reply = tab.get(path, "Accept: text/html,*/*;q=0.8\r\n{destination}")
     loads.push(Load { asked, answered: Clock.monotonic() - opened, reply })
     if loads.size == 1 { wait(script_delay) }
-    script = if between(reply, `<script src="`, `"`) is some(source) {
-      tab.get(source)
+    if not tab.run_scripts(without_chunks(reply)) { return loads }
+  }
+}
+
+fn without_chunks(reply: Str) -> Text {
+  (head, some(body)) = reply.cut_text("\r\n\r\n") else return reply
+  if not head.contains("chunked") { return reply }
+  var page = "", rest: Str = body
+  while rest.cut_text("\r\n") is (digits, some(more)) and digits.parse_digits(16) is some(size) {
+    page += more[..size]
+    rest = more[size..].trim_prefix("\r\n")
+  }
+
+  page
+}
+
+// Runs every script in the page. Returns true if one reloads it, or false if the tab is closed
+// first.
+fn Tab.run_scripts(edit self, page: Str) -> Bool {
+  elements = page.split_text("<script").list()[1..]
+  if elements.is_empty() and Clock.monotonic() < @closes { panic("there's no script in {page}") }
+  var waiting = List<Text>()
+  for element in elements {
+    script = if between(element, ` src="`, `"`) is some(source) {
+      @get(source)
     } else {
-      copy reply
+      copy element
     }
 
-    query = between(script, "/.rebuild/wait?", `"`) else panic("there's no script in {reply}")
-    if not tab.wait_for_reload("/.rebuild/wait?{query}") { return loads }
+    if Clock.monotonic() >= @closes { return false }
+    query = between(script, "/.rebuild/wait?", `"`) else panic("there's no address in {script}")
+    path = "/.rebuild/wait?{query}"
+    answer = @get(path)
+    if answer.ends_with("\r\n\r\nreload") { return true }
+    waiting.push(path)
   }
+
+  // Two scripts could each reload the page for the same outcome.
+  expect waiting.size <= 1
+  waiting.first() is some(path) and @wait_for_reload(path)
 }
 
 fn between(text: Str, start: Str, end: Str) -> Text? {

@@ -1555,6 +1555,29 @@ test "an open page doesn't start the server of a later run that has no --live" {
   })
 }
 
+fn serve_copy(framing: Framing, pieces: [Text], headers: Str = "") {
+  write_file("canned", "HTTP/1.1 200 OK\r\n{html_headers}{headers}{framed(framing, pieces)}")
+}
+
+test "a copy of a served page loads once, keeps its bytes, and reloads once for each outcome" {
+  in_project(() => {
+    process = launch_until_ready("--live --reload-on canned --reload-on index.txt")
+    kept = body_of(exchange("curl", page_request.replace("canned", "")))
+    serve_copy(:length, [kept])
+    expect after(1s, () => keep_open("first tab", 3s, "/canned")).size == 1
+    (loads, _) = tasks.all(
+      () => keep_open("tab", 15s, "/canned"),
+      () => {
+        after(3s, () => write_file("index.txt", "new"))
+        after(2s, () => process.signal(:int))
+        _ = after(2s, () => launch("--live"))
+      },
+    )
+    expect loads.size == 3 and 3s < loads[1].asked < 4s and 10s < loads[2].asked < 11s
+    expect loads.all(load => body_of(load.reply) == kept + script_in(load.reply))
+  })
+}
+
 const style_options = "--live --reload-on *.css --ignore vendor/"
 
 test "a save gets one reload, and only the work that its path says" {
