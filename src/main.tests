@@ -1578,6 +1578,66 @@ test "a copy of a served page loads once, keeps its bytes, and reloads once for 
   })
 }
 
+// Where a script that's already in a page came from. An error page has it written out.
+table Origin  | path: Str  | is_this_run: Bool {
+  page        | "/"        | true
+  error       | "/hang-up" | true
+  other_page  | "/"        | false
+  other_error | "/hang-up" | false
+}
+
+type Origins = List<Origin> where 1 <= it.size <= 3
+type ChunkSize = Int where 1 <= it <= 200
+
+// Returns the scripts that such pages got, and leaves the command running.
+fn collect_scripts(origins: [Origin]) -> Text {
+  var scripts = ""
+  for is_this_run in [false, true] {
+    process = launch_until_ready(style_options)
+    for at, origin in origins {
+      if origin.is_this_run != is_this_run { continue }
+      scripts += script_in(exchange("curl {at}", page_request.replace("/canned", origin.path)))
+    }
+
+    if not is_this_run { process.signal(:int) }
+    wait(1s)
+  }
+
+  scripts
+}
+
+test "whatever scripts a page comes with, it reloads once for each outcome, and so do others" (
+  origins: Origins,
+  framing: Framing,
+  chunk_size: ChunkSize,
+  is_outdated: Bool,
+) {
+  set_time_limit(120s)
+  in_project(() => {
+    scripts = collect_scripts(origins)
+    serve_copy(framing, scripts.bytes.chunks(chunk_size).map(chunk => chunk.utf8_lossy()))
+    if is_outdated { after(1s, () => save("a.css", "old")) }
+    (tabs, _) = tasks.all(
+      () => tasks.map_index(3, n => {
+        after(500ms * n, () => keep_open("tab {n}", 20s, if n == 0 { "/" } else { "/canned" }))
+      }),
+      () => for path in ["a.css", "page.html"] { after(5s, () => save(path, "new")) },
+    )
+    expect tabs.map(loads => loads.size) == [3, 3, 3]
+  })
+}
+
+test "a script in a frame or a compressed page, where none is added, reloads it once at most" {
+  set_time_limit(120s)
+  in_project(() => {
+    is_frame = each(false, true)
+    scripts = collect_scripts([each(Origin.all)])
+    serve_copy(:length, [scripts], if is_frame { "" } else { "Content-Encoding: other\r\n" })
+    save("a.css", "new")
+    expect keep_open("tab", 3s, "/canned", is_frame: is_frame).size <= 2
+  })
+}
+
 const style_options = "--live --reload-on *.css --ignore vendor/"
 
 test "a save gets one reload, and only the work that its path says" {

@@ -9,10 +9,13 @@ import re
 import shutil
 import signal
 import socket
+import subprocess
+import sys
+import tempfile
 import time
 from pathlib import Path
 
-from harness import PORT, builds, fetch, project, run_tests, save
+from harness import PORT, builds, fetch, is_listening, project, run_tests, save, wait_until
 
 # It honors Accept-Encoding, Range and If-None-Match.
 SERVER = r"""
@@ -73,9 +76,10 @@ class Tab:
     def __init__(self):
         response = request_page()
         self.status, self.text = response.status, response.read().decode()
-        source = re.search('<script src="(.*?)"', self.text)
-        script = fetch(source[1])[1] if source else self.text
-        self.path = re.search(r'"(/\.rebuild/wait.*?)"', script)[1]
+        paths = []
+        for source, inline in re.findall('<script(?: src="(.*?)" async)?>(.*?)</script>', self.text, re.DOTALL):
+            paths.append(re.search(r'"(/\.rebuild/wait.*?)"', fetch(source)[1] if source else inline)[1])
+        [self.path] = paths
         self.listen()
 
     def listen(self):
@@ -143,6 +147,42 @@ def test_a_hundred_tabs_follow_saves_errors_and_runs():
         for tab in tabs:
             tab.listen()
         reload_all(tabs)
+
+
+FRONT_END = r"""
+import http.client, http.server, os
+
+class Handler(http.server.BaseHTTPRequestHandler):
+    def do_GET(self):
+        back_end = http.client.HTTPConnection("127.0.0.1", int(os.environ["PORT"]) + 1)
+        back_end.request("GET", self.path, headers=dict(self.headers))
+        response = back_end.getresponse()
+        self.send_response(response.status)
+        self.send_header("Content-Type", "text/html")
+        self.end_headers()
+        self.wfile.write(response.read())
+
+http.server.ThreadingHTTPServer(("127.0.0.1", int(os.environ["PORT"])), Handler).serve_forever()
+"""
+
+
+def test_a_front_end_whose_pages_come_from_a_back_end():
+    for build, status in [("printf back > app", 200), ("false", 500)]:
+        with tempfile.TemporaryDirectory(dir=".") as folder:
+            Path(folder, "server.py").write_text(SERVER)
+            command = [os.environ["PROGRAM"], "--port", str(PORT + 2), "--server-port", str(PORT + 3), "--live"]
+            command += ["--build", build, "--run", f"'{sys.executable}' server.py", "--build-on", "*.c"]
+            with subprocess.Popen(command, cwd=folder) as back_end:
+                try:
+                    wait_until(lambda: is_listening(PORT + 2))
+                    with live_project(files={"server.py": FRONT_END}):
+                        tab = Tab()
+                        assert tab.status == status and tab.text.count("<script") == 2
+                        assert not tab.is_outdated()
+                        save("1")
+                        reload_all([tab])
+                finally:
+                    back_end.terminate()
 
 
 def test_closed_tabs_give_back_their_connections():
