@@ -33,7 +33,8 @@
 9. The command itself never changes what my files hold, and never creates or removes one. It only
    changes the time of a file that needs a build and has changed during one.
 10. With `--live`, an open page ends up showing my last save, and never reloads twice for the same
-    outcome. An outcome is that the new server is ready, or that there's an error to show.
+    outcome, even if it came with a script of this command's. An outcome is that the new server is
+    ready, or that there's an error to show.
 11. A page keeps every byte that my server sent, and no other body is changed.
 12. A page that's only waiting never starts, stops or holds up anything.
 13. With `--skip-unchanged`, when nothing else is going on, saving a file as it was costs no build,
@@ -121,6 +122,8 @@
   a save during one more try at builds that never end, which looks like the build's own, reloads nothing.
 - A `--reload-on` save reloads once such files have been still for 50 ms, or after 2 s if they never
   are. One that's made while there's an error shows at the next outcome.
+- A script that comes in a frame or a compressed page isn't looked for, and may reload that once. If it's
+  from another command, that's once for each of that command's saves.
 - A page only tries to reload once. If I cancel that, it stays until I reload it myself.
 - A waiting page keeps one WebSocket open, which counts among the proxy's connections. While it can't,
   as when the command is stopped, it asks twice a second.

@@ -52,6 +52,28 @@ pub fn Body.advance(edit self, bytes: [u8]) -> Size {
   at
 }
 
+// Moves past the bytes, and returns those that aren't a chunk's framing.
+pub fn Body.take_content(edit self, bytes: [u8]) -> List<u8> {
+  var content = List<u8>(), at: Size = 0
+  while at < bytes.size {
+    run = bytes[at..at + @next_run(bytes.size - at)]
+    if self is :sized(_) | :until_close | :chunked(:data(_)) { content.extend(run) }
+    _ = @advance(run)
+    at += run.size
+  }
+
+  content
+}
+
+// Returns how many of the next bytes are all content, or else 1.
+fn Body.next_run(self, available: Size) -> Size {
+  match self {
+    :chunked(:data(left)) => min(left, available)
+    :chunked(_) => 1
+    :sized(_) | :until_close => available
+  }
+}
+
 // Moves past the bytes, and returns those that can be passed on. Any that may belong to the last
 // chunk are kept in `ending`, so that another chunk can still go before them.
 pub fn Body.hold_back_ending(edit self, bytes: [u8], edit ending: List<u8>) -> List<u8> {
@@ -61,12 +83,7 @@ pub fn Body.hold_back_ending(edit self, bytes: [u8], edit ending: List<u8>) -> L
   var passed = List<u8>(), at: Size = 0
   while at < bytes.size {
     was_in_ending = @may_be_in_ending()
-    count = match self {
-      :chunked(:data(left)) => min(left, bytes.size - at)
-      :chunked(_) => 1
-      :sized(_) | :until_close => bytes.size - at
-    }
-
+    count = @next_run(bytes.size - at)
     _ = @advance(bytes[at..at + count])
     ending.extend(bytes[at..at + count])
     at += count

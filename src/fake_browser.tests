@@ -62,9 +62,9 @@ fn Tab.run_scripts(edit self, page: Str) -> Bool {
     if Clock.monotonic() >= @closes { return false }
     query = between(script, "/.rebuild/wait?", `"`) else panic("there's no address in {script}")
     path = "/.rebuild/wait?{query}"
-    answer = @get(path)
+    answer = @get("{path}&first")
     if answer.ends_with("\r\n\r\nreload") { return true }
-    waiting.push(path)
+    if not answer.ends_with("\r\n\r\nstop") { waiting.push(path) }
   }
 
   // Two scripts could each reload the page for the same outcome.

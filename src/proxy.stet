@@ -8,7 +8,7 @@ import unix { Process }
 import ./body { Body }
 import ./gate { Gate, Ticket, Verdict }
 import ./heads { Request, Response }
-import ./live { Stamp }
+import ./live { Spent, Stamp }
 import ./pages { Page }
 import ./reloads { Mark }
 import ./wire { Wire }
@@ -69,7 +69,7 @@ pub fn serve(listener: net.Conn, options: Options) {
   // Otherwise a log line that nobody reads would block every task. This belongs in the proxy's own
   // task, since in main's it would also take the user's variables away from the commands.
   _serving = serving.begin()
-  with Warn = Warnings {} {
+  with Warn = Warnings {}, Spent = live.SpentStamps.new() {
     tasks.workers(
       max_tasks: max_connections(),
       () => listener.next_client(),
@@ -140,7 +140,7 @@ fn answer(client: net.Conn, edit input: Wire, request: Request, options: Options
     :has_saves(Gate.current_tally().saves)
   }
 
-  stamp = options.live_run.map(run => Stamp { run, page })
+  stamp = options.live_run.map(run => Stamp { run, page, ticket: visit.ticket })
   match verdict {
     some(:forward) => while_server_lasts(() => {
       forward(client, edit input, request, visit.ticket, options.server_port, stamp)
@@ -284,9 +284,9 @@ fn relay_response(
   send_response(client, response.encode())
   if response.is_stream() { Gate.leave(ticket) }
   is_whole = {
-    match script {
-      some(element) => relay_page(edit output, client, response.body, element, ticket)
-      none => output.read_body(response.body, (piece, is_last) => {
+    match (script, stamp) {
+      (some(element), some(known)) => relay_page(edit output, client, response.body, element, known)
+      else => output.read_body(response.body, (piece, is_last) => {
         if is_last { work.finish(ticket) }
         client.add(piece)
       })
@@ -324,15 +324,16 @@ fn script_for(request: Request, response: Response, stamp: Stamp?) -> Text? {
 }
 
 // Passes on a page as it arrives, and adds the script once it's known to be whole.
-fn relay_page(edit output: Wire, client: net.Conn, body: Body, script: Str, ticket: Ticket) {
+fn relay_page(edit output: Wire, client: net.Conn, body: Body, script: Str, stamp: Stamp) {
   claim before Body.frame {
     Wire.copy_all_but_ending returned _
-      and (body is not :until_close or last Gate.is_active(ticket) returned true)
+      and (body is not :until_close or last Gate.is_active(stamp.ticket) returned true)
   }
 
-  ending = output.copy_all_but_ending(body, client)
-  if body is :until_close and not Gate.is_active(ticket) { fail wire.CutOff {} }
-  work.finish(ticket)
+  var search = live.Search.new(stamp.run)
+  ending = output.copy_all_but_ending(body, client, content => search.read(content))
+  if body is :until_close and not Gate.is_active(stamp.ticket) { fail wire.CutOff {} }
+  work.finish(stamp.ticket)
   client.add(concat([body.frame(script), ending]))
 }
 

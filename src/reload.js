@@ -4,12 +4,15 @@
 
   // A browser puts off a WebSocket for up to a minute after others have failed. So one is only
   // opened once the command has answered. If it's blocked, this asking takes its place.
-  async function ask() {
+  async function ask(flag) {
     try {
-      const response = await fetch(address);
+      const response = await fetch(address + flag);
       const answer = await response.text();
       if (answer === "reload") return location.reload();
       if (answer === "wait") return listen();
+
+      // This script came with the page, and wasn't added to this loading of it.
+      if (answer === "stop") return;
     } catch {
       // The command is stopped.
     }
@@ -17,7 +20,7 @@
   }
 
   function askSoon() {
-    setTimeout(ask, 500);
+    setTimeout(() => ask(""), 500);
   }
 
   // A WebSocket isn't one of the six connections that all the tabs share.
@@ -33,5 +36,5 @@
     socket.onerror = socket.onclose = endWith(askSoon);
   }
 
-  ask();
+  ask("&first");
 })();

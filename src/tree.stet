@@ -245,8 +245,14 @@ fn Tree.wait_for_real_change(edit self) -> Text? {
       not doubted.has(path) or burst.doubts.has(path) or was_judged(path, old @patterns)
     }
 
-    prove none_is_lost(doubted, old @patterns)
-    prove none_is_lost(burst.doubts, old @patterns)
+    prove after Tree.read_events returned some(read) {
+      every path in read { doubted.has(path) or was_judged(path, old @patterns) }
+    }
+
+    prove after Tree.read_events returned some(read) {
+      every path in read { burst.doubts.has(path) or was_judged(path, old @patterns) }
+    }
+
     if not changed.is_empty() or tasks.is_canceled() {
       // This server's time is over, so no file can be left in doubt.
       others = @judge(edit burst, burst.doubts.keys())

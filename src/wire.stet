@@ -45,9 +45,14 @@ pub fn Wire.copy_body(edit self, body: Body, to: net.Conn) {
 }
 
 // Passes on a body as it arrives, but returns its last chunk and trailers, if it has them.
-pub fn Wire.copy_all_but_ending(edit self, body: Body, to: net.Conn) -> List<u8> {
-  var left = copy body, ending = List<u8>()
-  @read_body(body, (piece, _) => to.add(left.hold_back_ending(piece, edit ending)))
+// `look` gets its content first.
+pub fn Wire.copy_all_but_ending(edit self, body: Body, to: net.Conn, look: fn([u8])) -> List<u8> {
+  var unseen = copy body, left = copy body, ending = List<u8>()
+  @read_body(body, (piece, _) => {
+    look(unseen.take_content(piece))
+    to.add(left.hold_back_ending(piece, edit ending))
+  })
+
   ending
 }
 

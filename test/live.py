@@ -79,7 +79,7 @@ class Tab:
         paths = []
         for source, inline in re.findall('<script(?: src="(.*?)" async)?>(.*?)</script>', self.text, re.DOTALL):
             paths.append(re.search(r'"(/\.rebuild/wait.*?)"', fetch(source)[1] if source else inline)[1])
-        [self.path] = paths
+        [self.path] = [path for path in paths if fetch(f"{path}&first")[1] != "stop"]
         self.listen()
 
     def listen(self):
