@@ -1,12 +1,7 @@
 # Notes
 
 ## Open questions
-1. **How long may a save that changes nothing leave its file half written?** For 2 s, or until a request
-   has waited 400 ms for it. Then it counts as a change, despite rule 13. It can't be told from a real
-   save whose file is never closed, and rules 1 and 10 need that one to be noticed.
-2. **Is the half second that a request may wait for each file, or for all that are saved together?** A
-   request waits until all of them have been read, for rule 1. So gigabytes at once take longer.
-3. **Should a source's next save still count after another build?** It doesn't, since that build is
+1. **Should a source's next save still count after another build?** It doesn't, since that build is
    then the one that's being served. But make may have kept what it made from the half-written file, and
    then only a real change to that file mends it.
 
@@ -18,8 +13,7 @@
    - A save that's undone within 100 ms during a build doesn't count.
    - A `--restart-on` save during a build that fails doesn't build again.
    - I have to ignore my build's outputs. One that `--build-on` covers can't be told from a save, so it
-     gets a new time too. Then a file that's saved after the build read it, and before that output was
-     made from it, may still look built. A second save of a file that led to the build is safe.
+     gets a new time too. Then make can miss any save during a build of a file that it's made from.
 3. Each parked request gets exactly one response, even on timeout or shutdown.
 4. Files that the build itself writes never trigger another build, if I name them with `--ignore` or
    no `--build-on` pattern matches them. Any other change of contents during a build counts as a save.
@@ -138,9 +132,12 @@
 - Files are saved together until all that patterns cover have been still for 50 ms, with none half
   written. Only those that differ by then decide what's needed. So a file that's moved aside and
   written again at once is as it was, and a temporary file that has come and gone needs nothing.
+- A file may stay half written for 2 s, or until a request has waited 400 ms for it. Then it counts as a
+  change, despite rule 13, since it can't be told from a real save whose file is never closed.
 - If they're never still, a file counts once it has differed for 2 s, or a request has waited 400 ms.
   So a `--reload-on` file that's never still can delay a build that long, and reload at each request.
 - A request waits for the files that are being saved together, or for 50 ms if none of them differs.
+  It waits until all of them have been read, for rule 1, so gigabytes at once take over half a second.
 - Files that are saved together give one line, `rebuild: PATH is unchanged`, or none if one of them
   changed. It never names a file that has come and gone.
 - The server is working on a request from when it's passed on until the proxy has read all of the
