@@ -1,6 +1,5 @@
 // To glob, [id] is only a set of letters. This lets each set in a pattern also match its own text.
 import glob
-import system
 
 // A set, or the text between two.
 data Piece { text: Text, is_set: Bool }
@@ -14,7 +13,7 @@ pub fn Choice.read(pattern: Str) -> Choice? {
   var pieces = List<Piece>(), done = 0, at = 0
   while at < text.size {
     if size_of_set(text.bytes[at..]) is some(size) {
-      pieces.push(Piece { text: text[done..at], is_set: false })
+      pieces.push(between_sets(text[done..at], after_set: done > 0, before_set: true))
       pieces.push(Piece { text: text[at..at + size], is_set: true })
       at += size
       done = at
@@ -24,8 +23,20 @@ pub fn Choice.read(pattern: Str) -> Choice? {
   }
 
   if pieces.is_empty() { return none }
-  pieces.push(Piece { text: text[done..], is_set: false })
+  pieces.push(between_sets(text[done..], after_set: true, before_set: false))
   Choice { pieces, has_slash: pattern.has('/') }
+}
+
+// ** only crosses folders as a whole part of a path, which it mustn't seem to be beside a set.
+fn between_sets(text: Str, after_set: Bool, before_set: Bool) -> Piece {
+  parts = text.split('/').list()
+  narrowed = List.filled_by(parts.size, at => {
+    is_beside_set = (after_set and at == 0) or (before_set and at == parts.size - 1)
+    is_stars = parts[at].size > 1 and parts[at].trim_chars("*").is_empty()
+    if is_beside_set and is_stars { "*" } else { parts[at] }
+  })
+
+  Piece { text: narrowed.join("/"), is_set: false }
 }
 
 // Returns none unless the text begins with a set, which has to end before the next slash.
@@ -58,25 +69,32 @@ fn size_of_class(text: [u8]) -> Size? {
 
 // Returns false for a path that has none of the sets' own text, which is glob's to judge.
 pub fn match_as_written(choices: [Choice], path: [u8]) -> Bool {
+  // The claims that ask what a file needs rely on getting an answer.
+  claim never panics
+  claim terminates
+
   choices.any(choice => {
     subject = if choice.has_slash { path } else { path.cut_last('/').1 else path }
     choice.pieces.any(piece => piece.is_set and subject.contains(piece.text))
-      and can_match("", choice.pieces, subject.utf8_lossy())
+      and can_match(choice.pieces, subject.utf8_lossy())
   })
 }
 
-// Tries both readings of each set, after the `start` that's been decided. Those that are still to
-// come stand for any text, so that a wrong reading is given up at once.
-// allow(deep-input): glob limits a pattern to 1,024 bytes, and each piece is one level.
-fn can_match(start: Str, rest: [Piece], path: Str) -> Bool {
-  decreases rest.size
+// Tries both readings of every set, by following each place where the pieces so far can end.
+fn can_match(pieces: [Piece], path: Str) -> Bool {
+  places = List.filled_by(path.size + 1, at => at)
+  var ends: List<Int> = [0]
+  for piece in pieces {
+    ends = places.filter(
+      end => ends.any(start => path.slice(start, end) is some(text) and piece.matches(text))
+    )
+  }
 
-  loose = start + rest.map(piece => if piece.is_set { "?*" } else { copy piece.text }).join("")
-  options = glob.Options { is_path: true, max_pattern_bytes: system.no_limit }
-  if not (glob.fnmatch(loose, path, options) catch _ { false }) { return false }
-  [next, ..] = rest else return true
-  can_match(start + next.text, rest[1..], path)
-    or (next.is_set
-      and path.contains(next.text)
-      and can_match(start + glob.escape(next.text), rest[1..], path))
+  ends.has(path.size)
+}
+
+fn Piece.matches(self, text: Str) -> Bool {
+  // No letter takes over four bytes.
+  if @is_set and (text == @text or text.size > 4) { return text == @text }
+  glob.fnmatch(@text, text, glob.Options { is_path: true }) catch _ { false }
 }

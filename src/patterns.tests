@@ -357,3 +357,30 @@ test covers_file {
   "[a]".repeat(300), "[a]".repeat(300)       => true
   "[a]".repeat(300), "[a]".repeat(299) + "b" => false
 }
+
+table Token | text: Str | plain: Str {
+  letter    | "a"       | "a"
+  star      | "*"       | "*"
+  stars     | "**"      | "**"
+  any_one   | "?"       | "?"
+  slash     | "/"       | "/"
+  set       | "[ab]"    | `{[ab],\[ab\]}`
+}
+
+type Tokens = List<Token> where it.size <= 7
+
+test "among wildcards, a set is the same as a choice of itself and its escaped text" (
+  tokens: Tokens,
+) {
+  set_time_limit(120s)
+  (pattern, plain) =
+    (tokens.map(token => copy token.text).join(""), tokens.map(token => copy token.plain).join(""))
+  patterns = Patterns.read(["./{pattern}"], [], []) catch _ { return }
+  if pattern.ends_with("/") or pattern.is_empty() { return }
+  model = glob.Pattern.read("./{plain}", glob.Options {})
+  names: List<Text> = ["a", "[ab]", "a[ab]", "[ab]b", "[ab][ab]"]
+  pairs = names.flat_map(top => names.map(name => "{top}/{name}"))
+  for path in names + pairs + pairs.flat_map(top => names.map(name => "{top}/{name}")) {
+    expect (path, patterns.build[0].matches(path)) == (path, model.matches(path))
+  }
+}
