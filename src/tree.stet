@@ -211,16 +211,15 @@ fn Tree.wait_for_real_change(edit self) -> Text? {
   }
 
   // No request goes on, and this doesn't return, until each save has been skipped or noticed.
-  claim before Gate.record_check(_) { were_all_judged(old @patterns) }
-  claim if succeeds { were_all_judged(@patterns) }
+  claim before Gate.record_check(_) { were_all_judged() }
+  claim if succeeds { were_all_judged() }
 
   // That function claims that it only notices files which can't be skipped.
   claim never uses Gate.notice except [Tree.judge]
 
   var burst = Burst.new()
   loop {
-    invariant identical(@patterns, old @patterns)
-    invariant none_is_lost(burst.doubts, old @patterns)
+    invariant none_is_lost(burst.doubts)
 
     first_paths = @wait_during(burst)
     ticket = Gate.newest_unchecked()
@@ -229,30 +228,17 @@ fn Tree.wait_for_real_change(edit self) -> Text? {
     Work.record_seen(point)
     prove after Tree.read_events returned some(read) {
       every path in read {
-        paths.has(path) or burst.doubts.has(path) or was_judged(path, old @patterns)
+        paths.has(path) or burst.doubts.has(path) or was_judged(path)
       }
     }
 
     now = Clock.monotonic()
     if ticket is not none { burst.record_request(now) }
     @sift(edit burst, Set.of(paths).keys(), now)
-    prove none_is_lost(burst.doubts, old @patterns)
+    prove none_is_lost(burst.doubts)
 
-    spec doubted = burst.doubts
-    overdue = burst.overdue(now)
-    changed = @judge(edit burst, overdue)
-    prove every path: Text {
-      not doubted.has(path) or burst.doubts.has(path) or was_judged(path, old @patterns)
-    }
-
-    prove after Tree.read_events returned some(read) {
-      every path in read { doubted.has(path) or was_judged(path, old @patterns) }
-    }
-
-    prove after Tree.read_events returned some(read) {
-      every path in read { burst.doubts.has(path) or was_judged(path, old @patterns) }
-    }
-
+    changed = @judge(edit burst, burst.overdue(now))
+    prove none_is_lost(burst.doubts)
     if not changed.is_empty() or tasks.is_canceled() {
       // This server's time is over, so no file can be left in doubt.
       others = @judge(edit burst, burst.doubts.keys())
@@ -267,29 +253,22 @@ fn Tree.wait_for_real_change(edit self) -> Text? {
   }
 }
 
-spec fn none_is_lost(doubts: Map<Text, bursts.Doubt>, patterns: Patterns) -> Bool {
+spec fn none_is_lost(doubts: Map<Text, bursts.Doubt>) -> Bool {
   after Tree.read_events returned some(paths) {
-    every path in paths { doubts.has(path) or was_judged(path, patterns) }
+    every path in paths { doubts.has(path) or was_judged(path) }
   }
 }
 
-spec fn were_all_judged(patterns: Patterns) -> Bool {
+spec fn were_all_judged() -> Bool {
   after Tree.read_events returned some(paths) {
-    every path in paths { was_judged(path, patterns) }
+    every path in paths { was_judged(path) }
   }
 }
 
-spec fn was_judged(path: Text, patterns: Patterns) -> Bool {
-  contents.is_as_it_was(path) returned true or was_noticed(patterns.need(path))
-}
-
-spec fn was_noticed(need: Need) -> Bool {
-  match need {
-    :nothing => true
-    :reload => Gate.notice(:reload) called
-    :restart => Gate.notice(:restart) called
-    :build => Gate.notice(:build) called
-  }
+// `Tree.notice` claims that it tells the gate what each of its files needs.
+spec fn was_judged(path: Text) -> Bool {
+  contents.is_as_it_was(path) returned true
+    or any Tree.notice(_, noticed) returned _ { noticed.has(path) }
 }
 
 // Waits for events, a request's arrival or end, or the burst's next deadline, and returns the files
@@ -340,7 +319,7 @@ fn Tree.sift(edit self, edit burst: Burst, paths: [Text], now: MonotonicTime) {
 // Skips or notices each of these files, and returns those that need a build or a restart.
 fn Tree.judge(edit self, edit burst: Burst, paths: [Text]) -> List<Text> {
   claim if succeeds {
-    every path in paths { was_judged(path, @patterns) }
+    every path in paths { was_judged(path) }
   }
 
   claim every path, _ in (old burst).doubts { burst.doubts.has(path) or paths.has(path) }
