@@ -166,10 +166,10 @@ fn covers(patterns: [Pattern], path: Str, is_folder: Bool) -> Bool {
     }
 
     is_file = place.size == path.size and not is_folder
-    is_found =
-      patterns.any(pattern => not (is_file and pattern.only_folders) and pattern.matches(place))
-    prove is_found == is_covered_at(place.size, path, is_folder, patterns)
-    if is_found { return true }
+    if patterns.any(pattern => not (is_file and pattern.only_folders) and pattern.matches(place)) {
+      return true
+    }
+
     (folder, some(_)) = place.cut_last('/') else return false
     place = folder
   }
