@@ -267,8 +267,7 @@ spec fn were_all_judged() -> Bool {
 
 // `Tree.notice` claims that it tells the gate what each of its files needs.
 spec fn was_judged(path: Text) -> Bool {
-  contents.is_as_it_was(path) returned true
-    or any Tree.notice(_, noticed) returned _ { noticed.has(path) }
+  was_cleared(path) or any Tree.notice(_, noticed) returned _ { noticed.has(path) }
 }
 
 // Waits for events, a request's arrival or end, or the burst's next deadline, and returns the files
@@ -305,7 +304,7 @@ fn Tree.sift(edit self, edit burst: Burst, paths: [Text], now: MonotonicTime) {
     every path: Text {
       not (paths.has(path) or (old burst).doubts.has(path))
         or burst.doubts.has(path)
-        or contents.is_as_it_was(path) returned true
+        or was_cleared(path)
     }
   }
 
@@ -329,9 +328,7 @@ fn Tree.judge(edit self, edit burst: Burst, paths: [Text]) -> List<Text> {
 
   var changed = List<Text>()
   for at, path in paths {
-    invariant every done in paths[..at] {
-      changed.has(done) or contents.is_as_it_was(done) returned true
-    }
+    invariant every done in paths[..at] { changed.has(done) or was_cleared(done) }
 
     if @skip_if_unchanged(edit burst, path) { continue }
     burst.record_changed(path)
@@ -341,17 +338,19 @@ fn Tree.judge(edit self, edit burst: Burst, paths: [Text]) -> List<Text> {
   @notice(changed)
 }
 
+// No save is skipped if a build or a request may have read its file half written.
+spec fn was_cleared(path: Text) -> Bool {
+  contents.is_as_it_was(path) returned true and Tree.may_have_misled(path: path) returned false
+}
+
 spec fn was_refused(path: Text) -> Bool {
   contents.is_as_it_was(path) returned false or Tree.may_have_misled(path: path) returned true
 }
 
 fn Tree.skip_if_unchanged(edit self, edit burst: Burst, path: Str) -> Bool {
   claim if succeeds {
-    if result { contents.is_as_it_was(path) returned true } else { was_refused(path) }
+    if result { was_cleared(path) } else { was_refused(path) }
   }
-
-  // No save is skipped if a build or a request may have read its file half written.
-  claim if succeeds and result { last Tree.may_have_misled(path: path) returned false }
 
   before = @known.get(path) else :missing
   if not tasks.uncanceled(forever, () => contents.is_as_it_was(path, before)) {
