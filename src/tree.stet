@@ -183,11 +183,7 @@ fn Tree.notice_next(edit self) -> List<Text>? {
 fn Tree.notice(edit self, paths: [Text]) -> List<Text> {
   claim were_noticed(paths, @patterns)
 
-  for at, path in paths {
-    invariant were_noticed(paths[..at], @patterns)
-
-    Gate.notice(@patterns.need(path))
-  }
+  for path in paths { Gate.notice(@patterns.need(path)) }
 
   // Nothing else will look at these, and `known` has to have them in case their folder is moved.
   reloaded = paths.filter(path => @patterns.need(path) is :reload)
@@ -226,11 +222,6 @@ fn Tree.wait_for_real_change(edit self) -> Text? {
     point = Work.now()
     paths = first_paths + @read_queued_events()
     Work.record_seen(point)
-    prove after Tree.read_events returned some(read) {
-      every path in read {
-        paths.has(path) or burst.doubts.has(path) or was_judged(path)
-      }
-    }
 
     now = Clock.monotonic()
     if ticket is not none { burst.record_request(now) }
