@@ -1,10 +1,5 @@
 # Notes
 
-## Open questions
-1. **Should a source's next save still count after another build?** It doesn't, since that build is
-   then the one that's being served. But make may have kept what it made from the half-written file, and
-   then only a real change to that file mends it.
-
 ## Rules that always hold
 1. Once my save is noticed, no new request reaches the old server. On Linux, a save that has
    finished is noticed before any later request gets the server or a page about it.
@@ -33,7 +28,9 @@
 12. A page that's only waiting never starts, stops or holds up anything.
 13. With `--skip-unchanged`, when nothing else is going on, saving a file as it was costs no build,
     restart or reload. But a save isn't skipped if a build or a request may have read its file half
-    written, or it has changed under another name.
+    written, or it has changed under another name. The exception is that after another build, a source
+    that was written during the earlier one is skipped again. With make, what was built from it half
+    written then stays until that file really changes.
 14. A request never gets 502 because the proxy took more connections than it could serve.
 
 ## Other rules
