@@ -391,6 +391,10 @@ test "a command line that makes no sense is refused" {
       ("--run ./app --skip-unchanged --reload-on *.css", "--reload-on needs --live"),
       ("--run ./app --skip-unchanged --build-on *.c", "--build-on needs --build"),
       ("--run serve --restart-on !x", "!x"),
+      ("--restart-on *.py", "--run"),
+      ("--run ./app --restart-on *.py --port 3000", "--server-port"),
+      ("--run ./app --restart-on *.py --drain 0s", "--drain"),
+      ("--run ./app --restart-on *.py --probe health", "--probe"),
       ("--run serve --restart-on *.py --port 3000", "have to differ"),
       ("--run serve --restart-on *.py --port 0", "can't be 0"),
       ("--run serve --restart-on *.py --probe health", "has to be a path"),
@@ -420,6 +424,10 @@ test "a pattern that isn't a plain path in the working folder is refused before 
       (
         `--live --reload-on *.css --reload-on {img,~/theme}`,
         `"{img,~/theme}" expands to "~/theme"`,
+      ),
+      (
+        `--live --reload-on ../css --restart-on *.py --ignore src/{,gen}/*.c`,
+        `"../css": it has .. as a part`,
       ),
       ("--restart-on app/[id]/../page.tsx", `"app/[id]/../page.tsx": it has .. as a part`),
       ("--build make --build-on *.[ch] --build-on /app/[id]", `"/app/[id]": it begins with /`),
@@ -1186,6 +1194,20 @@ const page_request = "GET /canned HTTP/1.1\r\nAccept: text/html,*/*;q=0.8\r\n\r\
 fn relayed(canned: [u8], request: Str = page_request) -> Text {
   write_file("canned", canned)
   exchange("tab {Clock.now()}", request)
+}
+
+test "a response whose head could be read in two ways gets 502, and its server goes on" {
+  in_project(() => {
+    _ = launch_until_ready(each("", "--skip-unchanged --live"))
+    for rest in [
+      "X: a\r\n b: c\r\nContent-Length: 2\r\n\r\nhi",
+      "X : a\r\nContent-Length: 2\r\n\r\nhi",
+      "Content-Length: 2\r\nTransfer-Encoding: chunked\r\n\r\n2\r\nhi\r\n0\r\n\r\n",
+    ] {
+      expect relayed("HTTP/1.1 200 OK\r\n{rest}").starts_with("HTTP/1.1 502 ")
+      expect page() == "v1 p1" and count_lines("starts.log") == 1
+    }
+  })
 }
 
 test "only with --live, a final response says no-store in place of what the server said" {
@@ -2140,6 +2162,19 @@ test "if a source was written during the build that's served, its next save coun
     expect cost_of(process, () => save_as_it_was(:source, next))
       == if during is :touch { a_skip } else { a_build }
     expect cost_of(process, () => save_as_it_was(:source, next)) == a_skip
+  })
+}
+
+test "after another build, a source that was written during the earlier one is skipped again" {
+  while_skipping(scene: process => {
+    expect a_build == cost_of(process, () => {
+      write_in_place("other.c", "one")
+      after(500ms, () => write_in_place("main.c", "v1"))
+    })
+
+    expect cost_of(process, () => write_in_place("other.c", "two")) == a_build
+    expect cost_of(process, () => touch("main.c")) == a_skip
+    expect process.stderr().ends_with("rebuild: main.c is unchanged\n")
   })
 }
 

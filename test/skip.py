@@ -187,6 +187,19 @@ def test_what_is_still_skipped_beside_a_request_or_a_stream():
             assert lines_after("(sleep 0.2; printf 0) > conf.ini") == ["conf.ini is unchanged"]
 
 
+def test_a_new_modification_time_alone_counts_beside_a_request():
+    with skipping_project(files={"server.py": KEEPING_SERVER}):
+        wait_until_ready()
+        with active_request():
+            assert lines_after("touch conf.ini") == ["conf.ini is unchanged"]
+        count = len(own_lines())
+        with active_request():
+            subprocess.run(["touch", "-m", "conf.ini"], check=True)
+        wait_until_ready()
+        assert own_lines()[count:] == ["conf.ini changed", "starting the server", "ready"]
+        assert lines_after("touch -m conf.ini") == ["conf.ini is unchanged"]
+
+
 def test_a_touch_mends_a_build_that_read_a_file_half_written():
     build = "echo >> builds.log; touch pids; until test -e go; do sleep 0.02; done; cat src/main.c > app"
     with skipping_project(build=f"{build}; until test -e done; do sleep 0.02; done"):
