@@ -12,9 +12,16 @@ pub type Contents =
   // A pipe or a device, or a file that wasn't read. It's compared by its size and time.
   | unread(io.Stat)
 
-// A write under another name gives no event for this one. So a file that `is_shared` may have held
-// something else since, and a build or a server may have read that.
-pub data Sum { hash: u64, size: Int, mode: Int, modified: FileTime, is_shared: Bool }
+pub data Sum {
+  hash: u64,
+  size: Int,
+  mode: Int,
+  modified: FileTime,
+  // A write under another name gives no event for this one. So this is set if the file had several
+  // names when it was read, or was found to have been written with no event, even if it has only
+  // one name now. A build or a server may then have read something else from it.
+  may_have_unseen_writes: Bool,
+}
 
 pub fn read(path: Str) -> Contents {
   file = locate(path)
@@ -37,11 +44,11 @@ pub fn glance_at(path: Str) -> Contents {
 }
 
 // Returns whether the file has the bytes and permissions that it had, or a link the same target.
-// That's never known of one that is or was shared.
+// That's never known of one that may have unseen writes.
 pub fn is_as_it_was(path: Str, before: Contents) -> Bool {
   match before {
     :missing => glance_at(path) is :missing
-    :bytes(sum) => not sum.is_shared
+    :bytes(sum) => not sum.may_have_unseen_writes
       and find(locate(path))?.size == sum.size
       and read(path) is :bytes(now)
       and Sum { ..now, modified: sum.modified } == sum
@@ -50,15 +57,18 @@ pub fn is_as_it_was(path: Str, before: Contents) -> Bool {
   }
 }
 
-pub fn Contents.equals_but_for_mode(self, other: Contents) -> Bool {
+// Of files that were read, this only compares the bytes, and not modes, times or other names.
+pub fn Contents.holds_same_as(self, other: Contents) -> Bool {
   if (self, other) is (:bytes(sum), :bytes(other_sum)) { return sum.hash == other_sum.hash }
   self == other
 }
 
-pub fn Contents.is_shared(self) -> Bool { self is :bytes(sum) and sum.is_shared }
+pub fn Contents.may_have_unseen_writes(self) -> Bool {
+  self is :bytes(sum) and sum.may_have_unseen_writes
+}
 
-pub fn Contents.mark_as_shared(edit self) {
-  if edit self is :bytes(sum) { sum.is_shared = true }
+pub fn Contents.record_unseen_write(edit self) {
+  if edit self is :bytes(sum) { sum.may_have_unseen_writes = true }
 }
 
 // Takes on the file's time, after a save that left it as it was.
@@ -67,11 +77,12 @@ pub fn Contents.follow_time(edit self, path: Str) {
 }
 
 // Returns whether a file that was read has since got a new time, or its first other name.
-pub fn has_moved_on(path: Str, before: Contents) -> Bool {
+// One that can't be looked at is taken to have, and one that has gone isn't.
+pub fn has_new_time_or_name(path: Str, before: Contents) -> Bool {
   :bytes(sum) = before else return false
   now = (file_details.metadata(locate(path), follow: false) catch _ { return true })
     else return false
-  now.modified != sum.modified or (now.links > 1 and not sum.is_shared)
+  now.modified != sum.modified or (now.links > 1 and not sum.may_have_unseen_writes)
 }
 
 pub fn is_empty_file(path: Str) -> Bool {
@@ -98,5 +109,5 @@ fn sum_up(file: io.File) -> Contents {
   var hash = xxh.Xxh64.new()
   file.read_with(chunk => hash.add(chunk))
   unix.Metadata { size, mode, modified, links, .. } = metadata
-  :bytes(Sum { hash: hash.digest(), size, mode, modified, is_shared: links > 1 })
+  :bytes(Sum { hash: hash.digest(), size, mode, modified, may_have_unseen_writes: links > 1 })
 }

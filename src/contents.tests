@@ -49,7 +49,7 @@ test "a file that has or had another name is never known to be as it was" {
   alone = read("a.c")
   file_details.make_hard_link("a.c", "other")
   shared_file = read("a.c")
-  expect has_moved_on("a.c", alone) and not has_moved_on("a.c", shared_file)
+  expect has_new_time_or_name("a.c", alone) and not has_new_time_or_name("a.c", shared_file)
   expect not is_as_it_was("a.c", alone) and not is_as_it_was("a.c", shared_file)
   io.remove("other")
   expect not is_as_it_was("a.c", shared_file) and is_as_it_was("a.c", read("a.c"))

@@ -34,6 +34,7 @@ const max_echo_time = 1s
 
 // What events may have done to a file. Of several, the one that's last here stands for all.
 table Effect | may_leave_gap: Bool {
+  // Nothing was written, as by `touch` or `chmod`.
   touched    | false
   replaced   | false
   // It may have been half written, or missing.
@@ -53,10 +54,10 @@ fn Effect.and_also(self, other: Effect) -> Effect {
 }
 
 // The events on a file since it was last seen. The first came after `since`, and the latest `at`.
-data Touch { since: work.Point, at: MonotonicTime, is_mid_write: Bool, effect: Effect }
+data Activity { since: work.Point, at: MonotonicTime, is_mid_write: Bool, effect: Effect }
 
 // Returns when the file's contents count during a build, if it has no other event first.
-fn Touch.due(self) -> MonotonicTime? {
+fn Activity.due(self) -> MonotonicTime? {
   if @is_mid_write { none } else { @at + still_time }
 }
 
@@ -67,7 +68,7 @@ pub type Tree {
   // The files that matter, as they were last seen.
   known: Map<Text, Contents> = Map(),
   // The files that matter and have had an event since they were last seen.
-  touched: Map<Text, Touch> = Map(),
+  pending: Map<Text, Activity> = Map(),
   // The files that need a build, and whose contents have changed since this build began.
   changed_in_build: Set<Text> = Set(),
   // The files that need a build and were written during the latest one, even with the same bytes.
@@ -188,7 +189,10 @@ fn Tree.notice(edit self, paths: [Text]) -> List<Text> {
   // Nothing else will look at these, and `known` has to have them in case their folder is moved.
   reloaded = paths.filter(path => @patterns.need(path) is :reload)
   for path in reloaded { _ = @look_at(path) }
-  if reloaded.any(path => @known.get(path)?.is_shared() == true) { @find_unseen_writes() }
+  if reloaded.any(path => @known.get(path)?.may_have_unseen_writes() == true) {
+    @find_unseen_writes()
+  }
+
   paths.filter(path => @patterns.need(path) is not :reload)
 }
 
@@ -300,9 +304,9 @@ fn Tree.sift(edit self, edit burst: Burst, paths: [Text], now: MonotonicTime) {
   }
 
   for path in paths {
-    touch = @touched.get(path) else panic("an event is kept until its file has been looked at")
-    burst.record_event(path, touch.is_mid_write, now)
-    if not touch.is_mid_write { _ = @skip_if_unchanged(edit burst, path) }
+    activity = @pending.get(path) else panic("an event is kept until its file has been looked at")
+    burst.record_event(path, activity.is_mid_write, now)
+    if not activity.is_mid_write { _ = @skip_if_unchanged(edit burst, path) }
   }
 }
 
@@ -331,11 +335,13 @@ fn Tree.judge(edit self, edit burst: Burst, paths: [Text]) -> List<Text> {
 
 // No save is skipped if a build or a request may have read its file half written.
 spec fn was_cleared(path: Text) -> Bool {
-  contents.is_as_it_was(path) returned true and Tree.may_have_misled(path: path) returned false
+  contents.is_as_it_was(path) returned true
+    and Tree.may_have_been_read_half_written(path: path) returned false
 }
 
 spec fn was_refused(path: Text) -> Bool {
-  contents.is_as_it_was(path) returned false or Tree.may_have_misled(path: path) returned true
+  contents.is_as_it_was(path) returned false
+    or Tree.may_have_been_read_half_written(path: path) returned true
 }
 
 fn Tree.skip_if_unchanged(edit self, edit burst: Burst, path: Str) -> Bool {
@@ -346,39 +352,41 @@ fn Tree.skip_if_unchanged(edit self, edit burst: Burst, path: Str) -> Bool {
   before = @known.get(path) else :missing
   if not tasks.uncanceled(forever, () => contents.is_as_it_was(path, before)) {
     // If it's put back, even by a rename, the server could still have read it as it is now.
-    if edit @touched.get(path) is some(touch) { touch.effect = touch.effect.and_also(:written) }
+    if edit @pending.get(path) is some(activity) {
+      activity.effect = activity.effect.and_also(:written)
+    }
+
     return false
   }
 
-  if tasks.uncanceled(forever, () => @may_have_misled(path)) { return false }
+  if tasks.uncanceled(forever, () => @may_have_been_read_half_written(path)) { return false }
   burst.record_unchanged(path, exists: before is not :missing)
   if edit @known.get(path) is some(same) { tasks.uncanceled(forever, () => same.follow_time(path)) }
-  @touched.swap_remove(path)
+  @pending.swap_remove(path)
   true
 }
 
-// Returns whether a request or the build that's being served may have read this file half written,
-// though it's now as it was.
-fn Tree.may_have_misled(self, path: Str) -> Bool {
-  touch = @touched.get(path) else panic("an event is kept until its file has been looked at")
+// This asks about any request, and the build that's being served, for a file that's now as it was.
+fn Tree.may_have_been_read_half_written(self, path: Str) -> Bool {
+  activity = @pending.get(path) else panic("an event is kept until its file has been looked at")
 
   // Otherwise it's a temporary file that has come and gone.
   held = @known.get(path) else return false
-  if touch.effect.may_leave_gap and Work.has_gone_on_since(touch.since) { return true }
+  if activity.effect.may_leave_gap and Work.has_gone_on_since(activity.since) { return true }
 
   // When events are dropped, only a file's time tells whether it has been saved at all.
   @written_in_build.has(path)
-    and (touch.effect is not :unknown or contents.has_moved_on(path, held))
+    and (activity.effect is not :unknown or contents.has_new_time_or_name(path, held))
 }
 
 // Waits for a burst of changes to end.
 pub fn Tree.settle(edit self) {
-  if @touched.is_empty() { return }
+  if @pending.is_empty() { return }
   tasks.limit_waits(max_settling_time, () => {
     while tasks.limit_waits(quiet_time, () => @wait_for_change()) is not none {}
   })
 
-  for path in @touched.keys() {
+  for path in @pending.keys() {
     _ = @look_at(path)
     if @known.has(path) and @patterns.need(path) is :build { @saved_for_build.add(path) }
   }
@@ -389,14 +397,18 @@ pub fn Tree.settle(edit self) {
 // Catches up with the files that have been written under another name, before a build or a server
 // reads them. That name may be gone by their next save, which mustn't be taken for no change.
 fn Tree.find_unseen_writes(edit self) {
-  if not (@skips_unchanged or @known.any((_, held) => held.is_shared())) { return }
+  if not (@skips_unchanged or @known.any((_, held) => held.may_have_unseen_writes())) { return }
   paths = tasks.uncanceled(forever, () => @known.filter_map((path, held) => {
-    if not @touched.has(path) and contents.has_moved_on(path, held) { copy path } else { none }
+    if not @pending.has(path) and contents.has_new_time_or_name(path, held) {
+      copy path
+    } else {
+      none
+    }
   }))
 
   for path in paths {
     _ = @look_at(path)
-    if edit @known.get(path) is some(held) { held.mark_as_shared() }
+    if edit @known.get(path) is some(held) { held.record_unseen_write() }
   }
 }
 
@@ -408,11 +420,11 @@ pub fn Tree.begin_build(edit self) { @written_in_build = Set() }
 pub fn Tree.watch_build(edit self) {
   while not tasks.is_canceled() {
     now = Clock.monotonic()
-    @compare(@touched.filter_map((path, touch) => {
-      if touch.due() is some(due) and due <= now { copy path } else { none }
+    @compare(@pending.filter_map((path, activity) => {
+      if activity.due() is some(due) and due <= now { copy path } else { none }
     }))
 
-    next_due = @touched.filter_map((_, touch) => touch.due()).min()
+    next_due = @pending.filter_map((_, activity) => activity.due()).min()
     _ = tasks.limit_waits(time_until(next_due), () => @read_events())
   }
 }
@@ -474,7 +486,7 @@ fn Tree.renew_times(edit self) -> List<Text> {
     every path in paths { (old @patterns).need(path) is :build }
   }
 
-  @compare(@touched.keys())
+  @compare(@pending.keys())
   times.renew(@changed_in_build.keys(), @saved_for_build)
 }
 
@@ -482,17 +494,17 @@ fn Tree.renew_times(edit self) -> List<Text> {
 // build's are, by the contents, and a real save among them still counts.
 fn Tree.absorb_events(edit self, renewed: [Text]) {
   tasks.limit_waits(max_echo_time, () => {
-    while not renewed.all(path => @touched.has(path)) and @read_events() is not none {}
+    while not renewed.all(path => @pending.has(path)) and @read_events() is not none {}
   })
 
   _ = @read_queued_events()
-  @compare(@touched.keys())
+  @compare(@pending.keys())
 }
 
 // A change that needs no build is left out, since a restart and a reload follow the build anyway.
 fn Tree.compare(edit self, paths: [Text]) {
   for path in paths {
-    is_written = @touched.get(path)?.effect != :touched
+    is_written = @pending.get(path)?.effect != :touched
     has_changed = @look_at(path)
     if @patterns.need(path) is not :build { continue }
     if is_written { @written_in_build.add(path) }
@@ -500,7 +512,7 @@ fn Tree.compare(edit self, paths: [Text]) {
   }
 }
 
-// Waits for events, and returns the files that matter among those that they touch.
+// Waits for events, and returns the files that matter among those that they name.
 fn Tree.read_events(edit self) -> List<Text>? {
   events = try @watch.next_skipping((name, is_folder) => is_ignored(@patterns, name, is_folder))
   var paths = List<Text>(), gone_folders = Set<Text>(), last_kinds = Map<Text, unix.ChangeKind>()
@@ -539,11 +551,11 @@ fn Tree.read_events(edit self) -> List<Text>? {
     var effect = effects.get(path) else :touched, since = Work.last_seen()
     if is_in_any(gone_folders, path) { effect = effect.and_also(:written) }
     if are_events_lost { effect = :unknown }
-    if @touched.get(path) is some(earlier) {
+    if @pending.get(path) is some(earlier) {
       (effect, since) = (effect.and_also(earlier.effect), earlier.since)
     }
 
-    @touched[path] = Touch { since, at, is_mid_write, effect }
+    @pending[path] = Activity { since, at, is_mid_write, effect }
   }
 
   paths
@@ -576,7 +588,7 @@ fn Tree.list_files(self) -> List<Text> {
     .map(entry => copy entry.name)
 }
 
-// Records what the file holds now, and returns whether that has changed, apart from its mode.
+// Records what the file holds now, and returns whether that has changed.
 fn Tree.look_at(edit self, path: Str) -> Bool {
   // Reading takes time, and without --skip-unchanged only a build's sources are judged by contents.
   claim before contents.read { old @skips_unchanged or (old @patterns).need(path) is :build }
@@ -588,6 +600,6 @@ fn Tree.look_at(edit self, path: Str) -> Bool {
 
   before = @known.swap_remove(path) else :missing
   if now is not :missing { @known[path] = now }
-  @touched.swap_remove(path)
-  not now.equals_but_for_mode(before)
+  @pending.swap_remove(path)
+  not now.holds_same_as(before)
 }
