@@ -1,5 +1,4 @@
 // Watches the working folder, and tells the gate about each change that matters.
-import error
 import file_watch
 import io
 import system
@@ -7,6 +6,7 @@ import tasks
 import unix { Watch }
 import ./bursts { Burst }
 import ./contents { Contents }
+import ./events { Activity, Batch }
 import ./gate { Gate, Ticket }
 import ./patterns { Need, Patterns }
 import ./times
@@ -32,33 +32,9 @@ const reporting_time = 5ms
 // How long it's given to report a new time, which is known to be coming.
 const max_echo_time = 1s
 
-// What events may have done to a file. Of several, the one that's last here stands for all.
-table Effect | may_leave_gap: Bool {
-  // Nothing was written, as by `touch` or `chmod`.
-  touched    | false
-  replaced   | false
-  // It may have been half written, or missing.
-  written    | true
-  // The system dropped events.
-  unknown    | true
-}
-
-table effect_of(kind: unix.ChangeKind) -> Effect {
-  :metadata_changed or :closed_after_write => :touched
-  :moved_here                              => :replaced
-  else                                     => :written
-}
-
-fn Effect.and_also(self, other: Effect) -> Effect {
-  if Int(other) > Int(self) { other } else { self }
-}
-
-// The events on a file since it was last seen. The first came after `since`, and the latest `at`.
-data Activity { since: work.Point, at: MonotonicTime, is_mid_write: Bool, effect: Effect }
-
 // Returns when the file's contents count during a build, if it has no other event first.
-fn Activity.due(self) -> MonotonicTime? {
-  if @is_mid_write { none } else { @at + still_time }
+fn due_time(activity: Activity) -> MonotonicTime? {
+  if activity.is_mid_write { none } else { activity.at + still_time }
 }
 
 pub type Tree {
@@ -421,10 +397,10 @@ pub fn Tree.watch_build(edit self) {
   while not tasks.is_canceled() {
     now = Clock.monotonic()
     @compare(@pending.filter_map((path, activity) => {
-      if activity.due() is some(due) and due <= now { copy path } else { none }
+      if due_time(activity) is some(due) and due <= now { copy path } else { none }
     }))
 
-    next_due = @pending.filter_map((_, activity) => activity.due()).min()
+    next_due = @pending.filter_map((_, activity) => due_time(activity)).min()
     _ = tasks.limit_waits(time_until(next_due), () => @read_events())
   }
 }
@@ -512,63 +488,34 @@ fn Tree.compare(edit self, paths: [Text]) {
   }
 }
 
-// Waits for events, and returns the files that matter among those that they name.
+// Waits for events, and returns the files that matter among those that they're about.
 fn Tree.read_events(edit self) -> List<Text>? {
-  events = try @watch.next_skipping((name, is_folder) => is_ignored(@patterns, name, is_folder))
-  var paths = List<Text>(), gone_folders = Set<Text>(), last_kinds = Map<Text, unix.ChangeKind>()
-  var effects = Map<Text, Effect>()
-  for event in events {
-    path = system.decode_file_name(event.name)
-    last_kinds[path] = event.kind
-    effects[path] = effect_of(event.kind).and_also(effects.get(path) else :touched)
-    match event.kind {
-      :watch_ended => fail error.other("the working folder was moved or removed")
-      :events_lost => paths += @known.keys() + @list_files()
-      :unreadable => Log.line("rebuild: can't watch {path}")
-      :removed | :moved_away if event.is_folder => gone_folders.add(path)
-      :created | :removed | :written | :closed_after_write | :metadata_changed | :moved_away
-          | :moved_here => {
-        if not event.is_folder and @matters(path) { paths.push(path) }
-      }
-    }
-  }
-
-  // One event stands for all the files that were in a folder.
-  if not gone_folders.is_empty() {
-    paths += @known.keys().filter(path => is_in_any(gone_folders, path))
-  }
-
-  at = Clock.monotonic()
-  are_events_lost = events.any(event => event.kind is :events_lost)
+  changes = try @watch.next_skipping((name, is_folder) => is_ignored(@patterns, name, is_folder))
+  batch = Batch.of(changes)
+  paths = @files_in(batch)
+  (since, at) = (Work.last_seen(), Clock.monotonic())
   for path in paths {
-    is_mid_write = match last_kinds.get(path) {
-      some(:written) => true
-      // A new link is whole at once, and no close follows it.
-      some(:created) => tasks.uncanceled(forever, () => contents.is_empty_file(path))
-      else => false
-    }
-
-    var effect = effects.get(path) else :touched, since = Work.last_seen()
-    if is_in_any(gone_folders, path) { effect = effect.and_also(:written) }
-    if are_events_lost { effect = :unknown }
-    if @pending.get(path) is some(earlier) {
-      (effect, since) = (effect.and_also(earlier.effect), earlier.since)
-    }
-
-    @pending[path] = Activity { since, at, is_mid_write, effect }
+    activity = batch.activity_of(path, since, at)
+    @pending[path] = @pending.get(path)?.followed_by(activity) else activity
   }
 
   paths
 }
 
-fn is_in_any(folders: Set<Text>, path: Str) -> Bool {
-  var place: Str = path
-  while not folders.has(place) {
-    (folder, some(_)) = place.cut_last('/') else return false
-    place = folder
+fn Tree.files_in(self, batch: Batch) -> List<Text> {
+  var paths = List<Text>()
+  for subject in batch.subjects {
+    match subject {
+      :file(path) => if @matters(path) { paths.push(path) }
+      :every_file => paths += @known.keys() + @list_files()
+    }
   }
 
-  true
+  if batch.has_gone_folder() {
+    paths += @known.keys().filter(path => batch.was_in_gone_folder(path))
+  }
+
+  paths
 }
 
 fn Tree.matters(self, path: Str) -> Bool { @patterns.need(path) is not :nothing }
