@@ -1,6 +1,12 @@
-// For --skip-unchanged, decides when files that are saved together have had long enough to get back
-// to what they were. A save may first empty its file or move it aside, and that's not a change.
-import ./tree { max_settling_time, quiet_time }
+// Says when a burst of saves is over. With --skip-unchanged, that's when its files have had long
+// enough to get back to what they were. A save may first empty its file or move it aside, and
+// that's not a change.
+
+// A save is often several writes, so work begins when the files have been still for this long.
+pub const quiet_time = 50ms
+
+// Files that are never still don't hold up the work for longer than this.
+pub const max_settling_time = 2s
 
 // A request may be delayed by half a second, and the rest of that is for reading the files.
 const max_request_wait = 400ms

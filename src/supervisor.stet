@@ -4,6 +4,7 @@ import net
 import system
 import tasks
 import unix { Watch }
+import ./bursts
 import ./gate { Gate, Problem, Version }
 import ./pages
 import ./patterns { Patterns }
@@ -26,7 +27,7 @@ const port_patience = 2s
 
 // The pause after each build in a row that was outdated before it ended. If a person is saving, a
 // save soon falls in one of these. If none does, the build is probably triggering itself.
-const pauses: List<Duration> = [tree.quiet_time, 1s, 5s, 10s]
+const pauses: List<Duration> = [bursts.quiet_time, 1s, 5s, 10s]
 
 type Supervisor {
   options: Options,
@@ -48,7 +49,8 @@ pub fn run(options: Options, patterns: Patterns) {
 
   // Outside a build, events are only read by the functions that are proved to report them.
   claim never uses Watch.read except [
-    Tree.notice_next,
+    Tree.count_next,
+    Tree.count_queued,
     Tree.wait_for_real_change,
     Tree.watch_build,
     Tree.finish_build,
@@ -254,8 +256,8 @@ fn open_when_ready(version: Version, port: net.Port, probe_path: Str) {
 // Has pages reload after each burst of saves that need nothing more, until the task is canceled.
 fn settle_reloads() {
   while gate.tally_changed.wait_until(() => Gate.current_tally().has_unsettled_save()) {
-    tasks.limit_waits(tree.max_settling_time, () => {
-      while gate.tally_changed.wait(tree.quiet_time) is :woke {}
+    tasks.limit_waits(bursts.max_settling_time, () => {
+      while gate.tally_changed.wait(bursts.quiet_time) is :woke {}
     })
 
     if tasks.is_canceled() { return }

@@ -12,12 +12,6 @@ import ./patterns { Need, Patterns }
 import ./times
 import ./work { Work }
 
-// A save is often several writes, so work begins when the files have been still for this long.
-pub const quiet_time = 50ms
-
-// Files that are never still don't hold up the work for longer than this.
-pub const max_settling_time = 2s
-
 // How long a file has to stay as it is during a build for those contents to count. Steps that
 // follow each other more quickly, such as generating a file and then formatting it, count as one.
 const still_time = 100ms
@@ -89,8 +83,7 @@ pub fn Tree.wait_for_save(edit self) -> Text? {
   if early is not none or Gate.current_stance() is not :serving(_) { return early }
 
   // These saves may be from while the server was starting, so it may have read any of them.
-  if @notice_queued().first() is some(path) { return copy path }
-  @wait_for_real_change()
+  @count_queued() else @wait_for_real_change()
 }
 
 // Here any event on a file counts as a change.
@@ -102,35 +95,57 @@ fn Tree.wait_for_change(edit self) -> Text? {
   }
 
   while not tasks.is_canceled() {
-    paths = match Gate.newest_unchecked() {
+    found = match Gate.newest_unchecked() {
       some(ticket) => @check(ticket)
-      none => tasks.cancel_on_wake(gate.check_wanted, () => @notice_next()) else []
+      none => tasks.cancel_on_wake(gate.check_wanted, () => @count_next())
     }
 
-    if paths.first() is some(path) { return copy path }
+    if found is not none { return found }
   }
 
   none
 }
 
-// Reads the events that are already queued, and returns files that need a build or a restart. If
-// there are none, it tells the gate that each save before this request has been noticed.
-fn Tree.check(edit self, ticket: Ticket) -> List<Text> {
-  paths = @notice_queued()
-  if paths.is_empty() and not tasks.is_canceled() { Gate.record_check(ticket) }
-  paths
+// Returns a file that needs a build or a restart, if the queued events have one. Otherwise it tells
+// the gate that each save before this request has been noticed.
+fn Tree.check(edit self, ticket: Ticket) -> Text? {
+  found = @count_queued()
+  if found is none and not tasks.is_canceled() { Gate.record_check(ticket) }
+  found
 }
 
-// Stops at the first files that need a build or a restart, and returns them.
-fn Tree.notice_queued(edit self) -> List<Text> {
+// Counts the saves that are already queued, as far as one that needs a build or a restart.
+fn Tree.count_queued(edit self) -> Text? {
+  claim after Tree.read_events returned some(paths) { were_noticed(paths, @patterns) }
+
+  @search_queue((edit tree, paths) => tree.count(paths))
+}
+
+// Reads the events that are already queued, and gives the files of each read to `find`, until that
+// returns something. This doesn't wait for quiet, which a busy log would never give.
+fn Tree.search_queue<E>(edit self, find: fn(edit Tree, [Text]) -> Text? fails E) -> Text? {
   with Watch = OnlyQueued {} {
     for _ in 0..max_queued_reads {
-      paths = @notice_next() else break
-      if not paths.is_empty() { return paths }
+      paths = try @read_events()
+      if find(edit self, paths) is some(found) { return copy found }
     }
   }
 
-  []
+  none
+}
+
+// Returns the files of all the events that are already queued.
+fn Tree.read_queued_events(edit self) -> List<Text> {
+  claim Tree.read_events called
+  claim if succeeds { has_all_that_were_read(result) }
+
+  var all = List<Text>()
+  _ = @search_queue((edit _, paths) => {
+    all += paths
+    none
+  })
+
+  all
 }
 
 // Makes the watch give none when the system has no events left, instead of waiting for one. That
@@ -148,28 +163,33 @@ OnlyQueued is Watch {
   }
 }
 
-// Waits for events, and notices each file that matters.
-fn Tree.notice_next(edit self) -> List<Text>? {
+// Waits for events, and counts them as saves.
+fn Tree.count_next(edit self) -> Text? {
   claim after Tree.read_events returned some(paths) { were_noticed(paths, @patterns) }
 
   paths = try @read_events()
-  @notice(paths)
+  @count(paths)
 }
 
-// Tells the gate that these files have changed, and returns those that need a build or a restart.
-fn Tree.notice(edit self, paths: [Text]) -> List<Text> {
+// Takes these files for changed, and returns the first that needs a build or a restart.
+fn Tree.count(edit self, paths: [Text]) -> Text? {
   claim were_noticed(paths, @patterns)
 
-  for path in paths { Gate.notice(@patterns.need(path)) }
+  notice(paths, @patterns)
+  @settle_reloaded(paths.filter(path => @patterns.need(path) is :reload))
+  copy try paths.first_where(path => @patterns.need(path) is not :reload)
+}
 
-  // Nothing else will look at these, and `known` has to have them in case their folder is moved.
-  reloaded = paths.filter(path => @patterns.need(path) is :reload)
-  for path in reloaded { _ = @look_at(path) }
-  if reloaded.any(path => @known.get(path)?.may_have_unseen_writes() == true) {
-    @find_unseen_writes()
-  }
+// Tells the gate what each of these files needs.
+fn notice(paths: [Text], patterns: Patterns) {
+  for path in paths { Gate.notice(patterns.need(path)) }
+}
 
-  paths.filter(path => @patterns.need(path) is not :reload)
+// No `settle` follows a save that only needs a reload, so this looks at such files at once. They
+// have to be known, in case their folder is moved.
+fn Tree.settle_reloaded(edit self, paths: [Text]) {
+  for path in paths { _ = @look_at(path) }
+  if paths.any(path => @known.get(path)?.may_have_unseen_writes() == true) { @find_unseen_writes() }
 }
 
 spec fn were_noticed(paths: [Text], patterns: Patterns) -> Bool {
@@ -210,10 +230,10 @@ fn Tree.wait_for_real_change(edit self) -> Text? {
 
     changed = @judge(edit burst, burst.overdue(now))
     prove none_is_lost(burst.doubts)
-    if not changed.is_empty() or tasks.is_canceled() {
+    if changed is not none or tasks.is_canceled() {
       // This server's time is over, so no file can be left in doubt.
-      others = @judge(edit burst, burst.doubts.keys())
-      return copy try (changed + others).first()
+      other = @judge(edit burst, burst.doubts.keys())
+      return changed else other
     }
 
     if burst.finish(now) is some(path) {
@@ -236,9 +256,9 @@ spec fn were_all_judged() -> Bool {
   }
 }
 
-// `Tree.notice` claims that it tells the gate what each of its files needs.
+// `Tree.count` claims that it tells the gate what each of its files needs.
 spec fn was_judged(path: Text) -> Bool {
-  was_cleared(path) or any Tree.notice(_, noticed) returned _ { noticed.has(path) }
+  was_cleared(path) or any Tree.count(_, noticed) returned _ { noticed.has(path) }
 }
 
 // Waits for events, a request's arrival or end, or the burst's next deadline, and returns the files
@@ -286,14 +306,14 @@ fn Tree.sift(edit self, edit burst: Burst, paths: [Text], now: MonotonicTime) {
   }
 }
 
-// Skips or notices each of these files, and returns those that need a build or a restart.
-fn Tree.judge(edit self, edit burst: Burst, paths: [Text]) -> List<Text> {
+// Skips or notices each of these files, and returns the first that needs a build or a restart.
+fn Tree.judge(edit self, edit burst: Burst, paths: [Text]) -> Text? {
   claim if succeeds {
     every path in paths { was_judged(path) }
   }
 
   claim every path, _ in (old burst).doubts { burst.doubts.has(path) or paths.has(path) }
-  claim before Tree.notice(_, changed) {
+  claim before Tree.count(_, changed) {
     every path in changed { was_refused(path) }
   }
 
@@ -306,7 +326,7 @@ fn Tree.judge(edit self, edit burst: Burst, paths: [Text]) -> List<Text> {
     changed.push(path)
   }
 
-  @notice(changed)
+  @count(changed)
 }
 
 // No save is skipped if a build or a request may have read its file half written.
@@ -358,8 +378,8 @@ fn Tree.may_have_been_read_half_written(self, path: Str) -> Bool {
 // Waits for a burst of changes to end.
 pub fn Tree.settle(edit self) {
   if @pending.is_empty() { return }
-  tasks.limit_waits(max_settling_time, () => {
-    while tasks.limit_waits(quiet_time, () => @wait_for_change()) is not none {}
+  tasks.limit_waits(bursts.max_settling_time, () => {
+    while tasks.limit_waits(bursts.quiet_time, () => @wait_for_change()) is not none {}
   })
 
   for path in @pending.keys() {
@@ -436,22 +456,6 @@ pub fn Tree.finish_build(edit self) -> List<Text> {
   }
 
   changed
-}
-
-// This doesn't wait for quiet, which a busy log would never give.
-fn Tree.read_queued_events(edit self) -> List<Text> {
-  claim Tree.read_events called
-  claim if succeeds { has_all_that_were_read(result) }
-
-  var paths = List<Text>()
-  with Watch = OnlyQueued {} {
-    for _ in 0..max_queued_reads {
-      more = @read_events() else break
-      paths += more
-    }
-  }
-
-  paths
 }
 
 // The build may have read a file before it was saved, and written its output after. One that
