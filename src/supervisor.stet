@@ -4,6 +4,7 @@ import net
 import system
 import tasks
 import unix { Watch }
+import ./builds { BuildWatch }
 import ./bursts
 import ./gate { Gate, Problem, Version }
 import ./pages
@@ -32,6 +33,7 @@ const pauses: List<Duration> = [bursts.quiet_time, 1s, 5s, 10s]
 type Supervisor {
   options: Options,
   tree: Tree,
+  build_watch: BuildWatch,
   // How many builds in a row were outdated, with no save between them.
   outdated_builds: Size = 0,
 }
@@ -52,26 +54,31 @@ pub fn run(options: Options, patterns: Patterns) {
     Tree.count_next,
     Tree.count_queued,
     Tree.wait_for_real_change,
-    Tree.watch_build,
-    Tree.finish_build,
+    BuildWatch.follow,
+    BuildWatch.finish,
   ]
 
   // That function claims when saves may be skipped.
   claim never uses Tree.wait_for_real_change except [Tree.wait_for_save]
 
   // A file's time is only set at the end of a build.
-  claim never uses times.renew except [Tree.renew_times]
-  claim never uses Tree.renew_times except [Tree.finish_build]
-  claim never uses Tree.finish_build except [Supervisor.build]
+  claim never uses times.renew except [BuildWatch.renew_times]
+  claim never uses BuildWatch.renew_times except [BuildWatch.finish]
+  claim never uses BuildWatch.finish except [Supervisor.build]
 
-  var supervisor = Supervisor { options, tree: Tree.open(patterns, options.skip_unchanged) }
+  var supervisor = Supervisor {
+    options,
+    tree: Tree.open(patterns, options.skip_unchanged),
+    build_watch: BuildWatch.new(patterns),
+  }
+
   while not tasks.is_canceled() { supervisor.step() }
 }
 
 fn Supervisor.step(edit self) {
   claim before Supervisor.serve { last Gate.needs_build returned false }
 
-  @tree.settle()
+  @build_watch.record_saves(@tree.settle())
   if tasks.is_canceled() { return }
   if Gate.current_stance() is not :holding {
     @wait_after_problem()
@@ -93,7 +100,7 @@ fn Supervisor.wait_after_problem(edit self) {
 }
 
 fn Supervisor.wait_for_save(edit self) {
-  path = @tree.wait_for_save() else return
+  path = @tree.wait_for_save(@build_watch) else return
   Log.line("rebuild: {path} changed")
   @outdated_builds = 0
 }
@@ -101,7 +108,7 @@ fn Supervisor.wait_for_save(edit self) {
 fn Supervisor.build(edit self) {
   // A build doesn't count as done if its sources were found to have changed meanwhile.
   claim before Gate.record_build(_) {
-    last Tree.finish_build returned changed and changed.is_empty()
+    last BuildWatch.finish returned changed and changed.is_empty()
   }
 
   // Nor does one that failed, and it only counts for the version at which it began.
@@ -119,19 +126,19 @@ fn Supervisor.build(edit self) {
   }
 
   // However it ends, its sources are then dealt with, and not while it can still write anything.
-  claim after shell.start returned _ { Tree.finish_build called }
-  claim before Tree.finish_build {
+  claim after shell.start returned _ { BuildWatch.finish called }
+  claim before BuildWatch.finish {
     Job.stop called or any exec.wait_for_end returned end { end is :exited(_) | :killed(_) }
   }
 
   command = @options.build else panic("nothing needs a build unless there's a command for it")
   version = Gate.latest_version()
   Log.line("rebuild: building")
-  @tree.begin_build()
+  @build_watch.begin()
   var job = shell.start(command, @options.server_port)
   tasks.cancel_when_with(
     edit job,
-    () => @tree.watch_build(),
+    () => @build_watch.follow(edit @tree),
     (edit build) => build.follow(),
   ) catch e {
     job.stop()
@@ -157,7 +164,7 @@ fn Supervisor.build(edit self) {
 
 // A signal mustn't cut this short, since the next run can't tell what was saved during this build.
 fn Supervisor.finish_build(edit self) -> List<Text> {
-  tasks.uncanceled(forever, () => @tree.finish_build())
+  tasks.uncanceled(forever, () => @build_watch.finish(edit @tree))
 }
 
 fn Supervisor.handle_outdated_build(edit self, changed: List<Text>) {

@@ -4,51 +4,28 @@ import io
 import system
 import tasks
 import unix { Watch }
+import ./builds { BuildWatch }
 import ./bursts { Burst }
 import ./contents { Contents }
 import ./events { Activity, Batch }
 import ./gate { Gate, Ticket }
-import ./patterns { Need, Patterns }
-import ./times
+import ./hard_links
+import ./patterns { Patterns }
 import ./work { Work }
-
-// How long a file has to stay as it is during a build for those contents to count. Steps that
-// follow each other more quickly, such as generating a file and then formatting it, count as one.
-const still_time = 100ms
 
 // This many reads get through the longest queue of events that Linux keeps by default. So reading
 // can end there, if some program writes so busily that the queue is never found empty.
 const max_queued_reads = 100
 
-// How long a system that reports changes late is given, at the end of a build.
-const reporting_time = 5ms
-
-// How long it's given to report a new time, which is known to be coming.
-const max_echo_time = 1s
-
-// Returns when the file's contents count during a build, if it has no other event first.
-fn due_time(activity: Activity) -> MonotonicTime? {
-  if activity.is_mid_write { none } else { activity.at + still_time }
-}
-
 pub type Tree {
-  patterns: Patterns,
-  skips_unchanged: Bool,
+  pub readonly patterns: Patterns,
+  pub readonly skips_unchanged: Bool,
   watch: file_watch.TreeWatch,
   // The files that matter, as they were last seen.
-  known: Map<Text, Contents> = Map(),
+  pub readonly known: Map<Text, Contents> = Map(),
   // The files that matter and have had an event since they were last seen.
-  pending: Map<Text, Activity> = Map(),
-  // The files that need a build, and whose contents have changed since this build began.
-  changed_in_build: Set<Text> = Set(),
-  // The files that need a build and were written during the latest one, even with the same bytes.
-  written_in_build: Set<Text> = Set(),
-  // The files that need a build and were saved between builds, since the last one that wasn't
-  // outdated. Unlike any that change during a build, these are known to be the user's.
-  saved_for_build: Set<Text> = Set(),
+  pub readonly pending: Map<Text, Activity> = Map(),
 }
-  // So a file that's ignored, or that no --build-on pattern covers, can't outdate a build.
-  claim every path in @changed_in_build { @patterns.need(path) is :build }
 
 pub fn Tree.open(patterns: Patterns, skips_unchanged: Bool) -> Tree {
   // The watch begins before the listing, so that no change can fall between the two.
@@ -68,7 +45,7 @@ fn is_ignored(patterns: Patterns, name: [u8], is_folder: Bool) -> Bool {
 
 // Waits for a change that needs a build or a restart, and returns its path, or none if the task is
 // canceled. The gate has been told by then. Meanwhile, this checks each request that arrives.
-pub fn Tree.wait_for_save(edit self) -> Text? {
+pub fn Tree.wait_for_save(edit self, build: BuildWatch) -> Text? {
   claim before Tree.wait_for_real_change {
     old @skips_unchanged and Gate.current_stance returned :serving(_)
   }
@@ -83,7 +60,7 @@ pub fn Tree.wait_for_save(edit self) -> Text? {
   if early is not none or Gate.current_stance() is not :serving(_) { return early }
 
   // These saves may be from while the server was starting, so it may have read any of them.
-  @count_queued() else @wait_for_real_change()
+  @count_queued() else @wait_for_real_change(build)
 }
 
 // Here any event on a file counts as a change.
@@ -135,7 +112,7 @@ fn Tree.search_queue<E>(edit self, find: fn(edit Tree, [Text]) -> Text? fails E)
 }
 
 // Returns the files of all the events that are already queued.
-fn Tree.read_queued_events(edit self) -> List<Text> {
+pub fn Tree.read_queued_events(edit self) -> List<Text> {
   claim Tree.read_events called
   claim if succeeds { has_all_that_were_read(result) }
 
@@ -189,7 +166,7 @@ fn notice(paths: [Text], patterns: Patterns) {
 // have to be known, in case their folder is moved.
 fn Tree.settle_reloaded(edit self, paths: [Text]) {
   for path in paths { _ = @look_at(path) }
-  if paths.any(path => @known.get(path)?.may_have_unseen_writes() == true) { @find_unseen_writes() }
+  hard_links.catch_up_after(edit self, paths)
 }
 
 spec fn were_noticed(paths: [Text], patterns: Patterns) -> Bool {
@@ -200,7 +177,7 @@ spec fn were_noticed(paths: [Text], patterns: Patterns) -> Bool {
 
 // While the server is ready, this waits as `wait_for_change` does, but skips each save that leaves
 // its file as it was. No request is checked until that's known of every file that has had an event.
-fn Tree.wait_for_real_change(edit self) -> Text? {
+fn Tree.wait_for_real_change(edit self, build: BuildWatch) -> Text? {
   claim before Gate.record_check(ticket) {
     last Gate.newest_unchecked returned some(ticket)
       and after Gate.newest_unchecked returned some(ticket) { Tree.read_events called }
@@ -225,14 +202,14 @@ fn Tree.wait_for_real_change(edit self) -> Text? {
 
     now = Clock.monotonic()
     if ticket is not none { burst.record_request(now) }
-    @sift(edit burst, Set.of(paths).keys(), now)
+    @sift(build, edit burst, Set.of(paths).keys(), now)
     prove none_is_lost(burst.doubts)
 
-    changed = @judge(edit burst, burst.overdue(now))
+    changed = @judge(build, edit burst, burst.overdue(now))
     prove none_is_lost(burst.doubts)
     if changed is not none or tasks.is_canceled() {
       // This server's time is over, so no file can be left in doubt.
-      other = @judge(edit burst, burst.doubts.keys())
+      other = @judge(build, edit burst, burst.doubts.keys())
       return changed else other
     }
 
@@ -269,10 +246,7 @@ fn Tree.wait_during(edit self, burst: Burst) -> List<Text> {
 
   if Gate.newest_unchecked() is not none and not burst.has_request() { return [] }
   if Work.last_seen() < Work.now() { return [] }
-  tasks.limit_waits(
-    time_until(burst.next_deadline()),
-    () => tasks.cancel_on_wake(gate.check_wanted, () => @read_events()),
-  ) else []
+  tasks.cancel_on_wake(gate.check_wanted, () => @read_events_before(burst.next_deadline())) else []
 }
 
 spec fn has_all_that_were_read(found: [Text]) -> Bool {
@@ -285,12 +259,8 @@ spec fn has_all_that_were_read(found: [Text]) -> Bool {
   }
 }
 
-fn time_until(deadline: MonotonicTime?) -> Duration {
-  deadline.map(due => due - Clock.monotonic()) else forever
-}
-
 // Puts these files in doubt after their events, unless they're already back to what they were.
-fn Tree.sift(edit self, edit burst: Burst, paths: [Text], now: MonotonicTime) {
+fn Tree.sift(edit self, build: BuildWatch, edit burst: Burst, paths: [Text], now: MonotonicTime) {
   claim if succeeds {
     every path: Text {
       not (paths.has(path) or (old burst).doubts.has(path))
@@ -302,12 +272,12 @@ fn Tree.sift(edit self, edit burst: Burst, paths: [Text], now: MonotonicTime) {
   for path in paths {
     activity = @pending.get(path) else panic("an event is kept until its file has been looked at")
     burst.record_event(path, activity.is_mid_write, now)
-    if not activity.is_mid_write { _ = @skip_if_unchanged(edit burst, path) }
+    if not activity.is_mid_write { _ = @skip_if_unchanged(build, edit burst, path) }
   }
 }
 
 // Skips or notices each of these files, and returns the first that needs a build or a restart.
-fn Tree.judge(edit self, edit burst: Burst, paths: [Text]) -> Text? {
+fn Tree.judge(edit self, build: BuildWatch, edit burst: Burst, paths: [Text]) -> Text? {
   claim if succeeds {
     every path in paths { was_judged(path) }
   }
@@ -321,7 +291,7 @@ fn Tree.judge(edit self, edit burst: Burst, paths: [Text]) -> Text? {
   for at, path in paths {
     invariant every done in paths[..at] { changed.has(done) or was_cleared(done) }
 
-    if @skip_if_unchanged(edit burst, path) { continue }
+    if @skip_if_unchanged(build, edit burst, path) { continue }
     burst.record_changed(path)
     changed.push(path)
   }
@@ -340,7 +310,7 @@ spec fn was_refused(path: Text) -> Bool {
     or Tree.may_have_been_read_half_written(path: path) returned true
 }
 
-fn Tree.skip_if_unchanged(edit self, edit burst: Burst, path: Str) -> Bool {
+fn Tree.skip_if_unchanged(edit self, build: BuildWatch, edit burst: Burst, path: Str) -> Bool {
   claim if succeeds {
     if result { was_cleared(path) } else { was_refused(path) }
   }
@@ -355,7 +325,7 @@ fn Tree.skip_if_unchanged(edit self, edit burst: Burst, path: Str) -> Bool {
     return false
   }
 
-  if tasks.uncanceled(forever, () => @may_have_been_read_half_written(path)) { return false }
+  if tasks.uncanceled(forever, () => @may_have_been_read_half_written(build, path)) { return false }
   burst.record_unchanged(path, exists: before is not :missing)
   if edit @known.get(path) is some(same) { tasks.uncanceled(forever, () => same.follow_time(path)) }
   @pending.swap_remove(path)
@@ -363,7 +333,7 @@ fn Tree.skip_if_unchanged(edit self, edit burst: Burst, path: Str) -> Bool {
 }
 
 // This asks about any request, and the build that's being served, for a file that's now as it was.
-fn Tree.may_have_been_read_half_written(self, path: Str) -> Bool {
+fn Tree.may_have_been_read_half_written(self, build: BuildWatch, path: Str) -> Bool {
   activity = @pending.get(path) else panic("an event is kept until its file has been looked at")
 
   // Otherwise it's a temporary file that has come and gone.
@@ -371,129 +341,26 @@ fn Tree.may_have_been_read_half_written(self, path: Str) -> Bool {
   if activity.effect.may_leave_gap and Work.has_gone_on_since(activity.since) { return true }
 
   // When events are dropped, only a file's time tells whether it has been saved at all.
-  @written_in_build.has(path)
+  build.written.has(path)
     and (activity.effect is not :unknown or contents.has_new_time_or_name(path, held))
 }
 
-// Waits for a burst of changes to end.
-pub fn Tree.settle(edit self) {
-  if @pending.is_empty() { return }
+// Waits for a burst of changes to end, and returns those of its files that still exist.
+pub fn Tree.settle(edit self) -> List<Text> {
+  if @pending.is_empty() { return [] }
   tasks.limit_waits(bursts.max_settling_time, () => {
     while tasks.limit_waits(bursts.quiet_time, () => @wait_for_change()) is not none {}
   })
 
-  for path in @pending.keys() {
-    _ = @look_at(path)
-    if @known.has(path) and @patterns.need(path) is :build { @saved_for_build.add(path) }
-  }
-
-  @find_unseen_writes()
-}
-
-// Catches up with the files that have been written under another name, before a build or a server
-// reads them. That name may be gone by their next save, which mustn't be taken for no change.
-fn Tree.find_unseen_writes(edit self) {
-  if not (@skips_unchanged or @known.any((_, held) => held.may_have_unseen_writes())) { return }
-  paths = tasks.uncanceled(forever, () => @known.filter_map((path, held) => {
-    if not @pending.has(path) and contents.has_new_time_or_name(path, held) {
-      copy path
-    } else {
-      none
-    }
-  }))
-
-  for path in paths {
-    _ = @look_at(path)
-    if edit @known.get(path) is some(held) { held.record_unseen_write() }
-  }
-}
-
-pub fn Tree.begin_build(edit self) { @written_in_build = Set() }
-
-// Watches during a build, until the task is canceled. An event doesn't say who caused it, so here a
-// file only counts as changed if its contents have. Files are compared as the build goes on, since
-// it may have read a save that's undone before it ends.
-pub fn Tree.watch_build(edit self) {
-  while not tasks.is_canceled() {
-    now = Clock.monotonic()
-    @compare(@pending.filter_map((path, activity) => {
-      if due_time(activity) is some(due) and due <= now { copy path } else { none }
-    }))
-
-    next_due = @pending.filter_map((_, activity) => due_time(activity)).min()
-    _ = tasks.limit_waits(time_until(next_due), () => @read_events())
-  }
-}
-
-// Tells the gate about the files that changed during a build which has now ended, and returns them.
-pub fn Tree.finish_build(edit self) -> List<Text> {
-  claim if succeeds {
-    every path in result { @patterns.need(path) is :build }
-  }
-
-  claim if succeeds { (Gate.notice(:build) called) == not result.is_empty() }
-
-  // Even if the watch has failed, the changes that it gave aren't lost to a later run.
-  claim Tree.renew_times called
-
-  // The build's last events mustn't be taken for saves that came after it.
-  {
-    tasks.limit_waits(reporting_time, () => @watch_build())
-    _ = @read_queued_events()
-  } catch e {
-    _ = @renew_times()
-    fail e
-  }
-
-  renewed = @renew_times()
-  if not renewed.is_empty() { @absorb_events(renewed) }
-  changed = replace(edit @changed_in_build, Set()).keys()
-  if changed.is_empty() {
-    @saved_for_build = Set()
-  } else {
-    Gate.notice(:build)
-    @find_unseen_writes()
-  }
-
-  changed
-}
-
-// The build may have read a file before it was saved, and written its output after. One that
-// compares times, as make does, would then find nothing to do. Returns the files with new times.
-fn Tree.renew_times(edit self) -> List<Text> {
-  claim if succeeds { times.renew called }
-  claim before times.renew(paths, _) {
-    every path in paths { (old @patterns).need(path) is :build }
-  }
-
-  @compare(@pending.keys())
-  times.renew(@changed_in_build.keys(), @saved_for_build)
-}
-
-// A new time makes an event, which mustn't be taken for a save. So these events are judged as a
-// build's are, by the contents, and a real save among them still counts.
-fn Tree.absorb_events(edit self, renewed: [Text]) {
-  tasks.limit_waits(max_echo_time, () => {
-    while not renewed.all(path => @pending.has(path)) and @read_events() is not none {}
-  })
-
-  _ = @read_queued_events()
-  @compare(@pending.keys())
-}
-
-// A change that needs no build is left out, since a restart and a reload follow the build anyway.
-fn Tree.compare(edit self, paths: [Text]) {
-  for path in paths {
-    is_written = @pending.get(path)?.effect != :touched
-    has_changed = @look_at(path)
-    if @patterns.need(path) is not :build { continue }
-    if is_written { @written_in_build.add(path) }
-    if has_changed { @changed_in_build.add(path) }
-  }
+  saved = @pending.keys()
+  for path in saved { _ = @look_at(path) }
+  existing = saved.filter(path => @known.has(path))
+  hard_links.catch_up(edit self)
+  existing
 }
 
 // Waits for events, and returns the files that matter among those that they're about.
-fn Tree.read_events(edit self) -> List<Text>? {
+pub fn Tree.read_events(edit self) -> List<Text>? {
   changes = try @watch.next_skipping((name, is_folder) => is_ignored(@patterns, name, is_folder))
   batch = Batch.of(changes)
   paths = @files_in(batch)
@@ -504,6 +371,11 @@ fn Tree.read_events(edit self) -> List<Text>? {
   }
 
   paths
+}
+
+pub fn Tree.read_events_before(edit self, deadline: MonotonicTime?) -> List<Text>? {
+  time_left = deadline.map(due => due - Clock.monotonic()) else forever
+  tasks.limit_waits(time_left, () => @read_events())
 }
 
 fn Tree.files_in(self, batch: Batch) -> List<Text> {
@@ -540,7 +412,7 @@ fn Tree.list_files(self) -> List<Text> {
 }
 
 // Records what the file holds now, and returns whether that has changed.
-fn Tree.look_at(edit self, path: Str) -> Bool {
+pub fn Tree.look_at(edit self, path: Str) -> Bool {
   // Reading takes time, and without --skip-unchanged only a build's sources are judged by contents.
   claim before contents.read { old @skips_unchanged or (old @patterns).need(path) is :build }
 
@@ -553,4 +425,10 @@ fn Tree.look_at(edit self, path: Str) -> Bool {
   if now is not :missing { @known[path] = now }
   @pending.swap_remove(path)
   not now.holds_same_as(before)
+}
+
+// Looks at a file that has been written with no event, and so may be again.
+pub fn Tree.record_unseen_write(edit self, path: Str) {
+  _ = @look_at(path)
+  if edit @known.get(path) is some(held) { held.record_unseen_write() }
 }
