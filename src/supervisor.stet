@@ -10,7 +10,9 @@ import ./gate { Gate, Problem, Version }
 import ./pages
 import ./patterns { Patterns }
 import ./probe
+import ./saves
 import ./shell { Job }
+import ./skips
 import ./times
 import ./tree { Tree }
 
@@ -43,7 +45,7 @@ pub fn run(options: Options, patterns: Patterns) {
   // These functions claim when each report may be made, so nothing else may make it.
   claim never uses Gate.open except [open_when_ready]
   claim never uses Gate.record_build except [Supervisor.build]
-  claim never uses Gate.record_check except [Tree.wait_for_change, Tree.wait_for_real_change]
+  claim never uses Gate.record_check except [saves.wait_for_change, skips.wait_for_real_change]
   claim never uses Gate.cut_off except [Supervisor.serve]
 
   // Only a request knows when it's over.
@@ -51,15 +53,15 @@ pub fn run(options: Options, patterns: Patterns) {
 
   // Outside a build, events are only read by the functions that are proved to report them.
   claim never uses Watch.read except [
-    Tree.count_next,
-    Tree.count_queued,
-    Tree.wait_for_real_change,
+    saves.count_next,
+    saves.count_queued,
+    skips.wait_for_real_change,
     BuildWatch.follow,
     BuildWatch.finish,
   ]
 
   // That function claims when saves may be skipped.
-  claim never uses Tree.wait_for_real_change except [Tree.wait_for_save]
+  claim never uses skips.wait_for_real_change except [Supervisor.wait_for_save]
 
   // A file's time is only set at the end of a build.
   claim never uses times.renew except [BuildWatch.renew_times]
@@ -78,7 +80,7 @@ pub fn run(options: Options, patterns: Patterns) {
 fn Supervisor.step(edit self) {
   claim before Supervisor.serve { last Gate.needs_build returned false }
 
-  @build_watch.record_saves(@tree.settle())
+  @build_watch.record_saves(saves.settle(edit @tree))
   if tasks.is_canceled() { return }
   if Gate.current_stance() is not :holding {
     @wait_after_problem()
@@ -100,7 +102,18 @@ fn Supervisor.wait_after_problem(edit self) {
 }
 
 fn Supervisor.wait_for_save(edit self) {
-  path = @tree.wait_for_save(@build_watch) else return
+  // Nothing is skipped unasked, or before the server is ready.
+  claim before skips.wait_for_real_change {
+    old @options.skip_unchanged and Gate.current_stance returned :serving(_)
+  }
+
+  found = if @options.skip_unchanged {
+    skips.wait_for_change(edit @tree, @build_watch.written)
+  } else {
+    saves.wait_for_change(edit @tree)
+  }
+
+  path = found else return
   Log.line("rebuild: {path} changed")
   @outdated_builds = 0
 }
