@@ -52,48 +52,50 @@ pub fn Body.advance(edit self, bytes: [u8]) -> Size {
   at
 }
 
-// Moves past the bytes, and returns those that aren't a chunk's framing.
-pub fn Body.take_content(edit self, bytes: [u8]) -> List<u8> {
-  var content = List<u8>(), at: Size = 0
-  while at < bytes.size {
-    run = bytes[at..at + @next_run(bytes.size - at)]
-    if self is :sized(_) | :until_close | :chunked(:data(_)) { content.extend(run) }
-    _ = @advance(run)
-    at += run.size
-  }
-
-  content
-}
-
 // Returns how many of the next bytes are all content, or else 1.
 fn Body.next_run(self, available: Size) -> Size {
   match self {
-    :chunked(:data(left)) => min(left, available)
+    :sized(left) | :chunked(:data(left)) => min(left, available)
     :chunked(_) => 1
-    :sized(_) | :until_close => available
+    :until_close => available
   }
 }
 
-// Moves past the bytes, and returns those that can be passed on. Any that may belong to the last
-// chunk are kept in `ending`, so that another chunk can still go before them.
-pub fn Body.hold_back_ending(edit self, bytes: [u8], edit ending: List<u8>) -> List<u8> {
-  // No byte is lost, added or moved.
-  claim if succeeds { result + ending == old ending + bytes }
+// What became of some bytes at the start of what's left of a body.
+pub data Piece {
+  // How many of them belong to the body.
+  size: Size,
+  // Those that aren't a chunk's framing.
+  content: List<u8>,
+  // Those that can be passed on, after any that had been held back.
+  passed: List<u8>,
+}
 
-  var passed = List<u8>(), at: Size = 0
-  while at < bytes.size {
+// Moves past the bytes that belong to the body. Any that may belong to the last chunk are kept in
+// `ending`, so that another chunk can still go before them.
+pub fn Body.hold_back_ending(edit self, bytes: [u8], edit ending: List<u8>) -> Piece {
+  // No byte of the body is lost, added or moved.
+  claim if succeeds {
+    result.size == bytes.size or (result.size < bytes.size and @is_complete())
+  }
+
+  claim if succeeds { result.passed + ending == old ending + bytes[..result.size] }
+
+  var content = List<u8>(), passed = List<u8>(), at: Size = 0
+  while at < bytes.size and not @is_complete() {
     was_in_ending = @may_be_in_ending()
-    count = @next_run(bytes.size - at)
-    _ = @advance(bytes[at..at + count])
-    ending.extend(bytes[at..at + count])
-    at += count
+    run = bytes[at..at + @next_run(bytes.size - at)]
+    if self is :sized(_) | :until_close | :chunked(:data(_)) { content.extend(run) }
+    _ = @advance(run)
+    ending.extend(run)
+    at += run.size
     if not (was_in_ending and (@may_be_in_ending() or @is_complete())) {
       passed.extend(ending)
       ending.clear()
     }
   }
 
-  passed
+  Piece { size: at, content, passed }
 }
 
 // A size may have leading zeros, so any chunk could be the last until it has another digit.

@@ -40,7 +40,10 @@ test "a body ends in the same place however it's split, and whatever follows it"
 // Returns what's passed on and what's held back, if a chunked body arrives in pieces of this size.
 fn split_off_ending(bytes: [u8], piece_size: Int) -> (List<u8>, List<u8>) {
   var body = Body.chunked(:first_digit), passed = List<u8>(), ending = List<u8>()
-  for piece in bytes.chunks(piece_size) { passed += body.hold_back_ending(piece, edit ending) }
+  for piece in bytes.chunks(piece_size) {
+    passed += body.hold_back_ending(piece, edit ending).passed
+  }
+
   (passed, ending)
 }
 
@@ -59,4 +62,14 @@ test "only the last chunk and the trailers are held back, however a body is spli
 
   ending = concat(["{zeros}0{extension}\r\n", each("", "Sum: 1\r\n"), "\r\n"])
   expect split_off_ending(encoded + ending, Int(piece_size) + 1) == (encoded, ending)
+}
+
+test "a piece has a body's content without its framing, and nothing that follows the body" {
+  (kind, bytes) = each(
+    (Body.sized(3), "one"),
+    (Body.chunked(:first_digit), "1;a=b\r\no\r\n02\r\nne\r\n0\r\nSum: 1\r\n\r\n"),
+  )
+  var body = copy kind, ending = List<u8>()
+  piece = body.hold_back_ending("{bytes}more", edit ending)
+  expect piece.content == "one" and piece.size == bytes.size and body.is_complete()
 }

@@ -18,15 +18,17 @@ pub type Run = Size
 
 pub fn new_run() -> Run { Random.below(1 << 48) }
 
-// What a page's script says of it, in each of its requests. The ticket tells one loading from
-// another, and is 0 if it's left out.
-pub data Stamp { run: Run, page: Mark, ticket: Ticket = 0 }
+// Tells one loading of a page from another. It's the ticket of the request, and those begin at 1.
+pub type Loading = Ticket where it > 0
+
+// What a page's script says of it, in each of its requests. With no loading, it's for them all.
+pub data Stamp { run: Run, page: Mark, loading: Loading? }
 
 fn Stamp.query(self) -> Text {
-  ticket = if @ticket == 0 { "" } else { "-{@ticket}" }
+  loading = @loading.map(number => "-{number}") else ""
   match @page {
-    :has_saves(count) => "{@run}-saves-{count}{ticket}"
-    :missed_outcomes(count) => "{@run}-missed-{count}{ticket}"
+    :has_saves(count) => "{@run}-saves-{count}{loading}"
+    :missed_outcomes(count) => "{@run}-missed-{count}{loading}"
   }
 }
 
@@ -34,16 +36,16 @@ fn Stamp.parse(query: [u8]) -> Stamp? {
   parts = query.split('-').list()
   if parts.size is not 3 | 4 { return none }
   (run, count) = (try parse_size(parts[0]), try parse_size(parts[2]))
-  ticket = try parse_size(parts.get(3) else "0")
-  if parts[1] == "saves" { return Stamp { run, page: :has_saves(count), ticket } }
-  if parts[1] == "missed" { Stamp { run, page: :missed_outcomes(count), ticket } } else { none }
+  loading = if parts.size == 4 { Loading.of(try parse_size(parts[3])) } else { none }
+  if parts[1] == "saves" { return Stamp { run, page: :has_saves(count), loading } }
+  if parts[1] == "missed" { Stamp { run, page: :missed_outcomes(count), loading } } else { none }
 }
 
 fn parse_size(digits: [u8]) -> Size? { Size.of(try digits.parse_digits(10)) }
 
 // A back end has a new ticket for each loading, so another run's stamps are spent all together.
 fn Stamp.key_in(self, run: Run) -> Stamp {
-  Stamp { ..self, ticket: if @run == run { @ticket } else { 0 } }
+  Stamp { ..self, loading: if @run == run { @loading } else { none } }
 }
 
 // A page from an earlier run has missed all of this one.

@@ -13,7 +13,8 @@ expect route_of("/.rebuild/wait?8-saves-2-5", 7) == asks(:missed_outcomes(0), "8
 expect route_of("/.rebuild/wait?7-saves-2-5&first", 7) == asks(:has_saves(2), "7-saves-2-5", true)
 
 test route_of {
-  "/.rebuild/reload.js?7-saves-2", 7       => :script(Stamp { run: 7, page: :has_saves(2), ticket: 0 })
+  "/.rebuild/reload.js?7-saves-2", 7       => :script(Stamp { run: 7, page: :has_saves(2), loading: none })
+  "/.rebuild/reload.js?7-saves-2-0", 7     => :script(Stamp { run: 7, page: :has_saves(2), loading: none })
   "/.rebuild/wait?7-saves-99999999999999999999", 7 => :not_found
   `/.rebuild/reload.js?7-saves-2"`, 7      => :not_found
   "/.rebuild/", 7                          => :not_found
@@ -41,6 +42,7 @@ test "a script's stamp is spent wherever its page is cut, and no other is" (stam
     var search = Search.new(stamp.run)
     for piece in page.chunks(Int(cut) + 1) { search.read(piece) }
     expect Spent.has(stamp)
-    expect stamp.ticket == 0 or not Spent.has(Stamp { ..stamp, ticket: stamp.ticket / 10 })
+    expect stamp.loading is not some(number)
+      or not Spent.has(Stamp { ..stamp, loading: Loading.of(number / 10) })
   }
 }

@@ -140,7 +140,7 @@ fn answer(client: net.Conn, edit input: Wire, request: Request, options: Options
     :has_saves(Gate.current_tally().saves)
   }
 
-  stamp = options.live_run.map(run => Stamp { run, page, ticket: visit.ticket })
+  stamp = options.live_run.map(run => Stamp { run, page, loading: visit.ticket })
   match verdict {
     some(:forward) => while_server_lasts(() => {
       forward(client, edit input, request, visit.ticket, options.server_port, stamp)
@@ -285,7 +285,9 @@ fn relay_response(
   if response.is_stream() { Gate.leave(ticket) }
   is_whole = {
     match (script, stamp) {
-      (some(element), some(known)) => relay_page(edit output, client, response.body, element, known)
+      (some(element), some(known)) => {
+        relay_page(edit output, client, response.body, element, known.run, ticket)
+      }
       else => output.read_body(response.body, (piece, is_last) => {
         if is_last { work.finish(ticket) }
         client.add(piece)
@@ -324,16 +326,23 @@ fn script_for(request: Request, response: Response, stamp: Stamp?) -> Text? {
 }
 
 // Passes on a page as it arrives, and adds the script once it's known to be whole.
-fn relay_page(edit output: Wire, client: net.Conn, body: Body, script: Str, stamp: Stamp) {
+fn relay_page(
+  edit output: Wire,
+  client: net.Conn,
+  body: Body,
+  script: Str,
+  run: live.Run,
+  ticket: Ticket,
+) {
   claim before Body.frame {
     Wire.copy_all_but_ending returned _
-      and (body is not :until_close or last Gate.is_active(stamp.ticket) returned true)
+      and (body is not :until_close or last Gate.is_active(ticket) returned true)
   }
 
-  var search = live.Search.new(stamp.run)
+  var search = live.Search.new(run)
   ending = output.copy_all_but_ending(body, client, content => search.read(content))
-  if body is :until_close and not Gate.is_active(stamp.ticket) { fail wire.CutOff {} }
-  work.finish(stamp.ticket)
+  if body is :until_close and not Gate.is_active(ticket) { fail wire.CutOff {} }
+  work.finish(ticket)
   client.add(concat([body.frame(script), ending]))
 }
 

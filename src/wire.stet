@@ -47,11 +47,13 @@ pub fn Wire.copy_body(edit self, body: Body, to: net.Conn) {
 // Passes on a body as it arrives, but returns its last chunk and trailers, if it has them.
 // `look` gets its content first.
 pub fn Wire.copy_all_but_ending(edit self, body: Body, to: net.Conn, look: fn([u8])) -> List<u8> {
-  var unseen = copy body, left = copy body, ending = List<u8>()
-  @read_body(body, (piece, _) => {
-    look(unseen.take_content(piece))
-    to.add(left.hold_back_ending(piece, edit ending))
-  })
+  var left = copy body, ending = List<u8>()
+  while @wait_for_more(left) {
+    piece = left.hold_back_ending(@unread, edit ending)
+    look(piece.content)
+    to.add(piece.passed)
+    @unread.remove_range(0, piece.size)
+  }
 
   ending
 }
@@ -63,18 +65,24 @@ pub fn Wire.skip_body(edit self, body: Body) {
 // `on_piece` is also told whether the piece is known to be the last.
 pub fn Wire.read_body<E>(edit self, body: Body, on_piece: fn([u8], Bool) fails E) {
   var left = copy body
-  while not left.is_complete() {
-    if @unread.is_empty() {
-      @unread = @conn.next() else {
-        if left is :until_close { return }
-        fail CutOff {}
-      }
-    }
-
+  while @wait_for_more(left) {
     size = left.advance(@unread)
     on_piece(@unread[..size], left.is_complete())
     @unread.remove_range(0, size)
   }
+}
+
+// Returns true once there are unread bytes for what's left of a body, or false if it has ended.
+fn Wire.wait_for_more(edit self, left: Body) -> Bool {
+  if left.is_complete() { return false }
+  if @unread.is_empty() {
+    @unread = @conn.next() else {
+      if left is :until_close { return false }
+      fail CutOff {}
+    }
+  }
+
+  true
 }
 
 // Drops whatever arrives, until the connection ends or the wait is canceled.
