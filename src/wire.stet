@@ -44,6 +44,13 @@ pub fn Wire.copy_body(edit self, body: Body, to: net.Conn) {
   @read_body(body, (piece, _) => to.add(piece))
 }
 
+// Passes on a body as it arrives, but returns the piece that's known to be its last, if any is.
+pub fn Wire.copy_all_but_last_piece(edit self, body: Body, to: net.Conn) -> List<u8> {
+  var last = List<u8>()
+  @read_body(body, (piece, is_last) => if is_last { last.extend(piece) } else { to.add(piece) })
+  last
+}
+
 // Passes on a body as it arrives, but returns its last chunk and trailers, if it has them.
 // `look` gets its content first.
 pub fn Wire.copy_all_but_ending(edit self, body: Body, to: net.Conn, look: fn([u8])) -> List<u8> {
@@ -63,7 +70,7 @@ pub fn Wire.skip_body(edit self, body: Body) {
 }
 
 // `on_piece` is also told whether the piece is known to be the last.
-pub fn Wire.read_body<E>(edit self, body: Body, on_piece: fn([u8], Bool) fails E) {
+fn Wire.read_body<E>(edit self, body: Body, on_piece: fn([u8], Bool) fails E) {
   var left = copy body
   while @wait_for_more(left) {
     size = left.advance(@unread)
