@@ -104,9 +104,8 @@ fn serve(options: Rebuild, watched: Patterns) {
 
 fn main() -> u8 {
   options = cli.read<Rebuild>("rebuild") catch e { return cli.report(e) }
-  watched = Patterns.read(
-    options.build_on, options.restart_on, options.ignore, options.reload_on,
-  ) catch e {
+  Rebuild { build_on, restart_on, reload_on, ignore, .. } = options
+  watched = Patterns.read(patterns.Options { build_on, restart_on, reload_on, ignore }) catch e {
     return cli.report(cli.invalid("rebuild", system.unquoted_line(e.explain())))
   }
 

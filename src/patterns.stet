@@ -50,20 +50,23 @@ pub type Patterns {
 
 const version_control: List<Text> = [".git", ".hg"]
 
-// Editors' backup, lock and swap files. These never cover a folder, since posts/4913 is the user's.
+// Editors' backup, lock and swap files.
 const editor_files: List<Text> = ["*~", ".#*", "#*#", ".*.sw?", "4913"]
 
-pub fn Patterns.read(
-  build: [Text],
-  restart: [Text],
-  ignore: [Text],
-  reload: [Text] = [],
-) -> Patterns {
+// The patterns as they're written on the command line.
+pub data Options {
+  build_on: List<Text> = [],
+  restart_on: List<Text> = [],
+  reload_on: List<Text> = [],
+  ignore: List<Text> = [],
+}
+
+pub fn Patterns.read(options: Options) -> Patterns {
   Patterns {
-    build: read_all(build),
-    restart: read_all(restart),
-    reload: read_all(reload),
-    ignore: read_all(version_control) + read_all(ignore),
+    build: read_all(options.build_on),
+    restart: read_all(options.restart_on),
+    reload: read_all(options.reload_on),
+    ignore: read_all(version_control) + read_all(options.ignore),
     editor_files: read_all(editor_files),
   }
 }
@@ -139,10 +142,7 @@ pub fn Patterns.need(self, file: Str) -> Need {
       and not is_covered(file, false, @build)
       and not is_left_out(file, self))
 
-  if @ignores(file, is_folder: false) or @editor_files.any(pattern => pattern.names.matches(file)) {
-    return :nothing
-  }
-
+  if @ignores(file, is_folder: false) or @is_editor_file(file) { return :nothing }
   if covers(@build, file, is_folder: false) { return :build }
   if covers(@restart, file, is_folder: false) { return :restart }
   if covers(@reload, file, is_folder: false) { :reload } else { :nothing }
@@ -152,6 +152,11 @@ pub fn Patterns.ignores(self, path: Str, is_folder: Bool) -> Bool {
   claim result == is_covered(path, is_folder, @ignore)
 
   covers(@ignore, path, is_folder)
+}
+
+// Unlike `covers`, this doesn't try the folders above the file, since posts/4913 is the user's.
+fn Patterns.is_editor_file(self, file: Str) -> Bool {
+  @editor_files.any(pattern => pattern.matches(file))
 }
 
 // A pattern that matches a folder covers everything below it.
@@ -193,7 +198,7 @@ spec fn is_covered_at(size: Int, path: [u8], is_folder: Bool, patterns: [Pattern
 
 spec fn is_left_out(file: [u8], patterns: Patterns) -> Bool {
   is_covered(file, false, patterns.ignore)
-    or any pattern in patterns.editor_files { pattern.names.matches_path(file) }
+    or any pattern in patterns.editor_files { is_match(pattern, file) }
 }
 
 // The watch doesn't enter an ignored folder, and no save is lost by that. Nor is one lost for being

@@ -1,9 +1,10 @@
 fn need_of(path: Str) -> Need {
-  patterns = Patterns.read(
-    ["*.\{c,h}", "./Makefile"],
-    ["templates", "config/*.toml"],
-    ["out/", "*_gen.c", "./app.c"],
-  )
+  patterns = Patterns.read(Options {
+    build_on: ["*.\{c,h}", "./Makefile"],
+    restart_on: ["templates", "config/*.toml"],
+    ignore: ["out/", "*_gen.c", "./app.c"],
+  })
+
   patterns.need(path)
 }
 
@@ -31,20 +32,23 @@ test need_of {
 test "unasked, only version control's folders hide what's in them" (name: Text) {
   folder = each(name, "{name}~", ".#{name}", "#{name}#", ".{name}.swp", "4913").replace("/", "-")
   if folder is "" | "." | ".." | ".git" | ".hg" { return }
-  patterns = Patterns.read(["."], [], [])
+  patterns = Patterns.read(Options { build_on: ["."] })
   expect not patterns.ignores("src/{folder}", is_folder: true)
   expect patterns.need("src/{folder}/main.c") is :build
 }
 
 test "an editor's own files need nothing" {
   name = each("a.c~", ".#a.c", "#a.c#", ".a.c.swp", "4913")
-  expect Patterns.read(["."], [], []).need("{each("", "src/")}{name}") is :nothing
+  expect Patterns.read(Options { build_on: ["."] }).need("{each("", "src/")}{name}") is :nothing
 }
 
-expect Patterns.read(["*.c"], ["!x"], []) fails BadPattern { pattern: "!x", .. }
+expect Patterns.read(Options { build_on: ["*.c"], restart_on: ["!x"] }) fails BadPattern {
+  pattern: "!x",
+  ..,
+}
 
 fn refusal(pattern: Text) -> Text {
-  _ = Patterns.read([pattern], [], []) catch e { return e.explain() }
+  _ = Patterns.read(Options { build_on: [pattern] }) catch e { return e.explain() }
   "accepted"
 }
 
@@ -75,12 +79,23 @@ test refusal {
   "not/there/yet.c" => "accepted"
 }
 
-expect Patterns.read([`{.,src}`], [], []).need("docs/a.txt") is :build
-expect Patterns.read([each("./", `{.,src}/`)], [], []).need("main.c") is :build
-expect Patterns.read([], [], [`{build/,dist/}`]) fails BadPattern { reason: :syntax(_), .. }
-expect Patterns.read([], [], ["build/"]).ignores("src/build", is_folder: true)
-expect Patterns.read(["*.c"], ["."], ["."]).need("main.c") is :nothing
-expect Patterns.read([`{a,b}`.repeat(100)], [], []) fails BadPattern { reason: :syntax(_), .. }
+expect Patterns.read(Options { build_on: [`{.,src}`] }).need("docs/a.txt") is :build
+expect Patterns.read(Options { build_on: [each("./", `{.,src}/`)] }).need("main.c") is :build
+
+expect Patterns.read(Options { ignore: [`{build/,dist/}`] }) fails BadPattern {
+  reason: :syntax(_),
+  ..,
+}
+
+expect Patterns.read(Options { ignore: ["build/"] }).ignores("src/build", is_folder: true)
+
+expect Patterns.read(Options { build_on: ["*.c"], restart_on: ["."], ignore: ["."] }).need("main.c")
+  is :nothing
+
+expect Patterns.read(Options { build_on: [`{a,b}`.repeat(100)] }) fails BadPattern {
+  reason: :syntax(_),
+  ..,
+}
 
 test plain_paths {
   "./"            => []
@@ -137,10 +152,11 @@ fn follow(parts: Parts) -> List<Str>? {
 fn is_obeyed(option: Option, pattern: Text, file: Str) -> Bool? {
   {
     match option {
-      :build_on => Patterns.read([pattern], [], []).need(file) is :build
-      :restart_on => Patterns.read([], [pattern], []).need(file) is :restart
-      :reload_on => Patterns.read([], [], [], [pattern]).need(file) is :reload
-      :ignore => Patterns.read(["*"], [], [pattern]).need(file) is :nothing
+      :build_on => Patterns.read(Options { build_on: [pattern] }).need(file) is :build
+      :restart_on => Patterns.read(Options { restart_on: [pattern] }).need(file) is :restart
+      :reload_on => Patterns.read(Options { reload_on: [pattern] }).need(file) is :reload
+      :ignore =>
+        Patterns.read(Options { build_on: ["*"], ignore: [pattern] }).need(file) is :nothing
     }
   } catch _ {
     none
@@ -237,18 +253,19 @@ fn every_file(depth: Int) -> List<List<Name>> {
 }
 
 fn compare_with_model(
-  build: [Sketch],
-  restart: [Sketch],
-  ignore: [Sketch],
-  reload: [Sketch],
   depth: Int,
+  build: [Sketch] = [],
+  restart: [Sketch] = [],
+  reload: [Sketch] = [],
+  ignore: [Sketch] = [],
 ) {
-  patterns = Patterns.read(
-    build.map(sketch => sketch.spell()),
-    restart.map(sketch => sketch.spell()),
-    ignore.map(sketch => sketch.spell()),
-    reload.map(sketch => sketch.spell()),
-  )
+  patterns = Patterns.read(Options {
+    build_on: build.map(sketch => sketch.spell()),
+    restart_on: restart.map(sketch => sketch.spell()),
+    reload_on: reload.map(sketch => sketch.spell()),
+    ignore: ignore.map(sketch => sketch.spell()),
+  })
+
   for file in every_file(depth) {
     expected: Need = if ignore.any(sketch => sketch.applies_to(file)) {
       :nothing
@@ -269,7 +286,7 @@ fn compare_with_model(
 
 test "a pattern covers the files that a plain model says" (sketch: Sketch) {
   set_time_limit(120s)
-  compare_with_model([sketch], [], [], [], depth: 4)
+  compare_with_model(depth: 4, build: [sketch])
 }
 
 test "several patterns together need what a plain model says" (
@@ -279,7 +296,7 @@ test "several patterns together need what a plain model says" (
   reload: Sketches,
 ) {
   set_time_limit(120s)
-  compare_with_model(build, restart, ignore, reload, depth: 3)
+  compare_with_model(depth: 3, build: build, restart: restart, reload: reload, ignore: ignore)
 }
 
 // Names have these in them, and to a pattern they're nothing special or else part of a set.
@@ -375,7 +392,7 @@ test "among wildcards, a set is the same as a choice of itself and its escaped t
   set_time_limit(120s)
   (pattern, plain) =
     (tokens.map(token => copy token.text).join(""), tokens.map(token => copy token.plain).join(""))
-  patterns = Patterns.read(["./{pattern}"], [], []) catch _ { return }
+  patterns = Patterns.read(Options { build_on: ["./{pattern}"] }) catch _ { return }
   if pattern.ends_with("/") or pattern.is_empty() { return }
   model = glob.Pattern.read("./{plain}", glob.Options {})
   names: List<Text> = ["a", "[ab]", "a[ab]", "[ab]b", "[ab][ab]"]
