@@ -13,7 +13,13 @@ import ./stories { Story, Visit }
 
 with scenarios
 
-const usual_options = "--port 8090 --build compile --run serve --build-on *.c --restart-on *.html"
+// The options that a scene begins with. With no patterns, it gives its own, and the files in which
+// the fake project counts its builds and starts mustn't count as saves.
+table Setup   | options: Str {
+  usual       | "--port 8090 --build compile --run serve --build-on *.c --restart-on *.html"
+  make        | "--port 8090 --build make --run serve --build-on *.c"
+  no_patterns | "--port 8090 --build compile --run serve --ignore *.log"
+}
 
 fn in_project(scene: fn()) {
   scenarios.run(
@@ -26,14 +32,14 @@ fn in_project(scene: fn()) {
 }
 
 // Returns once the proxy is listening, which is long before the first build ends.
-fn launch(more_options: Str = "") -> HostProcess {
-  process = start_command("{usual_options} {more_options}")
+fn launch(more_options: Str = "", setup: Setup = :usual) -> HostProcess {
+  process = start_command("{setup.options} {more_options}")
   wait(200ms)
   process
 }
 
-fn launch_until_ready(more_options: Str = "") -> HostProcess {
-  process = launch(more_options)
+fn launch_until_ready(more_options: Str = "", setup: Setup = :usual) -> HostProcess {
+  process = launch(more_options, setup)
   expect page() == "v1 p1"
   process
 }
@@ -130,7 +136,7 @@ test "a slow probe is waited for, and its first answer counts" {
 test "a port that's taken is reported" {
   in_project(() => {
     _ = launch()
-    second = run_command(usual_options)
+    second = run_command(Setup.usual.options)
     expect second.exit_code == 1 and second.stderr.contains("8090")
   })
 }
@@ -328,7 +334,7 @@ test "moving a folder away is a change only if it held a file that matters" {
     (file, builds, starts) = each(("list.c", 2, 2), ("list.html", 1, 2), ("notes.txt", 1, 1))
     write_file("lib/deep/{file}", "")
     _ = launch_until_ready("--ignore attic")
-    scenarios.main_host().run_function(() => io.rename("lib", "attic") catch e { panic("{e}") })
+    on_disk(() => io.rename("lib", "attic"))
     wait(10s)
     expect count_lines("builds.log") == builds and count_lines("starts.log") == starts
   })
@@ -347,20 +353,16 @@ const entries: List<Entry> = [
 ]
 
 fn replace_lib(entry: Entry) {
-  scenarios.main_host().run_function(() => {
-    {
-      io.remove_tree("lib")
-      match entry {
-        :nothing => {}
-        :file => io.save("lib", "")
-        :folder_of_sources => {
-          io.make_folders("lib/deep")
-          io.save("lib/deep/list.c", "{Clock.now()}")
-        }
-        :link(target) => file_details.make_symlink(system.any_path(target), "lib")
+  on_disk(() => {
+    io.remove_tree("lib")
+    match entry {
+      :nothing => {}
+      :file => io.save("lib", "")
+      :folder_of_sources => {
+        io.make_folders("lib/deep")
+        io.save("lib/deep/list.c", "{Clock.now()}")
       }
-    } catch e {
-      panic("{e}")
+      :link(target) => file_details.make_symlink(system.any_path(target), "lib")
     }
   })
 }
@@ -444,24 +446,23 @@ test "a pattern that isn't a plain path in the working folder is refused before 
   })
 }
 
-// The fake project counts its builds and starts in .log files, which mustn't count as saves.
-fn launch_watching(patterns: Str) {
-  _ = start_command("--port 8090 --build compile --run serve --ignore *.log {patterns}")
-  wait(200ms)
-  expect page() == "v1 p1"
+// Returns how many builds and starts there were during the action.
+fn work_during(action: fn()) -> (Int, Int) {
+  (builds, starts) = (count_lines("builds.log"), count_lines("starts.log"))
+  action()
+  (count_lines("builds.log") - builds, count_lines("starts.log") - starts)
 }
 
-// Returns how many builds and restarts follow a save of the file.
 fn work_after_saving(path: Str) -> (Int, Int) {
-  (builds, starts) = (count_lines("builds.log"), count_lines("starts.log"))
-  save(path, "new")
-  wait(1m)
-  (count_lines("builds.log") - builds, count_lines("starts.log") - starts)
+  work_during(() => {
+    save(path, "new")
+    wait(1m)
+  })
 }
 
 test "--build-on . builds for every file that isn't ignored" {
   in_project(() => {
-    launch_watching("--build-on . --ignore app")
+    _ = launch_until_ready("--build-on . --ignore app", :no_patterns)
     for path in ["main.c", "src/deep/.env"] { expect work_after_saving(path) == (1, 1) }
     expect page() == "new p1"
     for path in ["app", ".git/index", "main.c~"] { expect work_after_saving(path) == (0, 0) }
@@ -470,7 +471,7 @@ test "--build-on . builds for every file that isn't ignored" {
 
 test "--restart-on ./ restarts for every file that needs no build" {
   in_project(() => {
-    launch_watching("--build-on *.c --restart-on ./")
+    _ = launch_until_ready("--build-on *.c --restart-on ./", :no_patterns)
     expect work_after_saving("docs/a.txt") == (0, 1)
     expect work_after_saving("src/a.c") == (1, 1)
   })
@@ -478,7 +479,7 @@ test "--restart-on ./ restarts for every file that needs no build" {
 
 test "./src is only the folder at the top, and two dots can be part of a name" {
   in_project(() => {
-    launch_watching("--restart-on ./src --restart-on a..b")
+    _ = launch_until_ready("--restart-on ./src --restart-on a..b", :no_patterns)
     for path in ["src/x", "lib/a..b"] { expect work_after_saving(path) == (0, 1) }
     expect work_after_saving("lib/src/x") == (0, 0)
   })
@@ -489,7 +490,7 @@ test "a pattern that ends in a slash covers what's in its folders, and no file o
     (patterns, for_file, for_folder) =
       each(("--restart-on . --ignore build/", 1, 0), ("--restart-on build/", 0, 1))
     write_file("scripts/build", "old")
-    launch_watching(patterns)
+    _ = launch_until_ready(patterns, :no_patterns)
     expect work_after_saving("scripts/build") == (0, for_file)
     for path in ["build/x", "src/build/x"] { expect work_after_saving(path) == (0, for_folder) }
   })
@@ -514,17 +515,14 @@ test "square brackets stand for a set of letters, and also match themselves" {
       ("site --ignore site/[id]", "site/[id]/page.tsx", 0),
     )
     write_file(path, "old")
-    launch_watching("--restart-on {patterns}")
+    _ = launch_until_ready("--restart-on {patterns}", :no_patterns)
     expect work_after_saving(path) == (0, starts)
   })
 }
 
 // Returns the lines that warn of links, once the server has started.
 fn link_warnings(patterns: Str) -> List<Text> {
-  process =
-    start_command("--port 8090 --build compile --run serve --ignore \{app,*.log} {patterns}")
-  wait(200ms)
-  expect page() == "v1 p1"
+  process = launch_until_ready("--ignore app {patterns}", :no_patterns)
   process.stderr().lines().filter(line => line.contains("link")).map(line => copy line)
 }
 
@@ -615,7 +613,7 @@ test "other links get no warning, and pointing one elsewhere counts if a pattern
 test "a folder that's named like Vim's test file is watched" {
   in_project(() => {
     write_file("posts/4913/index.html", "old")
-    launch_watching("--restart-on *.html")
+    _ = launch_until_ready("--restart-on *.html", :no_patterns)
     expect work_after_saving("posts/4913/index.html") == (0, 1)
   })
 }
@@ -698,16 +696,12 @@ type Way = write | symlink | hard_link
 
 // Makes config.c stand for another file. A link is replaced as git does it, by removing it first.
 fn configure(way: Way, source: Path) {
-  scenarios.main_host().run_function(() => {
-    {
-      if way is not :write { io.remove("config.c") }
-      match way {
-        :write => io.copy_file(source, "config.c")
-        :symlink => file_details.make_symlink(source, "config.c")
-        :hard_link => file_details.make_hard_link(source, "config.c")
-      }
-    } catch e {
-      panic("{e}")
+  on_disk(() => {
+    if way is not :write { io.remove("config.c") }
+    match way {
+      :write => io.copy_file(source, "config.c")
+      :symlink => file_details.make_symlink(source, "config.c")
+      :hard_link => file_details.make_hard_link(source, "config.c")
     }
   })
 }
@@ -790,20 +784,12 @@ test "a person who saves during many builds in a row gets the last save" {
   })
 }
 
-const make_options = "--port 8090 --build make --run serve --build-on *.c"
-
-fn launch_make(more_options: Str = "") -> HostProcess {
-  process = start_command("{make_options} {more_options}")
-  wait(200ms)
-  process
-}
-
 // Plays a scene once make's first build is over.
 fn with_make(more_options: Str = "", scene: fn(HostProcess)) {
   in_project(() => {
     write_file("a.c", "a0")
     write_file("b.c", "b0")
-    process = launch_make(more_options)
+    process = launch(more_options, :make)
     expect page() == "a0 b0 p1"
     scene(process)
   })
@@ -848,7 +834,7 @@ test "make gets a save that came during a build that Ctrl-C stopped" {
     after(500ms, () => write_file("a.c", "a2"))
     after(1100ms, () => process.signal(:int))
     expect process.wait_for_exit(5s) == 130
-    _ = launch_make()
+    _ = launch(setup: :make)
     expect page() == "a2 b1 p1"
   })
 }
@@ -860,7 +846,7 @@ test "make gets a save that came while a build was being stopped" {
     after(300ms, () => process.signal(:int))
     after(300ms, () => write_file("a.c", "a2"))
     expect process.wait_for_exit(5s) == 130
-    _ = launch_make()
+    _ = launch(setup: :make)
     expect page() == "a2 b0 p1"
   })
 }
@@ -938,7 +924,7 @@ test "however saves fall among make's builds, failures and stops, the last ones 
         :start_again(stop) => {
           process.signal(stop.signal)
           expect process.wait_for_exit(5s) == stop.exit_code
-          process = launch_make()
+          process = launch(setup: :make)
         }
       }
     }
@@ -1811,15 +1797,14 @@ fn while_skipping(options: Str = "--skip-unchanged", scene: fn(HostProcess)) {
 
 // Makes the saves while a page is open, and waits until all is quiet.
 fn cost_of(process: HostProcess, saves: fn()) -> Cost {
-  (builds, starts) = (count_lines("builds.log"), count_lines("starts.log"))
-  skips = process.stderr().count("is unchanged")
-  (_, loads) = tasks.all(() => after(1s, saves), () => keep_open("tab {Clock.now()}", 20s))
-  Cost {
-    builds: count_lines("builds.log") - builds,
-    starts: count_lines("starts.log") - starts,
-    reloads: loads.size - 1,
-    skips: process.stderr().count("is unchanged") - skips,
-  }
+  earlier_skips = process.stderr().count("is unchanged")
+  var loads = List<Load>()
+  (builds, starts) = work_during(() => {
+    loads = tasks.all(() => after(1s, saves), () => keep_open("tab {Clock.now()}", 20s)).1
+  })
+
+  skips = process.stderr().count("is unchanged") - earlier_skips
+  Cost { builds, starts, reloads: loads.size - 1, skips }
 }
 
 fn touch(path: Str) {
