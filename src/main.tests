@@ -969,57 +969,23 @@ test "a request can't follow a handshake that the server declines" {
   })
 }
 
-type Action = save_source | save_page | request | slow_request
-type Gap = Int where 0 <= it <= 4000
-type Plan = List<(Gap, Action)> where it.size <= 8
-
-// Each step begins that many milliseconds after the one before, and saves its own number.
-fn start_of(plan: Plan, step: Int) -> Duration {
-  Duration.from_ms(plan[..step + 1].sum(((gap, _)) => gap))
-}
-
-fn last_before(plan: Plan, step: Int, action: Action) -> Int {
-  plan[..step].find_last_where(((_, each)) => each == action) else 0
-}
-
 test "however saves and requests overlap, a request gets one response, with every earlier save" (
-  plan: Plan,
+  steps: stories.Steps,
 ) {
   set_time_limit(120s)
-  check_plan(plan)
+  play(Story { steps: steps.map(((gap, event)) => (gap, event.without_mishap())) })
 }
 
 test "a person who saves once in each of four builds isn't taken for a build that triggers itself" {
-  check_plan([
+  steps: stories.Steps = [
     (20, :save_source),
     (20, :save_source),
     (2052, :request),
     (20, :save_source),
     (1891, :save_source),
     (3999, :save_source),
-  ])
-}
-
-fn check_plan(plan: Plan) {
-  in_project(() => {
-    for path in ["main.c", "page.html"] { write_file(path, "0") }
-    _ = launch()
-    tasks.each_index(plan.size, step => {
-      wait(start_of(plan, step))
-      match plan[step].1 {
-        :save_source => write_file("main.c", "{step}")
-        :save_page => write_file("page.html", "{step}")
-        :request | :slow_request => {
-          path = if plan[step].1 is :request { "/" } else { "/slow" }
-          reply = exchange("tab {step}", "GET {path} HTTP/1.1\r\n\r\n")
-          expect reply.starts_with("HTTP/1.1 200 ") and reply.count("HTTP/1.1") == 1
-          versions = reply.words().list().last_items(2).filter_map(word => word.to_int())
-          expect versions[0] >= last_before(plan, step, :save_source)
-          expect versions[1] >= last_before(plan, step, :save_page)
-        }
-      }
-    })
-  })
+  ]
+  play(Story { steps })
 }
 
 test "through any mishaps, each request gets one fair response, and nothing is left running" (
@@ -1029,30 +995,40 @@ test "through any mishaps, each request gets one fair response, and nothing is l
   play(story)
 }
 
-fn play(story: Story) {
+// Plays a scene as soon as the command is listening, with the story's files and options.
+fn in_story(story: Story, more_options: Str = "", scene: fn(HostProcess, MonotonicTime)) {
   in_project(() => {
     write_file("main.c", "source#0")
     write_file("page.html", "page#0")
     if story.ignores_sigterm { write_file("stubborn", "") }
-    process = launch(story.options())
-    began = Clock.monotonic()
+    process = launch("{more_options} {story.options()}")
+    scene(process, Clock.monotonic())
+  })
+}
+
+fn play(story: Story) {
+  in_story(story, scene: (process, began) => {
     _ = tasks.all(
-      () => tasks.each_index(story.steps.size, step => {
-        wait(story.time_of(step))
-        play_step(story, step, began)
-      }),
+      () => play_steps(story, began),
       () => if story.stop_time() is some(time) {
         after(time, () => process.signal(story.stop.signal))
       },
     )
 
     if story.stop_gap is none {
-      after(1m, () => visit("last tab", "/", began)).check_when_quiet()
+      visit_when_quiet(began)
       process.signal(story.stop.signal)
     }
 
     expect process.wait_for_exit(story.drain.drain + 4s) == story.stop.exit_code
     expect running_commands().is_empty()
+  })
+}
+
+fn play_steps(story: Story, began: MonotonicTime) {
+  tasks.each_index(story.steps.size, step => {
+    wait(story.time_of(step))
+    play_step(story, step, began)
   })
 }
 
@@ -1066,13 +1042,21 @@ fn play_step(story: Story, step: Int, began: MonotonicTime) {
     :kill_server => for command in running_commands() {
       if command.words().has("serve") { command.signal(:kill) }
     }
-    :request => story.check(visit("tab {step}", "/", began))
-    :slow_request => story.check(visit("tab {step}", "/slow", began))
+    :request => story.check(step, visit("tab {step}", "/", began))
+    :slow_request => story.check(step, visit("tab {step}", "/slow", began))
   }
 }
 
+fn saved_now() -> Text {
+  "{read_file("main.c") else ""} {read_file("page.html") else ""}"
+}
+
+fn visit_when_quiet(began: MonotonicTime) {
+  after(1m, () => visit("last tab", "/", began)).check_when_quiet()
+}
+
 fn visit(connection: Str, path: Str, began: MonotonicTime) -> Visit {
-  saved = "{read_file("main.c") else ""} {read_file("page.html") else ""}"
+  saved = saved_now()
   sent = Clock.monotonic() - began
   reply =
     write_bytes_until(connection, "GET {path} HTTP/1.1\r\n\r\n", 5m, sofar => sofar.is_closed())
@@ -1756,26 +1740,16 @@ test "through any mishaps, an open page ends up with the last save, and has no n
 }
 
 fn play_with_tabs(story: Story, style_saves: [Duration]) {
-  in_project(() => {
-    write_file("main.c", "source#0")
-    write_file("page.html", "page#0")
-    if story.ignores_sigterm { write_file("stubborn", "") }
-    _ = launch("{style_options} {story.options()}")
-    began = Clock.monotonic()
+  in_story(story, style_options, (_, began) => {
     (tabs, _, _) = tasks.all(
       () => tasks.map(["/", "/slow"], path => keep_open("open {path}", 3m, path)),
       () => tasks.map(style_saves, time => after(time, () => write_file("a.css", "{time}"))),
       () => {
-        tasks.each_index(story.steps.size, step => {
-          wait(story.time_of(step))
-          play_step(story, step, began)
-        })
-
-        after(1m, () => visit("last tab", "/", began)).check_when_quiet()
+        play_steps(story, began)
+        visit_when_quiet(began)
       },
     )
-    saved = "{read_file("main.c") else ""} {read_file("page.html") else ""}"
-    for loads in tabs { story.check_page(loads, saved, style_saves) }
+    for loads in tabs { story.check_page(loads, saved_now(), style_saves) }
   })
 }
 

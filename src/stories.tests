@@ -13,6 +13,15 @@ pub type Event =
   | request
   | slow_request
 
+pub fn Event.without_mishap(self) -> Event {
+  match self {
+    :save_source | :save_mistake => :save_source
+    :save_page | :save_crashing_page => :save_page
+    :request | :kill_server => :request
+    :slow_request => :slow_request
+  }
+}
+
 // The milliseconds since the step before.
 pub type Gap = Int where 0 <= it <= 4000
 pub type Steps = List<(Gap, Event)> where it.size <= 12
@@ -80,7 +89,8 @@ fn Visit.got(self, status: Int, text: Str = "") -> Bool {
 // The simulated machine takes a little time for each call.
 const slack = 50ms
 
-pub fn Story.check(self, visit: Visit) {
+pub fn Story.check(self, step: Int, visit: Visit) {
+  if @is_calm() { @check_when_calm(step, visit) }
   Visit { sent, answered, reply, .. } = visit
   took = answered - sent
 
@@ -102,6 +112,22 @@ pub fn Story.check(self, visit: Visit) {
     expect @stop_time() is some(stop) and stop <= answered <= stop + slack
   } else {
     expect visit.got(504) and @hold is :short and @hold.hold <= took <= @hold.hold + slack
+  }
+}
+
+fn Story.is_calm(self) -> Bool {
+  @steps.all(((_, event)) => event == event.without_mishap())
+    and @hold is :long
+    and @drain is :long
+    and @stop_gap is none
+}
+
+// With nothing going wrong, a request gets the server, with the saves of all the earlier steps.
+fn Story.check_when_calm(self, step: Int, visit: Visit) {
+  expect visit.got(200)
+  for (file, save) in [("source", Event.save_source), ("page", :save_page)] {
+    last_save = @steps[..step].find_last_where(((_, event)) => event == save)
+    expect version(visit.reply, file) is some(got) and got >= (last_save.map(at => at + 1) else 0)
   }
 }
 
