@@ -1,4 +1,4 @@
-// These run the real main on a simulated machine, with the project in fake_project.tests.
+// These run the real main on a simulated machine, with the project in scenes/support.
 import file_details
 import io
 import system
@@ -7,21 +7,29 @@ import server/scenarios {
   HostProcess, anonymous, read_file, run_command, start_command, wait, write_bytes,
   write_bytes_until, write_file,
 }
-import ./fake_browser { Load, keep_open }
-import ./fake_project
-import ./stories { Story, Visit }
+import ./scenes/support/client {
+  Framing, begin_and_pause, body_of, exchange, framed, get, handshake, header_of, html_headers,
+  page, page_request, relayed, say, script_in, statuses,
+}
+import ./scenes/support/command {
+  Setup, after, count_lines, launch, launch_until_ready, running_commands, style_options,
+  wait_after_saving, work_after_saving,
+}
+import ./scenes/support/disk {
+  Manner, Way, configure, make_link, on_disk, save, stat_of, touch, write_by_rename,
+  write_in_manner, write_in_place,
+}
+import ./scenes/support/fake_browser { keep_open }
+import ./scenes/support/fake_project
+import ./scenes/support/stories { Story, Visit }
+import ./scenes/support/tabs {
+  Cost, Watched, a_build, a_reload, a_restart, a_skip, cost_of, shown, statuses_of, while_skipping,
+  with_tabs,
+}
 
 with scenarios
 
-// The options that a scene begins with. With no patterns, it gives its own, and the files in which
-// the fake project counts its builds and starts mustn't count as saves.
-table Setup   | options: Str {
-  usual       | "--port 8090 --build compile --run serve --build-on *.c --restart-on *.html"
-  make        | "--port 8090 --build make --run serve --build-on *.c"
-  no_patterns | "--port 8090 --build compile --run serve --ignore *.log"
-}
-
-fn in_project(scene: fn()) {
+pub fn in_project(scene: fn()) {
   scenarios.run(
     main,
     autostart: false,
@@ -29,39 +37,6 @@ fn in_project(scene: fn()) {
     other_programs: _ => fake_project.shell(),
     scene,
   )
-}
-
-// Returns once the proxy is listening, which is long before the first build ends.
-fn launch(more_options: Str = "", setup: Setup = :usual) -> HostProcess {
-  process = start_command("{setup.options} {more_options}")
-  wait(200ms)
-  process
-}
-
-fn launch_until_ready(more_options: Str = "", setup: Setup = :usual) -> HostProcess {
-  process = launch(more_options, setup)
-  expect page() == "v1 p1"
-  process
-}
-
-fn get(path: Str) -> scenarios.Reply { anonymous().with_timeout(1m).get(path) }
-fn page() -> Text { get("/").body }
-fn count_lines(path: Str) -> Int { (read_file(path) else "").lines().size }
-
-// Sends bytes on a named connection, and returns all that comes back until it's closed.
-fn exchange(connection: Str, bytes: Str) -> Text {
-  write_bytes_until(connection, bytes, 1m, reply => reply.is_closed()).bytes().utf8_lossy()
-}
-
-// Makes a request, and returns the status of each response that it gets.
-fn statuses(connection: Str, path: Str = "/") -> List<Text> {
-  received = exchange(connection, "GET {path} HTTP/1.1\r\n\r\n")
-  received.split_text("HTTP/1.1 ").list()[1..].map(response => copy response.first_bytes(3))
-}
-
-fn after<T: Owned>(time: Duration, action: fn() -> T) -> T {
-  wait(time)
-  action()
 }
 
 test "a request waits for the first server, and its connection is then closed" {
@@ -191,12 +166,6 @@ test "an active request finishes at shutdown" {
     (active, _) = tasks.all(() => get("/slow").body, () => after(1s, () => process.signal(:term)))
     expect active == "v1 p1" and process.wait_for_exit(5s) == 143
   })
-}
-
-// Saves a file, and leaves just enough time for that to be noticed.
-fn save(path: Str, contents: Str) {
-  write_file(path, contents)
-  wait(20ms)
 }
 
 test "a request that overtakes the news of a save still includes it" {
@@ -446,20 +415,6 @@ test "a pattern that isn't a plain path in the working folder is refused before 
   })
 }
 
-// Returns how many builds and starts there were during the action.
-fn work_during(action: fn()) -> (Int, Int) {
-  (builds, starts) = (count_lines("builds.log"), count_lines("starts.log"))
-  action()
-  (count_lines("builds.log") - builds, count_lines("starts.log") - starts)
-}
-
-fn work_after_saving(path: Str) -> (Int, Int) {
-  work_during(() => {
-    save(path, "new")
-    wait(1m)
-  })
-}
-
 test "--build-on . builds for every file that isn't ignored" {
   in_project(() => {
     _ = launch_until_ready("--build-on . --ignore app", :no_patterns)
@@ -528,10 +483,6 @@ fn link_warnings(patterns: Str) -> List<Text> {
 
 fn warning(pattern: Str, link: Str) -> Text {
   "rebuild: \"{pattern}\": {link} is a link, and changes behind it aren't noticed"
-}
-
-fn make_link(path: Str, target: Str) {
-  on_disk(() => file_details.make_symlink(system.any_path(target), system.any_path(path)))
 }
 
 test "a pattern that names a link gets one warning, and the server starts" {
@@ -629,21 +580,6 @@ test "ignored files that the build writes, and ones that need a restart, start n
   })
 }
 
-// Returns how long a request waits after a save, while another file is written every 2 ms.
-fn wait_after_saving(path: Str, busy_file: Str?) -> Duration {
-  tasks.cancel_when(
-    () => {
-      began = Clock.monotonic()
-      save(path, "new")
-      expect page().contains("new")
-      Clock.monotonic() - began
-    },
-    () => while tasks.sleep(2ms) is :woke {
-      if busy_file is some(file) { write_file(file, "more") }
-    },
-  )
-}
-
 test "a busy file that needs nothing slows neither a build nor a restart" {
   set_time_limit(120s)
   in_project(() => {
@@ -689,20 +625,6 @@ test "new permissions during a build aren't a save" {
     _ = launch()
     after(500ms, () => on_disk(() => file_details.chmod("main.c", 0o755)))
     expect page() == "v1 p1" and after(1m, () => count_lines("builds.log")) == 1
-  })
-}
-
-type Way = write | symlink | hard_link
-
-// Makes config.c stand for another file. A link is replaced as git does it, by removing it first.
-fn configure(way: Way, source: Path) {
-  on_disk(() => {
-    if way is not :write { io.remove("config.c") }
-    match way {
-      :write => io.copy_file(source, "config.c")
-      :symlink => file_details.make_symlink(source, "config.c")
-      :hard_link => file_details.make_hard_link(source, "config.c")
-    }
   })
 }
 
@@ -794,12 +716,6 @@ fn with_make(more_options: Str = "", scene: fn(HostProcess)) {
     scene(process)
   })
 }
-
-fn on_disk<T: Owned>(action: fn() -> T fails io.Error) -> T {
-  scenarios.main_host().run_function(() => action() catch e { panic("{e}") })
-}
-
-fn stat_of(path: Path) -> io.Stat? { on_disk(() => io.stat_no_follow(path)) }
 
 test "make gets a save that came during its build, and no other file gets a new time" {
   with_make(scene: _ => {
@@ -940,15 +856,6 @@ test "however saves fall among make's builds, failures and stops, the last ones 
   })
 }
 
-fn handshake(path: Str) -> Text {
-  "GET {path} HTTP/1.1\r\nConnection: Upgrade\r\nUpgrade: websocket\r\n\r\n"
-}
-
-// Sends bytes on a named connection, and returns what comes back soon after.
-fn say(connection: Str, bytes: Str) -> Text {
-  write_bytes(connection, bytes, 1s).bytes().utf8_lossy()
-}
-
 test "WebSockets and event streams are passed on, and end with the old server without delaying it" {
   in_project(() => {
     _ = launch_until_ready("--drain 1h")
@@ -1063,13 +970,6 @@ fn visit(connection: Str, path: Str, began: MonotonicTime) -> Visit {
   Visit { saved, sent, answered: Clock.monotonic() - began, reply: reply.bytes().utf8_lossy() }
 }
 
-// Returns the builds and servers that have been started, and haven't ended. The simulated machine
-// doesn't end a process's descendants with it, so test/run.py looks for those.
-fn running_commands() -> List<HostProcess> {
-  pids = (read_file("pids.log") else "").lines().filter_map(line => line.to_int())
-  pids.map(pid => scenarios.process_with_pid(pid)).filter(command => command.exit_code() is none)
-}
-
 test "whenever a signal comes during a rebuild, each parked request gets one response" {
   set_time_limit(120s)
   in_project(() => {
@@ -1098,12 +998,6 @@ test "a request gets its response at shutdown, even if its connection outlives t
       tasks.all(() => statuses("tab", "/slow"), () => after(1s, () => process.signal(:term)))
     expect active == ["502"] and process.wait_for_exit(1s) == 143
   })
-}
-
-// Sends a request, and doesn't read its response.
-fn begin_and_pause(connection: Str, request: Str) {
-  expect write_bytes_until(connection, request, 1us, _ => true).bytes().is_empty()
-  wait(1s)
 }
 
 test "a client that pauses for an hour still gets all of its response" {
@@ -1156,14 +1050,6 @@ test "a response that the server breaks off isn't followed by a page" {
     _ = launch()
     expect statuses("browser", "/half") == ["200"]
   })
-}
-
-const page_request = "GET /canned HTTP/1.1\r\nAccept: text/html,*/*;q=0.8\r\n\r\n"
-
-// Returns what a request gets, if the server sends these bytes and then closes the connection.
-fn relayed(canned: [u8], request: Str = page_request) -> Text {
-  write_file("canned", canned)
-  exchange("tab {Clock.now()}", request)
 }
 
 test "a response whose head could be read in two ways gets 502, and its server goes on" {
@@ -1229,37 +1115,6 @@ test "a page from an earlier run is told to reload at the first outcome" {
     expect socket.next(2s).body == "reload" and get(path).body == "reload"
     _ = socket.wait_for_close(1s)
   })
-}
-
-const html_headers = "Content-Type: text/html; charset=utf-8\r\nCache-Control: max-age=600\r\n"
-
-type Framing = length | chunks | close
-
-fn framed(framing: Framing, pieces: [Text]) -> Text {
-  body = pieces.join("")
-  match framing {
-    :length => "Content-Length: {body.size}\r\n\r\n{body}"
-    :chunks => {
-      chunks = pieces.map(piece => "{piece.size.hex(1)}\r\n{piece}\r\n")
-      "Transfer-Encoding: chunked\r\n\r\n{chunks.join("")}0\r\nSum: 1\r\n\r\n"
-    }
-    :close => "\r\n{body}"
-  }
-}
-
-fn body_of(reply: Str) -> Text {
-  reply.cut_text("\r\n\r\n").1 else panic("it has no blank line")
-}
-
-fn header_of(reply: Str, name: Str) -> List<Text> {
-  reply.cut_text("\r\n\r\n").0.lines().filter_map(line => copy try line.strip_prefix("{name}: "))
-}
-
-// Returns the last script element in a reply.
-fn script_in(reply: Str) -> Text {
-  start = reply.split_text("<script").list().last() else panic("a split has a part")
-  (inside, some(_)) = start.cut_text("</script>") else panic("there's no script in {reply}")
-  "<script{inside}</script>"
 }
 
 fn expect_whole_page(status: Int, framing: Framing, pieces: [Text]) {
@@ -1394,14 +1249,6 @@ test "the command's own errors are pages too, with a script that needs no furthe
     }
   })
 }
-
-// Plays a scene that begins a second after the tabs were opened, and returns each tab's loads.
-fn with_tabs(count: Int, time: Duration = 1m, scene: fn()) -> List<List<Load>> {
-  tasks.all(() => after(1s, scene), () => tasks.map_index(count, n => keep_open("tab {n}", time))).1
-}
-
-fn shown(loads: [Load]) -> List<Text> { loads.map(load => load.shown()) }
-fn statuses_of(loads: [Load]) -> List<Int> { loads.map(load => load.status()) }
 
 test "ten pages each reload once for each outcome, and only when it comes" {
   in_project(() => {
@@ -1630,8 +1477,6 @@ test "a script in a frame or a compressed page, where none is added, reloads it 
   })
 }
 
-const style_options = "--live --reload-on *.css --ignore vendor/"
-
 test "a save gets one reload, and only the work that its path says" {
   in_project(() => {
     (path, more_options, reloads, builds, starts) = each(
@@ -1751,57 +1596,6 @@ fn play_with_tabs(story: Story, style_saves: [Duration]) {
     )
     for loads in tabs { story.check_page(loads, saved_now(), style_saves) }
   })
-}
-
-// What some saves led to. `skips` counts the terminal's lines about unchanged files.
-data Cost { builds: Int = 0, starts: Int = 0, reloads: Int = 0, skips: Int = 0 }
-
-const a_skip = Cost { skips: 1 }
-const a_reload = Cost { reloads: 1 }
-const a_restart = Cost { starts: 1, reloads: 1 }
-const a_build = Cost { builds: 1, starts: 1, reloads: 1 }
-
-// Plays a scene once the server is ready, with a file of each kind.
-fn while_skipping(options: Str = "--skip-unchanged", scene: fn(HostProcess)) {
-  in_project(() => {
-    for path in ["conf.ini", "a.css"] { write_file(path, "v1") }
-    scene(launch_until_ready("--live --restart-on *.ini --reload-on *.css {options}"))
-  })
-}
-
-// Makes the saves while a page is open, and waits until all is quiet.
-fn cost_of(process: HostProcess, saves: fn()) -> Cost {
-  earlier_skips = process.stderr().count("is unchanged")
-  var loads = List<Load>()
-  (builds, starts) = work_during(() => {
-    loads = tasks.all(() => after(1s, saves), () => keep_open("tab {Clock.now()}", 20s)).1
-  })
-
-  skips = process.stderr().count("is unchanged") - earlier_skips
-  Cost { builds, starts, reloads: loads.size - 1, skips }
-}
-
-fn touch(path: Str) {
-  now = system.FileTime.of(Clock.now())
-  on_disk(() => file_details.set_times("./{path}", now, now))
-}
-
-// Empties the file, and writes it after the pause.
-fn write_in_place(path: Str, text: Str, pause: Duration = 0s) {
-  on_disk(() => {
-    file = io.open_to_write("./{path}", durable: false)
-    file.resize(0)
-    _ = tasks.sleep(pause)
-    file.write_at(0, text)
-
-    // The simulated disk is late to report the close of a file that's only dropped.
-    file.close()
-  })
-}
-
-fn write_by_rename(path: Str, text: Str) {
-  write_in_place("copy of {path}", text)
-  after(10ms, () => on_disk(() => io.rename("./copy of {path}", "./{path}")))
 }
 
 test "a file that's written as it was, replaced by a copy or touched only costs a line" {
@@ -1958,31 +1752,6 @@ test "a save that's still in doubt isn't lost when the server ends" {
   })
 }
 
-type Manner = touch | in_place | slowly | by_rename | after_moving_aside | after_removing
-
-fn write_in_manner(manner: Manner, path: Str, text: Str) {
-  match manner {
-    :touch => if read_file(path) == text { touch(path) } else { write_in_place(path, text) }
-    :in_place => write_in_place(path, text)
-    :slowly => write_in_place(path, text, pause: 300ms)
-    :by_rename => write_by_rename(path, text)
-    :after_moving_aside => {
-      on_disk(() => io.rename("./{path}", "./{path}~"))
-      after(20ms, () => write_in_place(path, text))
-    }
-    :after_removing => {
-      on_disk(() => io.remove("./{path}"))
-      after(20ms, () => write_in_place(path, text))
-    }
-  }
-}
-
-table Watched | path: Str   | cost: Cost {
-  style       | "a.css"     | a_reload
-  page        | "page.html" | a_restart
-  source      | "main.c"    | a_build
-}
-
 data Save { file: Watched, manner: Manner, is_change: Bool }
 type Together = List<Save> where 1 <= it.size <= 4
 type Rounds = List<Together> where it.size <= 3
@@ -2023,8 +1792,6 @@ test "a change that's followed at once by a slow save of the same file gets one 
     expect cost == a_build
   })
 }
-
-fn Manner.leaves_gap(self) -> Bool { self is not :touch | :by_rename }
 
 fn save_as_it_was(file: Watched, manner: Manner) {
   write_in_manner(manner, file.path, read_file(file.path) else "")

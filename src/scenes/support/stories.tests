@@ -1,4 +1,4 @@
-// Stories of saves, requests and mishaps for main.tests to play, and what a request may get in one.
+// Stories of saves, requests and mishaps for the scenes to play, and what a request may get in one.
 // This follows NOTES.md, and uses none of the program's code.
 import unix
 import ./fake_browser { Load }

@@ -1,11 +1,29 @@
 // A small project for the scenes to work on. Its build compiles main.c to app, and its server
 // responds with what app and page.html held when it started. It also has a stand-in for make.
+//
+// A scene steers it by words in its files. In main.c, these change what the build does:
+//   endless     It never ends, if that's all that the file holds.
+//   mistake     It fails. So does make, if that's in a.c or b.c.
+//   generate    It writes generated.c, from main.c.
+//   stamp       It writes the time to stamp.c as it begins, and to stamp.html as it ends.
+//   clean       It removes table.c as it begins, and writes it again as it ends.
+//   styled      It writes the time to out.css.
+// In main.c or page.html, these change what the server does:
+//   crash       It exits as it starts, with "no such table".
+//   slow crash  The same, but only after 2 s.
+// These files steer it too:
+//   stubborn    If it exists, the commands ignore SIGTERM.
+//   early-reply That's all that a connection gets before the server is ready, in place of a 503.
+//   canned      That's the response to /canned and /canned-start. `respond` has the other paths.
+//
+// It adds a line to builds.log for each build, to starts.log for each server, to compiled.log for
+// each source that make compiles, and to pids.log for each command.
 import io
 import net
 import sockets
 import tasks
 import unix
-import ./wire
+import /src/wire
 
 pub const build_time = 2s
 pub const start_time = 1s
@@ -15,7 +33,6 @@ pub const slow_request_time = 5s
 pub const large_size = 1 << 20
 
 // Stands in for `sh -c COMMAND`. The command `container` only waits, while the scene runs a server.
-// If there's a file named stubborn, the commands ignore SIGTERM.
 pub fn shell() -> u8 {
   ignored: List<unix.SignalKind> = if (io.exists("stubborn") catch _ { false }) {
     [:term]
@@ -82,8 +99,7 @@ fn is_newer(source: Path, target: Path) -> Bool {
 
 pub const not_ready = "HTTP/1.1 503 Starting\r\nContent-Length: 0\r\n\r\n"
 
-// It keeps its connections open after a response, as real servers do. If there's a file named
-// early-reply, that's all that a connection gets if it's made before the server is ready.
+// It keeps its connections open after a response, as real servers do.
 fn serve() -> u8 {
   io.append_lines("starts.log", "start\n")
   content = "{io.read_text("app")} {io.read_text("page.html")}"
