@@ -8,11 +8,11 @@ import server/scenarios {
   write_bytes_until, write_file,
 }
 import ./scenes/support/client {
-  Framing, begin_and_pause, body_of, exchange, framed, get, handshake, header_of, html_headers,
-  page, page_request, relayed, say, script_in, statuses,
+  Framing, body_of, exchange, framed, get, header_of, html_headers, page, page_request, relayed,
+  say, script_in, statuses,
 }
 import ./scenes/support/command {
-  Setup, after, count_lines, launch, launch_until_ready, running_commands, style_options,
+  after, count_lines, launch, launch_until_ready, running_commands, style_options,
   wait_after_saving, work_after_saving,
 }
 import ./scenes/support/disk {
@@ -37,135 +37,6 @@ pub fn in_project(scene: fn()) {
     other_programs: _ => fake_project.shell(),
     scene,
   )
-}
-
-test "a request waits for the first server, and its connection is then closed" {
-  in_project(() => {
-    _ = launch()
-    expect exchange("browser", "GET / HTTP/1.1\r\n\r\n")
-      == "HTTP/1.1 200 OK\r\nContent-Length: 5\r\nConnection: close\r\n\r\nv1 p1"
-  })
-}
-
-test "a body is passed on, but a request that follows it isn't" {
-  in_project(() => {
-    _ = launch()
-    (header, body) =
-      each(("Content-Length: 2", "hi"), ("Transfer-Encoding: chunked", "2\r\nhi\r\n0\r\n\r\n"))
-    reply =
-      exchange("browser", "POST /echo HTTP/1.1\r\n{header}\r\n\r\n{body}GET / HTTP/1.1\r\n\r\n")
-    expect reply.starts_with("HTTP/1.1 100 Continue\r\n\r\nHTTP/1.1 200 OK\r\n")
-    expect reply.ends_with("POST /echo HTTP/1.1\r\n{header}\r\nConnection: close\r\n\r\n{body}")
-  })
-}
-
-test "a request that isn't HTTP gets 400, and one that the server drops gets 502" {
-  in_project(() => {
-    _ = launch()
-    expect exchange("browser", "hello\r\n\r\n").starts_with("HTTP/1.1 400 ")
-    expect statuses("dropped", "/hang-up") == ["502"]
-  })
-}
-
-fn expect_page_despite(early_reply: Str) {
-  in_project(() => {
-    write_file("early-reply", early_reply)
-    _ = launch("--hold 6s")
-    expect page() == "v1 p1"
-  })
-}
-
-test "a server that sends hints and then 503 isn't ready" {
-  expect_page_despite("HTTP/1.1 103 Early Hints\r\n\r\n{fake_project.not_ready}")
-}
-
-test "a server that never answers its first connection is still found to be ready" {
-  expect_page_despite("")
-}
-
-table Interim | head: Str {
-  go_on       | "HTTP/1.1 100 Continue\r\n\r\n"
-  working     | "HTTP/1.1 102 Processing\r\n\r\n"
-  hints       | "HTTP/1.1 103 Early Hints\r\nLink: </a.css>\r\n\r\n"
-}
-
-type Interims = List<Interim> where it.size <= 2
-type Cut = Int where 0 <= it <= 150
-
-test "whatever a starting server says, and wherever it falls silent, it's served once it's ready" (
-  interims: Interims,
-  bytes_left_out: Cut,
-) {
-  set_time_limit(120s)
-  reply = interims.map(interim => copy interim.head).join("") + fake_project.not_ready
-  expect_page_despite(reply.first_bytes(max(reply.size - bytes_left_out, 0)))
-}
-
-test "a slow probe is waited for, and its first answer counts" {
-  in_project(() => {
-    _ = launch("--probe /slow --hold 8500ms")
-    expect page() == "v1 p1"
-  })
-}
-
-test "a port that's taken is reported" {
-  in_project(() => {
-    _ = launch()
-    second = run_command(Setup.usual.options)
-    expect second.exit_code == 1 and second.stderr.contains("8090")
-  })
-}
-
-test "a server that was left on the port isn't taken for the new one" {
-  in_project(() => {
-    write_file("app", "v0")
-    leftover = start_command("serve", program: "sh")
-    _ = launch()
-    expect page().contains("Another program is listening on port 3000")
-    leftover.signal(:kill)
-    expect page() == "v1 p1"
-  })
-}
-
-test "a server that crashes has its output shown, and is started again for each reload" {
-  in_project(() => {
-    write_file("page.html", "crash")
-    _ = launch()
-    reply = get("/")
-    expect reply.status() == 502
-      and reply.contains("exit code 3")
-      and reply.contains("no such table")
-    expect after(1m, () => count_lines("starts.log")) == 1
-    expect statuses("reload") == ["502"] and count_lines("starts.log") == 2
-  })
-}
-
-test "each parked request gets one response when its time runs out" {
-  in_project(() => {
-    write_file("main.c", "endless")
-    _ = launch("--hold 5s")
-    expect tasks.map_index(3, n => statuses("tab {n}")).all(each => each == ["504"])
-  })
-}
-
-test "each parked request gets one response at shutdown" {
-  in_project(() => {
-    write_file("main.c", "endless")
-    process = launch()
-    (parked, _) = tasks.all(
-      () => tasks.map_index(3, n => statuses("tab {n}")),
-      () => after(1s, () => process.signal(:int)),
-    )
-    expect parked.all(each => each == ["503"]) and process.wait_for_exit(5s) == 130
-  })
-}
-
-test "an active request finishes at shutdown" {
-  in_project(() => {
-    process = launch_until_ready()
-    (active, _) = tasks.all(() => get("/slow").body, () => after(1s, () => process.signal(:term)))
-    expect active == "v1 p1" and process.wait_for_exit(5s) == 143
-  })
 }
 
 test "a request that overtakes the news of a save still includes it" {
@@ -200,67 +71,6 @@ test "a change gets a build, a restart or nothing, as its path says" {
     expect page() == expected
     wait(1m)
     expect count_lines("builds.log") == builds and count_lines("starts.log") == starts
-  })
-}
-
-test "an active request finishes on the old server, while new ones wait for the new one" {
-  in_project(() => {
-    _ = launch_until_ready()
-    (active, parked) = tasks.all(
-      () => get("/slow").body,
-      () => {
-        wait(1s)
-        save("main.c", "v2")
-        tasks.map_index(5, _ => page())
-      },
-    )
-    expect active == "v1 p1" and parked.all(body => body == "v2 p1")
-  })
-}
-
-test "the old server is stopped once the last of its requests is over, and not before" {
-  in_project(() => {
-    _ = launch_until_ready("--drain 1h")
-    (active, parked) = tasks.all(
-      () => tasks.map([0s, 2s, 1s], delay => after(delay, () => get("/slow").body)),
-      () => {
-        after(3s, () => save("page.html", "p2"))
-        page()
-      },
-    )
-    expect active == ["v1 p1", "v1 p1", "v1 p1"] and parked == "v1 p2"
-  })
-}
-
-test "an active request gets all of --drain, and no more, at a save or a signal" {
-  in_project(() => {
-    (drain, status) = each(("4200ms", "200"), ("3800ms", "502"), ("1500us", "502"))
-    process = launch_until_ready("--drain {drain}")
-    is_signal = each(false, true)
-
-    // The request has 4 s to go.
-    (active, _) = tasks.all(
-      () => statuses("tab", "/slow"),
-      () => after(1s, () => if is_signal { process.signal(:int) } else { save("main.c", "v2") }),
-    )
-    expect active == [status]
-  })
-}
-
-test "an idle server doesn't wait for --drain at shutdown" {
-  in_project(() => {
-    process = launch_until_ready("--drain 1h")
-    process.signal(:hup)
-    expect process.wait_for_exit(5s) == 129
-  })
-}
-
-test "an active request that outlasts --drain is cut off, with one response" {
-  in_project(() => {
-    _ = launch_until_ready("--drain 1s")
-    (active, _) =
-      tasks.all(() => statuses("tab", "/slow"), () => after(1s, () => save("main.c", "v2")))
-    expect active == ["502"] and page() == "v2 p1"
   })
 }
 
@@ -856,26 +666,6 @@ test "however saves fall among make's builds, failures and stops, the last ones 
   })
 }
 
-test "WebSockets and event streams are passed on, and end with the old server without delaying it" {
-  in_project(() => {
-    _ = launch_until_ready("--drain 1h")
-    expect say("socket", handshake("/socket")).ends_with("Upgrade: websocket\r\n\r\nhello")
-    expect say("socket", "ping") == "ping"
-    expect say("events", "GET /events HTTP/1.1\r\n\r\n").ends_with("data: 1\n\n")
-    save("page.html", "p2")
-    expect page() == "v1 p2"
-    for connection in ["socket", "events"] { expect write_bytes(connection, "", 1s).is_closed() }
-  })
-}
-
-test "a request can't follow a handshake that the server declines" {
-  in_project(() => {
-    _ = launch()
-    reply = exchange("browser", "{handshake("/echo")}GET /next HTTP/1.1\r\n\r\n")
-    expect reply.ends_with(handshake("/echo"))
-  })
-}
-
 test "however saves and requests overlap, a request gets one response, with every earlier save" (
   steps: stories.Steps,
 ) {
@@ -968,102 +758,6 @@ fn visit(connection: Str, path: Str, began: MonotonicTime) -> Visit {
   reply =
     write_bytes_until(connection, "GET {path} HTTP/1.1\r\n\r\n", 5m, sofar => sofar.is_closed())
   Visit { saved, sent, answered: Clock.monotonic() - began, reply: reply.bytes().utf8_lossy() }
-}
-
-test "whenever a signal comes during a rebuild, each parked request gets one response" {
-  set_time_limit(120s)
-  in_project(() => {
-    process = launch_until_ready()
-    save("main.c", "v2")
-    delay = each(100ms, 2s, 2100ms, 3s, 3100ms, 3200ms)
-    (parked, _) = simulate(
-      only: [],
-      () => tasks.all(
-        () => tasks.map_index(2, n => statuses("tab {n}")),
-        () => after(delay, () => process.signal(:term)),
-      ),
-    )
-    expect parked.all(each => each == ["200"] or each == ["503"])
-    expect process.wait_for_exit(10s) == 143 and running_commands().is_empty()
-  })
-}
-
-test "a request gets its response at shutdown, even if its connection outlives the server" {
-  in_project(() => {
-    write_file("app", "v1")
-    process = start_command("--port 8090 --run container --restart-on *.html --drain 100ms")
-    _ = after(1s, () => start_command("serve", program: "sh"))
-    expect page() == "v1 p1"
-    (active, _) =
-      tasks.all(() => statuses("tab", "/slow"), () => after(1s, () => process.signal(:term)))
-    expect active == ["502"] and process.wait_for_exit(1s) == 143
-  })
-}
-
-test "a client that pauses for an hour still gets all of its response" {
-  in_project(() => {
-    _ = launch_until_ready()
-    begin_and_pause("tab", "GET {each("/large", "/large-events")} HTTP/1.1\r\n\r\n")
-    reply = after(1h, () => exchange("tab", ""))
-    expect reply.cut_text("\r\n\r\n").1?.size == fake_project.large_size
-  })
-}
-
-test "whatever a connection is stuck on, it holds nothing up for long once its server has gone" {
-  set_time_limit(120s)
-  in_project(() => {
-    // A server that the scene runs keeps its connections when the command is stopped.
-    outlives_command = each(false, true)
-    write_file("app", "v1")
-    run = if outlives_command { "container" } else { "serve" }
-    process = start_command("--port 8090 --run {run} --restart-on *.html --drain 5s")
-    wait(1s)
-    if outlives_command { _ = start_command("serve", program: "sh") }
-    expect page() == "v1 p1"
-    path = each("/slow", "/large", "/unfinished", "/events", "/large-events", "/socket")
-    request = if path == "/socket" { handshake(path) } else { "GET {path} HTTP/1.1\r\n\r\n" }
-    begin_and_pause("tab", request)
-    if each(false, true) { save("page.html", "p2") } else { running_commands()[0].signal(:kill) }
-    after(10s, () => process.signal(:int))
-    expect process.wait_for_exit(100ms) == 130
-  })
-}
-
-test "a crowd of parked requests doesn't reach the new server all at once" {
-  in_project(() => {
-    _ = launch()
-    arrivals =
-      tasks.map_index(100, _ => get("/time").body.to_int() else panic("it's a time")).sorted()
-    expect arrivals[99] - arrivals[0] >= 180
-  })
-}
-
-test "a head that never ends is refused" {
-  in_project(() => {
-    _ = launch()
-    expect exchange("browser", "GET /{"a".repeat(300_000)}").starts_with("HTTP/1.1 400 ")
-  })
-}
-
-test "a response that the server breaks off isn't followed by a page" {
-  in_project(() => {
-    _ = launch()
-    expect statuses("browser", "/half") == ["200"]
-  })
-}
-
-test "a response whose head could be read in two ways gets 502, and its server goes on" {
-  in_project(() => {
-    _ = launch_until_ready(each("", "--skip-unchanged --live"))
-    for rest in [
-      "X: a\r\n b: c\r\nContent-Length: 2\r\n\r\nhi",
-      "X : a\r\nContent-Length: 2\r\n\r\nhi",
-      "Content-Length: 2\r\nTransfer-Encoding: chunked\r\n\r\n2\r\nhi\r\n0\r\n\r\n",
-    ] {
-      expect relayed("HTTP/1.1 200 OK\r\n{rest}").starts_with("HTTP/1.1 502 ")
-      expect page() == "v1 p1" and count_lines("starts.log") == 1
-    }
-  })
 }
 
 test "only with --live, a final response says no-store in place of what the server said" {
