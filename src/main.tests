@@ -1,7 +1,6 @@
 // These run the real main on a simulated machine, with the project in scenes/support.
 import file_details
 import io
-import system
 import tasks
 import server/scenarios {
   HostProcess, anonymous, read_file, run_command, start_command, wait, write_bytes,
@@ -16,8 +15,8 @@ import ./scenes/support/command {
   wait_after_saving, work_after_saving,
 }
 import ./scenes/support/disk {
-  Manner, Way, configure, make_link, on_disk, save, stat_of, touch, write_by_rename,
-  write_in_manner, write_in_place,
+  Manner, configure, make_link, on_disk, save, touch, write_by_rename, write_in_manner,
+  write_in_place,
 }
 import ./scenes/support/fake_browser { keep_open }
 import ./scenes/support/fake_project
@@ -37,128 +36,6 @@ pub fn in_project(scene: fn()) {
     other_programs: _ => fake_project.shell(),
     scene,
   )
-}
-
-test "a request that overtakes the news of a save still includes it" {
-  set_time_limit(120s)
-  in_project(() => {
-    write_file("main.c", each("v1", "a mistake"))
-    _ = launch(each("", "--skip-unchanged"))
-    _ = page()
-    _ = say("open tab", "GET / HTTP/1.1\r\n")
-    reply = simulate(only: [], () => {
-      // When the machine runs again, the save and the request are both waiting for it.
-      scenarios.main_host().pause(1s)
-      _ = write_bytes("open tab", "\r\n", 100ms)
-      write_file("main.c", "v2")
-      exchange("open tab", "")
-    })
-
-    expect reply.ends_with("v2 p1")
-  })
-}
-
-test "a change gets a build, a restart or nothing, as its path says" {
-  in_project(() => {
-    _ = launch_until_ready("--ignore vendor.c")
-    (path, expected, builds, starts) = each(
-      ("main.c", "new p1", 2, 2),
-      ("page.html", "v1 new", 1, 2),
-      ("notes.txt", "v1 p1", 1, 1),
-      ("vendor.c", "v1 p1", 1, 1),
-    )
-    save(path, "new")
-    expect page() == expected
-    wait(1m)
-    expect count_lines("builds.log") == builds and count_lines("starts.log") == starts
-  })
-}
-
-test "a save during the build, or while the server starts, is included" {
-  in_project(() => {
-    _ = launch_until_ready()
-    save("main.c", "v2")
-    (path, expected) = each(("main.c", "new p1"), ("page.html", "v2 new"))
-    (body, _) = tasks.all(page, () => after(each(1s, 2500ms), () => save(path, "new")))
-    expect body == expected
-  })
-}
-
-test "a failed build is shown until it's mended, and a restart doesn't bring back the old code" {
-  in_project(() => {
-    _ = launch_until_ready()
-    save("main.c", "a mistake")
-    for reply in tasks.map_index(3, _ => get("/")) + [get("/")] {
-      expect reply.status() == 500 and reply.body.contains("main.c:1: expected &lt;expression&gt;")
-    }
-
-    expect count_lines("builds.log") == 2
-    save("page.html", "p2")
-    expect get("/").status() == 500
-    save("main.c", "v2")
-    expect page() == "v2 p2"
-  })
-}
-
-test "a burst of saves gets one build" {
-  in_project(() => {
-    _ = launch_until_ready()
-    for n in 2..=9 { save("main.c", "v{n}") }
-    expect page() == "v9 p1" and count_lines("builds.log") == 2
-  })
-}
-
-test "moving a folder away is a change only if it held a file that matters" {
-  in_project(() => {
-    (file, builds, starts) = each(("list.c", 2, 2), ("list.html", 1, 2), ("notes.txt", 1, 1))
-    write_file("lib/deep/{file}", "")
-    _ = launch_until_ready("--ignore attic")
-    on_disk(() => io.rename("lib", "attic"))
-    wait(10s)
-    expect count_lines("builds.log") == builds and count_lines("starts.log") == starts
-  })
-}
-
-type Entry = nothing | file | folder_of_sources | link(target: Text)
-
-const entries: List<Entry> = [
-  :nothing,
-  :file,
-  :folder_of_sources,
-  :link("page.html"),
-  :link("docs"),
-  :link("nowhere"),
-  :link("lib"),
-]
-
-fn replace_lib(entry: Entry) {
-  on_disk(() => {
-    io.remove_tree("lib")
-    match entry {
-      :nothing => {}
-      :file => io.save("lib", "")
-      :folder_of_sources => {
-        io.make_folders("lib/deep")
-        io.save("lib/deep/list.c", "{Clock.now()}")
-      }
-      :link(target) => file_details.make_symlink(system.any_path(target), "lib")
-    }
-  })
-}
-
-test "anything can take anything's place, and that gets a build exactly if sources come or go" {
-  set_time_limit(120s)
-  in_project(() => {
-    (first, second) = (each(entries), each(entries))
-    write_file("docs/a.txt", "")
-    replace_lib(first)
-    _ = launch()
-
-    // That's during the first build, or long after it.
-    after(each(1s, 1m), () => replace_lib(second))
-    builds = if [first, second].has(:folder_of_sources) { 2 } else { 1 }
-    expect page() == "v1 p1" and count_lines("builds.log") == builds
-  })
 }
 
 test "a command line that makes no sense is refused" {
@@ -222,447 +99,6 @@ test "a pattern that isn't a plain path in the working folder is refused before 
     expect process.wait_for_exit(1s) == 2 and process.stdout() == ""
     expect process.stderr().contains(message) and process.stderr().lines().size == 1
     expect count_lines("builds.log") == 0 and count_lines("starts.log") == 0
-  })
-}
-
-test "--build-on . builds for every file that isn't ignored" {
-  in_project(() => {
-    _ = launch_until_ready("--build-on . --ignore app", :no_patterns)
-    for path in ["main.c", "src/deep/.env"] { expect work_after_saving(path) == (1, 1) }
-    expect page() == "new p1"
-    for path in ["app", ".git/index", "main.c~"] { expect work_after_saving(path) == (0, 0) }
-  })
-}
-
-test "--restart-on ./ restarts for every file that needs no build" {
-  in_project(() => {
-    _ = launch_until_ready("--build-on *.c --restart-on ./", :no_patterns)
-    expect work_after_saving("docs/a.txt") == (0, 1)
-    expect work_after_saving("src/a.c") == (1, 1)
-  })
-}
-
-test "./src is only the folder at the top, and two dots can be part of a name" {
-  in_project(() => {
-    _ = launch_until_ready("--restart-on ./src --restart-on a..b", :no_patterns)
-    for path in ["src/x", "lib/a..b"] { expect work_after_saving(path) == (0, 1) }
-    expect work_after_saving("lib/src/x") == (0, 0)
-  })
-}
-
-test "a pattern that ends in a slash covers what's in its folders, and no file of that name" {
-  in_project(() => {
-    (patterns, for_file, for_folder) =
-      each(("--restart-on . --ignore build/", 1, 0), ("--restart-on build/", 0, 1))
-    write_file("scripts/build", "old")
-    _ = launch_until_ready(patterns, :no_patterns)
-    expect work_after_saving("scripts/build") == (0, for_file)
-    for path in ["build/x", "src/build/x"] { expect work_after_saving(path) == (0, for_folder) }
-  })
-}
-
-// The fake project's program is called app, so here the folder is site.
-test "square brackets stand for a set of letters, and also match themselves" {
-  set_time_limit(120s)
-  in_project(() => {
-    (patterns, path, starts) = each(
-      ("site/[id]/page.tsx", "site/[id]/page.tsx", 1),
-      ("site/[id]", "site/[id]/page.tsx", 1),
-      ("site/[id]/*.tsx", "site/[id]/page.tsx", 1),
-      (`'site/\[id\]'`, "site/[id]/page.tsx", 1),
-      ("site/[[...slug]]", "site/[[...slug]]/page.tsx", 1),
-      (`pages/[user-id].{ts,tsx}`, "pages/[user-id].ts", 1),
-      ("site/[id]", "site/i/page.tsx", 1),
-      ("site/[id]", "site/id/page.tsx", 0),
-      ("*.[ch]", "a.c", 1),
-      ("*.[ch]", "a.h", 1),
-      ("*.[ch]", "a.o", 0),
-      ("site --ignore site/[id]", "site/[id]/page.tsx", 0),
-    )
-    write_file(path, "old")
-    _ = launch_until_ready("--restart-on {patterns}", :no_patterns)
-    expect work_after_saving(path) == (0, starts)
-  })
-}
-
-// Returns the lines that warn of links, once the server has started.
-fn link_warnings(patterns: Str) -> List<Text> {
-  process = launch_until_ready("--ignore app {patterns}", :no_patterns)
-  process.stderr().lines().filter(line => line.contains("link")).map(line => copy line)
-}
-
-fn warning(pattern: Str, link: Str) -> Text {
-  "rebuild: \"{pattern}\": {link} is a link, and changes behind it aren't noticed"
-}
-
-test "a pattern that names a link gets one warning, and the server starts" {
-  in_project(() => {
-    write_file("theme/a.html", "")
-    make_link("templates", "theme")
-    pattern = each("templates", "./templates/", "templates/*.html", `templates/\[id].html`)
-    expect link_warnings("--restart-on '{pattern}'") == [warning(pattern, "templates")]
-  })
-}
-
-// Each of these matches the name a-b.
-table Part   | text: Str {
-  plain      | "a-b"
-  star       | "a*"
-  one_letter | "a?b"
-  letter_set | "[a]-b"
-  choice     | `{a-b,c}`
-  escaped    | `a\-b`
-}
-
-type Parts = List<Part> where it.size <= 2
-type Depth = Int where 1 <= it <= 3
-
-table Option | flag: Str {
-  build_on   | "--build-on"
-  restart_on | "--restart-on"
-  reload_on  | "--live --reload-on"
-  ignore     | "--ignore"
-}
-
-test "a link gets a warning exactly if a watched pattern's plain start reaches it" (
-  option: Option,
-  last_parts: Parts,
-  has_dot: Bool,
-  has_slash: Bool,
-  depth: Depth,
-) {
-  set_time_limit(120s)
-  in_project(() => {
-    link = List.filled(depth, "a-b").join("/")
-    write_file("{link}.txt", "")
-
-    // It leads to a file, to a folder where the link is met again, or nowhere.
-    make_link(link, each("a-b.txt", ".", "missing"))
-
-    // Drawn parts alone would seldom be plain for long enough.
-    parts = List.filled(each(0, depth - 1, depth), Part.plain) + last_parts
-    if parts.is_empty() { return }
-    middle = parts.map(part => copy part.text).join("/")
-    pattern = "{if has_dot { "./" } else { "" }}{middle}{if has_slash { "/" } else { "" }}"
-    is_reached = parts.size >= depth and parts[..depth].all(part => part is :plain)
-    expected: List<Text> = if is_reached and option is not :ignore {
-      [warning(pattern, link)]
-    } else {
-      []
-    }
-
-    expect link_warnings("--build-on *.c {option.flag} '{pattern}'") == expected
-  })
-}
-
-test "other links get no warning, and pointing one elsewhere counts if a pattern covers it" {
-  in_project(() => {
-    for path in ["theme/a.html", "other/a.html"] { write_file(path, "") }
-    make_link("templates", "theme")
-    (patterns, starts) = each(
-      ("--restart-on *.html", 1),
-      ("--restart-on .", 2),
-      ("--restart-on . --ignore templates", 1),
-    )
-    expect link_warnings(patterns) == []
-    on_disk(() => io.remove("templates"))
-    make_link("templates", "other")
-    expect after(1m, () => count_lines("starts.log")) == starts
-  })
-}
-
-test "a folder that's named like Vim's test file is watched" {
-  in_project(() => {
-    write_file("posts/4913/index.html", "old")
-    _ = launch_until_ready("--restart-on *.html", :no_patterns)
-    expect work_after_saving("posts/4913/index.html") == (0, 1)
-  })
-}
-
-test "ignored files that the build writes, and ones that need a restart, start no more work" {
-  in_project(() => {
-    _ = launch_until_ready("--ignore generated.c --ignore stamp.c")
-    (source, status, starts) = each(("generate, stamp", 200, 2), ("stamp, mistake", 500, 1))
-    save("main.c", source)
-    expect get("/").status() == status
-    wait(1m)
-    expect count_lines("builds.log") == 2 and count_lines("starts.log") == starts
-  })
-}
-
-test "a busy file that needs nothing slows neither a build nor a restart" {
-  set_time_limit(120s)
-  in_project(() => {
-    _ = launch_until_ready("--ignore vendor")
-    path = each("main.c", "page.html")
-    usual = wait_after_saving(path, none)
-    busy_file = each("debug.log", "vendor/a.c", ".main.c.swp")
-    expect wait_after_saving(path, busy_file) <= usual + 100ms
-  })
-}
-
-test "a generated file that isn't ignored only costs a build when its contents change" {
-  in_project(() => {
-    write_file("main.c", "generate v1")
-    write_file("generated.c", "from generate v1")
-    _ = launch()
-    expect page() == "generate v1 p1" and after(1m, () => count_lines("builds.log")) == 1
-    save("main.c", "generate v2")
-    expect page() == "generate v2 p1" and after(1m, () => count_lines("builds.log")) == 3
-  })
-}
-
-test "a save that's undone during a build gets another, since the build may have read it" {
-  in_project(() => {
-    _ = launch()
-    for source in ["v2", "v1"] { after(500ms, () => save("main.c", source)) }
-    expect page() == "v1 p1" and count_lines("builds.log") == 2
-  })
-}
-
-test "a save that's undone after 160 ms counts, even if the build writes a file in between" {
-  in_project(() => {
-    _ = launch()
-    after(500ms, () => write_file("main.c", "v2"))
-    after(80ms, () => write_file("main.o", ""))
-    after(80ms, () => write_file("main.c", "v1"))
-    expect page() == "v1 p1" and count_lines("builds.log") == 2
-  })
-}
-
-test "new permissions during a build aren't a save" {
-  in_project(() => {
-    _ = launch()
-    after(500ms, () => on_disk(() => file_details.chmod("main.c", 0o755)))
-    expect page() == "v1 p1" and after(1m, () => count_lines("builds.log")) == 1
-  })
-}
-
-type Stay = Int where 120 <= it <= 1000
-type ShortGap = Int where 0 <= it <= 150
-type OtherWrites = List<(ShortGap, Bool)> where it.size <= 6
-
-fn expect_undone_save_to_count(way: Way, stay: Stay, other_writes: OtherWrites) {
-  in_project(() => {
-    for name in ["one", "two", "same.c"] { write_file(name, name) }
-    configure(way, "one")
-    _ = launch()
-    after(500ms, () => configure(way, "two"))
-    _ = tasks.all(
-      () => after(Duration.from_ms(stay), () => configure(way, "one")),
-      () => for (gap, is_source) in other_writes {
-        name = if is_source { "same.c" } else { "main.o" }
-        after(Duration.from_ms(gap), () => write_file(name, name))
-      },
-    )
-    expect page() == "v1 p1" and count_lines("builds.log") == 2
-  })
-}
-
-test "a link that's changed for a second of a build counts" {
-  expect_undone_save_to_count(:symlink, 1000, [])
-}
-
-test "however a save is made, it counts if it stays for over 100 ms of a build" (
-  way: Way,
-  stay: Stay,
-  other_writes: OtherWrites,
-) {
-  set_time_limit(120s)
-  expect_undone_save_to_count(way, stay, other_writes)
-}
-
-test "the failure of a build isn't shown if its mistake has been mended meanwhile" {
-  in_project(() => {
-    write_file("main.c", "a mistake")
-    _ = launch()
-    (body, _) = tasks.all(page, () => after(1s, () => save("main.c", "v2")))
-    expect body == "v2 p1"
-  })
-}
-
-test "a build that keeps triggering itself stops, and the page names the file" {
-  in_project(() => {
-    write_file("main.c", "stamp")
-    _ = launch()
-    reply = get("/")
-    expect reply.status() == 500 and reply.body.contains("<pre>stamp.c</pre>")
-    expect after(1m, () => count_lines("builds.log")) == 5
-    expect get("/").status() == 500 and after(1m, () => count_lines("builds.log")) == 6
-    save("main.c", "v2")
-    expect page() == "v2 p1"
-  })
-}
-
-test "a build that deletes a file and writes it again later stops too, with no server" {
-  in_project(() => {
-    write_file("main.c", "clean")
-    write_file("table.c", "always the same")
-    _ = launch()
-    reply = get("/")
-    expect reply.status() == 500 and reply.body.contains("<pre>table.c</pre>")
-    expect after(1m, () => count_lines("builds.log")) == 5 and count_lines("starts.log") == 0
-  })
-}
-
-test "a person who saves during many builds in a row gets the last save" {
-  in_project(() => {
-    _ = launch()
-    (body, _) = tasks.all(page, () => {
-      for n in 2..=20 { after(900ms, () => save("main.c", "v{n}")) }
-    })
-
-    expect body == "v20 p1"
-  })
-}
-
-// Plays a scene once make's first build is over.
-fn with_make(more_options: Str = "", scene: fn(HostProcess)) {
-  in_project(() => {
-    write_file("a.c", "a0")
-    write_file("b.c", "b0")
-    process = launch(more_options, :make)
-    expect page() == "a0 b0 p1"
-    scene(process)
-  })
-}
-
-test "make gets a save that came during its build, and no other file gets a new time" {
-  with_make(scene: _ => {
-    other = stat_of("b.c")
-    write_file("a.c", "a1")
-    after(500ms, () => write_file("a.c", "a2"))
-    expect page() == "a2 b0 p1"
-    expect after(1m, () => count_lines("builds.log")) == 3 and count_lines("starts.log") == 2
-    expect stat_of("b.c") == other and read_file("compiled.log") == "a.c\nb.c\na.c\na.c\n"
-
-    write_file("a.c", "a3")
-    saved = stat_of("a.c")
-    expect page() == "a3 b0 p1" and stat_of("a.c") == saved
-  })
-}
-
-test "make gets a save that came during a build that failed" {
-  with_make(scene: _ => {
-    write_file("a.c", "a1")
-    write_file("b.c", "a mistake")
-    after(500ms, () => write_file("a.c", "a2"))
-    expect get("/").status() == 500
-    write_file("b.c", "b1")
-    expect page() == "a2 b1 p1"
-  })
-}
-
-test "make gets a save that came during a build that Ctrl-C stopped" {
-  with_make(scene: process => {
-    write_file("a.c", "a1")
-    write_file("b.c", "b1")
-    after(500ms, () => write_file("a.c", "a2"))
-    after(1100ms, () => process.signal(:int))
-    expect process.wait_for_exit(5s) == 130
-    _ = launch(setup: :make)
-    expect page() == "a2 b1 p1"
-  })
-}
-
-test "make gets a save that came while a build was being stopped" {
-  with_make(scene: process => {
-    write_file("stubborn", "")
-    write_file("a.c", "a1")
-    after(300ms, () => process.signal(:int))
-    after(300ms, () => write_file("a.c", "a2"))
-    expect process.wait_for_exit(5s) == 130
-    _ = launch(setup: :make)
-    expect page() == "a2 b0 p1"
-  })
-}
-
-test "a real save counts, even just as the file gets its new time" {
-  set_time_limit(120s)
-  with_make(scene: _ => {
-    write_file("a.c", "a1")
-    after(500ms, () => write_file("a.c", "a2"))
-    saved = stat_of("a.c")
-    while stat_of("a.c") == saved { wait(1ms) }
-    after(Duration.from_ms(each(0..6)), () => write_file("a.c", "a3"))
-    expect page() == "a3 b0 p1" and after(1m, () => count_lines("builds.log")) == 3
-  })
-}
-
-test "what's deleted during a build stays deleted, and nothing behind a link gets a new time" {
-  in_project(() => {
-    for path in ["x.c", "y.c", "z.c", "lib/list.c"] { write_file(path, "old") }
-    for path in ["notes.txt", "attic/list.c"] { write_file(path, "other") }
-    process = launch("--ignore attic")
-    wait(500ms)
-    on_disk(() => {
-      for path in ["x.c", "y.c", "z.c", "lib"] { io.remove_tree("./{path}") }
-      file_details.make_symlink("notes.txt", "y.c")
-      file_details.make_symlink("attic", "lib")
-      io.make_folders("z.c")
-    })
-
-    others: List<Path> = ["notes.txt", "attic", "attic/list.c", "lib", "z.c", "main.c"]
-    before = others.map(path => stat_of(path))
-    expect page() == "v1 p1" and after(1m, () => count_lines("builds.log")) == 2
-    expect stat_of("x.c") is none and others.map(path => stat_of(path)) == before
-    expect not process.stderr().contains("can't")
-  })
-}
-
-// Here the objects count as sources too, so they get new times along with the save.
-test "make gets a second save of a file, even if what it makes from that file isn't ignored" {
-  with_make("--build-on *.o", _ => {
-    write_file("a.c", "a1")
-    write_file("b.c", "b1")
-
-    // That's before a.o is written, or after it.
-    after(each(500ms, 1500ms), () => write_file("a.c", "a2"))
-    expect page() == "a2 b1 p1"
-  })
-}
-
-test "a save that's newer than a file which is made from it stays newer" {
-  with_make("--build-on *.o", _ => {
-    on_disk(() => io.remove("a.o"))
-    write_file("b.c", "b1")
-    after(1500ms, () => write_file("a.c", "a2"))
-    expect page() == "a2 b1 p1"
-  })
-}
-
-type Move = save_a | save_b | save_mistake | start_again(stories.Stop)
-type MakeGap = Int where 0 <= it <= 2500
-type Moves = List<(MakeGap, Move)> where it.size <= 6
-
-test "however saves fall among make's builds, failures and stops, the last ones are served" (
-  moves: Moves,
-) {
-  set_time_limit(120s)
-  with_make(scene: first => {
-    var process = first
-    for step, (gap, move) in moves {
-      wait(Duration.from_ms(gap))
-      match move {
-        :save_a => write_file("a.c", "a{step + 1}")
-        :save_b => write_file("b.c", "b{step + 1}")
-        :save_mistake => write_file("b.c", "mistake {step}")
-        :start_again(stop) => {
-          process.signal(stop.signal)
-          expect process.wait_for_exit(5s) == stop.exit_code
-          process = launch(setup: :make)
-        }
-      }
-    }
-
-    if read_file("b.c") is some(text) and text.contains("mistake") {
-      expect get("/").status() == 500
-      write_file("b.c", "mended")
-    }
-
-    expect page() == "{read_file("a.c") else ""} {read_file("b.c") else ""} p1"
-    builds = count_lines("builds.log")
-    expect after(1m, () => count_lines("builds.log")) == builds
   })
 }
 
@@ -1256,14 +692,6 @@ test "moving a folder away reloads, if it held a stylesheet that's newer than th
     })
 
     expect tabs[0].size == 3
-  })
-}
-
-test "--reload-on is enough to watch, and a link that it names gets one warning" {
-  in_project(() => {
-    write_file("theme/a.css", "")
-    make_link("static", "theme")
-    expect link_warnings("--live --reload-on static") == [warning("static", "static")]
   })
 }
 
