@@ -3,10 +3,9 @@
 import os
 import socket
 import time
-from collections import Counter
 from pathlib import Path
 
-from harness import PORT, builds, fetch, project, run_tests, save, wait_until
+from harness import builds, expect_one_response_each, fetch, park, project, run_tests, save, wait_until
 
 
 def send_during_a_build(count, seconds):
@@ -15,20 +14,13 @@ def send_during_a_build(count, seconds):
     Path("paused").touch()
     save("1")
     wait_until(lambda: Path("app").read_text() == "1")
-    clients = [socket.create_connection(("127.0.0.1", PORT), 60) for _ in range(count)]
-    for client in clients:
-        client.sendall(f"GET /halves/length/{seconds} HTTP/1.1\r\n\r\n".encode())
+    clients = park(count, f"/halves/length/{seconds}")
     os.remove("paused")
     return clients
 
 
 def expect_the_servers_answers(clients):
-    answers = Counter()
-    for client in clients:
-        with client, client.makefile("rb") as stream:
-            received = stream.read()
-        answers[received[:12], received[-7:]] += 1
-    assert list(answers) == [(b"HTTP/1.1 200", b"one two")], answers
+    expect_one_response_each(clients, 200, ending=b"one two")
 
 
 def test_600_requests_with_1024_descriptors():

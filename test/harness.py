@@ -3,6 +3,7 @@ import contextlib
 import http.client
 import os
 import shutil
+import signal
 import socket
 import subprocess
 import sys
@@ -12,6 +13,8 @@ from pathlib import Path
 
 PORT = int(os.environ["PORT"])
 
+# It answers with what app held when it started. A request for /keep takes 0.5 s, and then reads
+# conf.ini and keeps that in its place.
 SERVER = """
 import hashlib, http.server, os, signal, time
 version = open("app").read().encode()
@@ -27,6 +30,15 @@ class Handler(http.server.BaseHTTPRequestHandler):
     protocol_version = "HTTP/1.1"
 
     def do_GET(self):
+        global version
+        if self.path == "/events":
+            self.wfile.write(b"HTTP/1.1 200 OK\\r\\nContent-Type: text/event-stream\\r\\n\\r\\n")
+            time.sleep(600)
+        if self.path == "/keep":
+            open("keep.began", "w").close()
+            time.sleep(0.5)
+            version = open("conf.ini").read().encode()
+            open("keep.ended", "w").close()
         if self.path.startswith("/halves/"):
             return self.reply_in_halves(*self.path.split("/")[2:])
         if self.path == "/slow":
@@ -58,7 +70,8 @@ http.server.ThreadingHTTPServer.request_queue_size = 1024
 http.server.ThreadingHTTPServer(("127.0.0.1", int(os.environ["PORT"])), Handler).serve_forever()
 """
 
-# Each command records the process that it leaves in the background.
+# Each command leaves a process in the background and adds it to pids. `project` checks that all
+# that are listed there end with the program.
 BUILD = """
 echo >> builds.log
 sleep 600 & echo $! >> pids
@@ -76,7 +89,7 @@ def project(*options, files={}, extra_files=0, build=BUILD, run=RUN, terminal=No
     folder = tempfile.mkdtemp(dir=".")
     with contextlib.chdir(folder), open("output.log", "w") as log:
         os.mkdir("src")
-        files = {"server.py": SERVER, "src/main.c": "0", "src/generated.c": "constant\n"} | files
+        files = {"server.py": SERVER, "src/main.c": "0", "src/generated.c": "constant\n", "pids": ""} | files
         files |= {f"lib/{n % 500}/{n}.c": "int x;\n" * 100 for n in range(extra_files)}
         for name, text in files.items():
             Path(name).parent.mkdir(parents=True, exist_ok=True)
@@ -122,6 +135,31 @@ def fetch(path="/", body=None):
         client.request("GET" if body is None else "POST", path, body)
         response = client.getresponse()
         return response.status, response.read().decode()
+
+
+def park(count, path="/"):
+    """Sends that many requests, and doesn't read their responses."""
+    clients = [socket.create_connection(("127.0.0.1", PORT), 60) for _ in range(count)]
+    for client in clients:
+        client.sendall(f"GET {path} HTTP/1.1\r\nHost: localhost\r\n\r\n".encode())
+    return clients
+
+
+def expect_one_response_each(clients, status, ending=b""):
+    for client in clients:
+        with client, client.makefile("rb") as stream:
+            received = stream.read()
+        assert received.startswith(b"HTTP/1.1 %d " % status) and received.endswith(ending), received
+        assert received.count(b"HTTP/1.1 ") == 1, received
+
+
+@contextlib.contextmanager
+def frozen(process):
+    """Stands for a busy machine. All that happens meanwhile is waiting when the command runs again."""
+    time.sleep(0.1)
+    process.send_signal(signal.SIGSTOP)
+    yield
+    process.send_signal(signal.SIGCONT)
 
 
 def builds():

@@ -83,7 +83,7 @@ def test_the_same_for_a_file_that_needs_a_reload():
 
 def test_a_change_that_is_undone_under_another_name_during_a_build():
     # Each build copies the source, and then waits for its turn.
-    build = "cp src/main.c app; echo >> builds.log; touch pids; while test -e hold$(wc -l < builds.log); do sleep 0.02; done"
+    build = "cp src/main.c app; echo >> builds.log; while test -e hold$(wc -l < builds.log); do sleep 0.02; done"
     for options, is_outdated_first in itertools.product([[], ["--skip-unchanged"]], [False, True]):
         with project(*options, build=build, setup="ln src/main.c twin.c"):
             assert fetch() == (200, "0")

@@ -119,7 +119,7 @@ def test_links_deleted_files_and_odd_ones():
 
 def test_more_new_times_than_the_watch_can_queue_are_not_a_save():
     rewrite = "import glob, time; [open(p, 'w').write(str(time.time())) for p in glob.glob('lib/*/*.c')]"
-    build = f"echo >> builds.log; touch pids; '{sys.executable}' -c \"{rewrite}\""
+    build = f"echo >> builds.log; '{sys.executable}' -c \"{rewrite}\""
     with project(extra_files=20_000, build=build):
         # A save would have started the count of outdated builds again.
         wait_until(lambda: Path("builds.log").exists() and builds() >= 2)

@@ -16,22 +16,10 @@ import time
 from concurrent.futures import ThreadPoolExecutor
 from pathlib import Path
 
-from harness import BUILD, PORT, RUN, builds, fetch, is_running, project, run_tests, save, wait_until
-
-
-def park(count):
-    clients = [socket.create_connection(("127.0.0.1", PORT), 60) for _ in range(count)]
-    for client in clients:
-        client.sendall(b"GET / HTTP/1.1\r\nHost: localhost\r\n\r\n")
-    return clients
-
-
-def expect_one_response_each(clients, status):
-    for client in clients:
-        with client, client.makefile("rb") as stream:
-            received = stream.read()
-        assert received.startswith(b"HTTP/1.1 %d " % status), received
-        assert received.count(b"HTTP/1.1 ") == 1, received
+from harness import (
+    BUILD, PORT, RUN, builds, expect_one_response_each, fetch, frozen, is_running, park, project, run_tests, save,
+    wait_until,
+)
 
 
 def test_a_reload_straight_after_a_save():
@@ -41,15 +29,6 @@ def test_a_reload_straight_after_a_save():
             save(str(version))
             assert set(pool.map(fetch, ["/"] * 6)) == {(200, str(version))}
         assert builds() == 16, builds()
-
-
-@contextlib.contextmanager
-def frozen(process):
-    """Stands for a busy machine. All that happens meanwhile is waiting when the command runs again."""
-    time.sleep(0.1)
-    process.send_signal(signal.SIGSTOP)
-    yield
-    process.send_signal(signal.SIGCONT)
 
 
 # The watch discards each of these kinds of event at a different stage.
@@ -272,10 +251,9 @@ def test_a_page_gets_through_an_unread_upload():
 def test_a_large_tree_that_overflows_the_watch():
     with project(extra_files=20_000) as process:
         assert fetch() == (200, "0")
-        process.send_signal(signal.SIGSTOP)
-        shutil.rmtree("lib")
-        save("1")
-        process.send_signal(signal.SIGCONT)
+        with frozen(process):
+            shutil.rmtree("lib")
+            save("1")
         assert fetch() == (200, "1")
 
 

@@ -3,14 +3,13 @@
 import contextlib
 import os
 import re
-import signal
 import socket
 import subprocess
 import time
 from concurrent.futures import ThreadPoolExecutor
 from pathlib import Path
 
-from harness import PORT, SERVER, builds, fetch, project, run_tests, wait_until
+from harness import PORT, builds, fetch, frozen, project, run_tests, wait_until
 
 FILES = ["src/main.c", "conf.ini", "a b.css"]
 
@@ -72,10 +71,10 @@ def test_every_way_of_saving_a_file_as_it_was():
 def test_a_change_and_a_slow_save_that_are_read_together():
     with skipping_project() as process:
         wait_until_ready()
-        process.send_signal(signal.SIGSTOP)
-        Path("src/main.c").write_text("1")
-        with open("src/main.c", "w") as file:
-            process.send_signal(signal.SIGCONT)
+        with frozen(process):
+            Path("src/main.c").write_text("1")
+            file = open("src/main.c", "w")
+        with file:
             time.sleep(0.3)
             file.write("1")
         assert fetch() == (200, "1") and builds() == 2
@@ -123,19 +122,6 @@ def test_a_change_is_served_if_the_other_name_is_outside_the_project():
         assert fetch() == (200, "0")
 
 
-# A request for /keep takes 0.5 s, and then reads conf.ini and keeps it. /events is a stream.
-KEEPING_SERVER = SERVER.replace('''        if self.path == "/slow":''', '''        global version
-        if self.path == "/events":
-            self.wfile.write(b"HTTP/1.1 200 OK\\r\\nContent-Type: text/event-stream\\r\\n\\r\\n")
-            time.sleep(600)
-        if self.path == "/keep":
-            open("keep.began", "w").close()
-            time.sleep(0.5)
-            version = open("conf.ini").read().encode()
-            open("keep.ended", "w").close()
-        if self.path == "/slow":''')
-
-
 @contextlib.contextmanager
 def active_request():
     for name in ["keep.began", "keep.ended"]:
@@ -154,7 +140,7 @@ def empty_until_it_has_been_read(name):
 
 
 def test_a_file_that_an_active_request_read_half_written_is_not_kept():
-    with skipping_project(files={"server.py": KEEPING_SERVER}):
+    with skipping_project():
         wait_until_ready()
         count = len(own_lines())
         with active_request():
@@ -164,19 +150,17 @@ def test_a_file_that_an_active_request_read_half_written_is_not_kept():
 
 
 def test_a_gap_counts_even_if_it_and_the_request_are_over_before_they_are_seen():
-    with skipping_project(files={"server.py": KEEPING_SERVER}) as process:
+    with skipping_project() as process:
         wait_until_ready()
         for _ in range(5):
-            with active_request():
-                process.send_signal(signal.SIGSTOP)
+            with active_request(), frozen(process):
                 empty_until_it_has_been_read("conf.ini")
                 time.sleep(0.1)
-                process.send_signal(signal.SIGCONT)
             wait_until_ready()
 
 
 def test_what_is_still_skipped_beside_a_request_or_a_stream():
-    with skipping_project("--build-on", "src", files={"server.py": KEEPING_SERVER}):
+    with skipping_project("--build-on", "src"):
         wait_until_ready()
         for way in ["touch {0}", "cp {0} copy~; mv copy~ {0}", "sed -i s/x/y/ {0}"]:
             with active_request():
@@ -188,7 +172,7 @@ def test_what_is_still_skipped_beside_a_request_or_a_stream():
 
 
 def test_a_new_modification_time_alone_counts_beside_a_request():
-    with skipping_project(files={"server.py": KEEPING_SERVER}):
+    with skipping_project():
         wait_until_ready()
         with active_request():
             assert lines_after("touch conf.ini") == ["conf.ini is unchanged"]
@@ -201,7 +185,7 @@ def test_a_new_modification_time_alone_counts_beside_a_request():
 
 
 def test_a_touch_mends_a_build_that_read_a_file_half_written():
-    build = "echo >> builds.log; touch pids; until test -e go; do sleep 0.02; done; cat src/main.c > app"
+    build = "echo >> builds.log; until test -e go; do sleep 0.02; done; cat src/main.c > app"
     with skipping_project(build=f"{build}; until test -e done; do sleep 0.02; done"):
         wait_until(Path("builds.log").exists)
         with open("src/main.c", "w") as file:
@@ -219,13 +203,12 @@ def test_a_touch_mends_a_build_that_read_a_file_half_written():
 def test_a_save_from_before_the_server_was_ready_counts_even_if_it_is_read_later():
     with skipping_project("--probe", "/slow") as process:
         wait_until(Path("slow.began").exists)
-        process.send_signal(signal.SIGSTOP)
-        # These events hold up the save's, until the probe has had its answer.
-        for n in range(15_000):
-            Path(f"{n % 2}{'x' * 250}").touch()
-        Path("src/main.c").touch()
-        time.sleep(1.2)
-        process.send_signal(signal.SIGCONT)
+        with frozen(process):
+            # These events hold up the save's, until the probe has had its answer.
+            for n in range(15_000):
+                Path(f"{n % 2}{'x' * 250}").touch()
+            Path("src/main.c").touch()
+            time.sleep(1.2)
         assert fetch() == (200, "0") and builds() == 2
 
 
@@ -263,12 +246,11 @@ def test_a_formatter_that_replaces_files_for_three_seconds_among_requests():
 
 def test_more_saves_than_the_watch_can_queue():
     def touch_all_and_save(text, also="lib/0/0.c"):
-        process.send_signal(signal.SIGSTOP)
-        for path in Path("lib").glob("*/*.c"):
-            path.touch()
-        Path(also).touch()
-        Path("conf.ini").write_text(text)
-        process.send_signal(signal.SIGCONT)
+        with frozen(process):
+            for path in Path("lib").glob("*/*.c"):
+                path.touch()
+            Path(also).touch()
+            Path("conf.ini").write_text(text)
 
     with skipping_project(extra_files=20_000) as process:
         wait_until_ready()
