@@ -2,6 +2,7 @@
 import contextlib
 import http.client
 import os
+import re
 import shutil
 import signal
 import socket
@@ -83,6 +84,9 @@ date +%s%N > src/stamp.c
 """
 RUN = f"sleep 600 & echo $! >> pids; '{sys.executable}' server.py"
 
+# One file for each thing that a save can need: a build, a restart and a reload.
+WATCHED_FILES = ["src/main.c", "conf.ini", "a b.css"]
+
 
 @contextlib.contextmanager
 def project(*options, files={}, extra_files=0, build=BUILD, run=RUN, terminal=None, setup=":"):
@@ -111,6 +115,11 @@ def project(*options, files={}, extra_files=0, build=BUILD, run=RUN, terminal=No
         finally:
             process.kill()
     shutil.rmtree(folder)
+
+
+def skipping_project(*options, files={}, **settings):
+    options = ["--skip-unchanged", "--live", "--restart-on", "*.ini", "--reload-on", "*.css", *options]
+    return project(*options, files={name: "0" for name in WATCHED_FILES} | files, **settings)
 
 
 def is_listening(port):
@@ -170,6 +179,24 @@ def save(text):
     """Saves as many editors do, by renaming a new file over the old one."""
     Path("src/main.tmp").write_text(text)
     os.replace("src/main.tmp", "src/main.c")
+
+
+def own_lines():
+    return re.findall("^rebuild: (.*)", Path("output.log").read_text(), re.MULTILINE)
+
+
+def lines_after(action):
+    """Returns what the command says about a save, by the time that a request has been answered."""
+    count = len(own_lines())
+    subprocess.run(action, shell=True, check=True) if isinstance(action, str) else action()
+    assert fetch()[0] == 200
+    wait_until(lambda: own_lines()[count:])
+    return own_lines()[count:]
+
+
+def wait_until_ready():
+    assert fetch() == (200, "0")
+    wait_until(lambda: own_lines()[-1] == "ready")
 
 
 def run_tests(names):

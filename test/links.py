@@ -10,7 +10,9 @@ import subprocess
 import sys
 from pathlib import Path
 
-from harness import PORT, RUN, builds, fetch, project, run_tests, wait_until
+from harness import (
+    PORT, RUN, builds, fetch, lines_after, project, run_tests, skipping_project, wait_until, wait_until_ready,
+)
 
 
 def walk(path, rng):
@@ -47,6 +49,27 @@ def walk(path, rng):
         else:
             write(names[1], old)
         assert fetch() == (200, old), (count, other, ending)
+
+
+def test_a_change_is_served_whichever_name_of_a_file_it_comes_by():
+    with skipping_project(setup="mkdir lib; ln src/main.c lib/b.c; ln conf.ini lib/b.ini"):
+        wait_until_ready()
+        for name, text in [("src/main.c", "two"), ("lib/b.c", "0")]:
+            Path(name).write_text(text)
+            assert fetch() == (200, text)
+        for name, text in [("conf.ini", "two"), ("lib/b.ini", "0")]:
+            assert lines_after(f"printf {text} > {name}")[:2] == [f"{name} changed", "starting the server"]
+        assert lines_after("touch 'a b.css'") == ["a b.css is unchanged"]
+
+
+def test_a_change_is_served_if_the_other_name_is_outside_the_project():
+    with skipping_project(setup="ln -f src/main.c ../out"):
+        wait_until_ready()
+        Path("../out").write_text("two")
+        Path("other.c").touch()
+        assert fetch() == (200, "two")
+        Path("src/main.c").write_text("0")
+        assert fetch() == (200, "0")
 
 
 def test_whatever_names_a_source_gains_and_loses_its_last_save_is_served():

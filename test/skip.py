@@ -2,39 +2,16 @@
 """Tests --skip-unchanged in the built program, $PROGRAM, with real files and real ways of saving."""
 import contextlib
 import os
-import re
 import socket
 import subprocess
 import time
 from concurrent.futures import ThreadPoolExecutor
 from pathlib import Path
 
-from harness import PORT, builds, fetch, frozen, project, run_tests, wait_until
-
-FILES = ["src/main.c", "conf.ini", "a b.css"]
-
-
-def skipping_project(*options, files={}, **settings):
-    options = ["--skip-unchanged", "--live", "--restart-on", "*.ini", "--reload-on", "*.css", *options]
-    return project(*options, files={name: "0" for name in FILES} | files, **settings)
-
-
-def own_lines():
-    return re.findall("^rebuild: (.*)", Path("output.log").read_text(), re.MULTILINE)
-
-
-def lines_after(action):
-    """Returns what the command says about a save, by the time that a request has been answered."""
-    count = len(own_lines())
-    subprocess.run(action, shell=True, check=True) if isinstance(action, str) else action()
-    assert fetch()[0] == 200
-    wait_until(lambda: own_lines()[count:])
-    return own_lines()[count:]
-
-
-def wait_until_ready():
-    assert fetch() == (200, "0")
-    wait_until(lambda: own_lines()[-1] == "ready")
+from harness import (
+    PORT, WATCHED_FILES, builds, fetch, frozen, lines_after, own_lines, run_tests, skipping_project, wait_until,
+    wait_until_ready,
+)
 
 
 def timed_fetch():
@@ -62,7 +39,7 @@ def test_every_way_of_saving_a_file_as_it_was():
     # That also covers the temporary files that sed makes in src.
     with skipping_project("--build-on", "src"):
         wait_until_ready()
-        for name in FILES:
+        for name in WATCHED_FILES:
             for way in [way.format(name) for way in ways] + [lambda: move_aside_and_write(name)]:
                 assert lines_after(way) == [f"{name} is unchanged"], (way, own_lines())
         assert builds() == 1
@@ -99,27 +76,6 @@ def test_changes_that_are_easy_to_miss():
             assert lines[0].endswith(".ini changed") and lines[1] == "starting the server", (change, lines)
             wait_until_ready()
         assert builds() == 1
-
-
-def test_a_change_is_served_whichever_name_of_a_file_it_comes_by():
-    with skipping_project(setup="mkdir lib; ln src/main.c lib/b.c; ln conf.ini lib/b.ini"):
-        wait_until_ready()
-        for name, text in [("src/main.c", "two"), ("lib/b.c", "0")]:
-            Path(name).write_text(text)
-            assert fetch() == (200, text)
-        for name, text in [("conf.ini", "two"), ("lib/b.ini", "0")]:
-            assert lines_after(f"printf {text} > {name}")[:2] == [f"{name} changed", "starting the server"]
-        assert lines_after("touch 'a b.css'") == ["a b.css is unchanged"]
-
-
-def test_a_change_is_served_if_the_other_name_is_outside_the_project():
-    with skipping_project(setup="ln -f src/main.c ../out"):
-        wait_until_ready()
-        Path("../out").write_text("two")
-        Path("other.c").touch()
-        assert fetch() == (200, "two")
-        Path("src/main.c").write_text("0")
-        assert fetch() == (200, "0")
 
 
 @contextlib.contextmanager
